@@ -1,0 +1,66 @@
+const blinker: Str = embed "../circuits/blinker.circuit"
+
+// Lists each pin with its net.
+fn wiring(text: Str) -> Text {
+  circuit = parse(text)
+  circuit.pins.map(pin => "{circuit.pin_name(pin)}={circuit.net_name(pin.net)}").join(" ")
+}
+
+test "the blinker has its board and its parts" {
+  circuit = parse(blinker)
+  expect (circuit.columns, circuit.rows, circuit.parts.size, circuit.pins.size) == (16, 9, 7, 20)
+  expect circuit.parts[6].value == "9V battery"
+  expect circuit.pin_name(circuit.pin_at(5, 1)) == "D1.K"
+}
+
+test "legs can be renamed, and a net can take several lines" {
+  expect wiring(
+    "board 5 5\npart Q transistor\nlegs Q C B E\npart D led\nnet X Q.C\nnet Y Q.E\nnet X D.K"
+  ) == "Q.C=X Q.B=unused Q.E=Y D.A=unused D.K=X"
+}
+
+test "each leg that's in no net is a net of its own" {
+  circuit = parse("board 5 5\npart J header4\nnet X J.2")
+  expect Set.of(circuit.pins.map(pin => pin.net)).size == 4
+}
+
+test "a mistake is reported with its line" {
+  (line, message) = each(
+    ("wire A", "a line begins with"),
+    ("board 9 9", "already has a size"),
+    ("part R1 led", "already a part R1"),
+    ("part R2", "write: part"),
+    ("part R2 valve", "valve isn't a shape"),
+    ("part R.2 led", "no dot"),
+    ("part Ω led", "ASCII"),
+    ("legs R1 A", "needs 2 different names"),
+    ("legs R1 A A", "needs 2 different names"),
+    ("legs R1 2 1", "before a net uses them"),
+    ("net X", "write: net"),
+    ("net R1.1 R1.2", "write: net"),
+    ("net X R1", "as PART.LEG"),
+    ("net X R2.1", "no part R2"),
+    ("net X R1.3", "Its legs are 1 2"),
+    ("net X R1.1", "already in a net"),
+  )
+  expect parse("board 5 5\npart R1 resistor\nnet GND R1.1\n{line}") fails Mistake {
+    line: 4,
+    message: found,
+  } and found.contains(message)
+}
+
+test "a board's size is checked" {
+  size = each("0 5", "5 1001", "-1 5", "5", "a b", "99999999999999999999 5")
+  expect parse("board {size}\npart R1 resistor") fails Mistake { line: 1, .. }
+}
+
+test "a circuit needs a board and a part" {
+  expect parse(each("", "board 5 5", "part R1 resistor")) fails Mistake { line: none, .. }
+}
+
+test "a damaged file is read or refused" (position: u16, byte: u8) {
+  var bytes = copy blinker.bytes
+  bytes[Int(position) % bytes.size] = byte
+  circuit = parse(bytes.utf8_lossy()) catch _ { return }
+  for pin in circuit.pins { expect circuit.pin_at(pin.part, pin.leg) == pin }
+}
