@@ -8,12 +8,15 @@ import screen_io { ScreenIo }
 import system
 import terminal
 import extra/term_ui as ui
+import ./board { Board }
 import ./circuit { Circuit }
+import ./editor { Editor }
 import ./view
 
 // Fits a circuit's parts, jumpers and cuts onto a stripboard.
 data Options {
   circuit: cli.File,  // the parts and the connections that they need
+  compact: Bool,      // draw the holes closer together
 }
 
 Options is cli.Cli { circuit as "CIRCUIT" }
@@ -29,10 +32,11 @@ fn load_circuit(path: Path) -> Circuit {
 }
 
 // Takes over the terminal, runs the view until it ends, and then puts the terminal back.
-fn run_on_screen(edit loaded: Circuit) -> ui.Ending {
+fn run_on_screen(edit editor: Editor) -> ui.Ending {
   (ending, received) = terminal.full_screen(time_to_stop, screen => with ScreenIo = screen.io() {
-    ui.run(edit loaded, (edit draft, edit provider) => with ui.View = edit provider {
-      view.show(draft)
+    options = ui.Options { uses_mouse: false, uses_alt: false }
+    ui.run(edit editor, options, (edit draft, edit provider) => with ui.View = edit provider {
+      view.show(edit draft)
     })
   }) catch e {
     fail error.other("can't use the terminal: {e}")
@@ -44,8 +48,13 @@ fn run_on_screen(edit loaded: Circuit) -> ui.Ending {
 }
 
 fn run(options: Options) -> u8 {
-  var loaded = load_circuit(options.circuit.path())
-  match run_on_screen(edit loaded) {
+  loaded = load_circuit(options.circuit.path())
+  var editor = Editor.new(
+    loaded,
+    Board.new(loaded.columns, loaded.rows),
+    if options.compact { :compact } else { :large },
+  )
+  match run_on_screen(edit editor) {
     :quit => 0
     :interrupted => 130  // as a shell reports Ctrl-C
   }

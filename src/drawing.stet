@@ -1,0 +1,128 @@
+// Draws a board as a picture. Everything is drawn from the top, and the soldering side is that
+// picture's mirror image, so the two can't disagree.
+import ./board { Board }
+import ./hole { Hole, Length, row_name }
+import ./picture { Cell, Label, Picture, Point, is_mirror }
+
+pub table Side | title: Str {
+  top          | "Top view"
+  solder       | "Soldering side"
+}
+
+// How many cells apart the holes are. A cell is about twice as tall as it's wide.
+pub table Zoom | across: Size | down: Size | ruler_step: Int {
+  large        | 4            | 2          | 1
+  compact      | 2            | 1          | 5
+}
+
+// The holes that a picture shows.
+pub data Window { first: Hole, columns: Length, rows: Length, zoom: Zoom }
+
+pub fn whole(board: Board, zoom: Zoom) -> Window {
+  Window { first: Hole { column: 0, row: 0 }, columns: board.columns, rows: board.rows, zoom }
+}
+
+// The cells of copper to the left of the first hole, and to the right of the last.
+const overhang = 2
+
+// The cells that the rulers need outside the picture, on either side and above it.
+pub const side_ruler_width = 4
+pub const top_ruler_height = 1
+
+fn Window.width(self) -> Size { (@columns - 1) * @zoom.across + 1 + 2 * overhang }
+
+fn Window.height(self) -> Size { @rows * @zoom.down + @zoom.down - 1 }
+
+// Returns the window around `center` that fits in so many cells, with its rulers. It has at least
+// one hole, however small the room is.
+pub fn around(board: Board, center: Hole, zoom: Zoom, width: Size, height: Size) -> Window {
+  columns =
+    ((width - 2 * (side_ruler_width + overhang) - 1) / zoom.across + 1).clamp(1, board.columns)
+  rows = ((height - top_ruler_height - zoom.down + 1) / zoom.down).clamp(1, board.rows)
+  first = Hole {
+    column: (center.column - columns / 2).clamp(0, board.columns - columns),
+    row: (center.row - rows / 2).clamp(0, board.rows - rows),
+  }
+
+  Window { first, columns, rows, zoom }
+}
+
+// Where a hole is in the top view.
+fn Window.point(self, at: Hole) -> Point {
+  Point {
+    x: (at.column - @first.column) * @zoom.across + overhang,
+    y: (at.row - @first.row) * @zoom.down + @zoom.down - 1,
+  }
+}
+
+pub fn Window.point_from(self, side: Side, at: Hole) -> Point {
+  point = @point(at)
+  if side is :top { point } else { Point { x: @width() - 1 - point.x, y: point.y } }
+}
+
+pub data Scene { board: read Board }
+
+pub fn draw(scene: Scene, window: Window, side: Side) -> Picture {
+  claim match side {
+    :top => result == top_view(scene, window)
+    :solder => is_mirror(result, top_view(scene, window))
+  }
+
+  top = top_view(scene, window)
+  if side is :top { top } else { top.mirrored() }
+}
+
+// A picture that's being drawn.
+type Sketch { picture: Picture, window: Window }
+
+fn top_view(scene: Scene, window: Window) -> Picture {
+  var sketch = Sketch { picture: Picture.new(window.width(), window.height()), window }
+  sketch.strips()
+  sketch.cuts(scene.board)
+  sketch.rulers()
+  sketch.picture
+}
+
+fn Sketch.paint_hole(edit self, at: Hole, cell: Cell) { @picture.paint(@window.point(at), cell) }
+
+fn Sketch.strips(edit self) {
+  for row in 0..@window.rows {
+    y = @window.point(@window.first.plus(Hole { column: 0, row })).y
+    for x in 0..@picture.width {
+      @picture.paint(Point { x, y }, Cell { mark: :copper, ink: :copper })
+    }
+
+    for column in 0..@window.columns {
+      @paint_hole(@window.first.plus(Hole { column, row }), Cell { mark: :hole, ink: :copper })
+    }
+  }
+}
+
+fn Sketch.cuts(edit self, board: Board) {
+  for at in board.cuts {
+    point = @window.point(at)
+    for step in [-1, 1] {
+      @picture.paint(Point { x: point.x + step, y: point.y }, Cell {})
+    }
+
+    @picture.paint(point, Cell { mark: :cut, ink: :cut })
+  }
+}
+
+fn Sketch.rulers(edit self) {
+  first = @window.first
+  for column in first.column..first.column + @window.columns {
+    if column > 0 and (column + 1) % @window.zoom.ruler_step != 0 { continue }
+    text = "{column + 1}"
+    x = @window.point(Hole { ..first, column }).x - text.size / 2
+    @picture.write(Label { at: Point { x, y: -top_ruler_height }, text, ink: :ruler })
+  }
+
+  for row in first.row..first.row + @window.rows {
+    text = row_name(row)
+    y = @window.point(Hole { ..first, row }).y
+    for x in [-1 - text.size, @picture.width + 1] {
+      @picture.write(Label { at: Point { x, y }, text, ink: :ruler })
+    }
+  }
+}

@@ -1,0 +1,92 @@
+// An editing session: the board, the cursor and what each command does. It knows nothing about
+// keys or the terminal.
+import ./board { Board }
+import ./circuit { Circuit }
+import ./drawing { Side, Zoom }
+import ./hole { Hole }
+
+// As seen on the screen.
+pub table Direction | right_by: Int | down_by: Int {
+  left              | -1            | 0
+  right             | 1             | 0
+  up                | 0             | -1
+  down              | 0             | 1
+}
+
+pub type Command = step(Direction) | leap(Direction) | cut | undo | redo | flip | zoom
+
+const leap_length = 5
+
+// The terminal library copies this for each key, so the large values are shared.
+pub type Editor {
+  pub readonly circuit: Frozen<Circuit>,
+  pub readonly board: Frozen<Board>,
+  pub readonly cursor: Hole = Hole { column: 0, row: 0 },
+  pub readonly side: Side = :top,
+  pub readonly zoom: Zoom,
+  // What the last command had to say.
+  pub notice: Text = "",
+  undone: List<Frozen<Board>> = [],
+  earlier: List<Frozen<Board>> = [],
+}
+
+pub fn Editor.new(take circuit: Circuit, take board: Board, zoom: Zoom) -> Editor {
+  Editor { circuit: Frozen.of(circuit), board: Frozen.of(board), zoom }
+}
+
+pub fn Editor.run(edit self, command: Command) {
+  @notice = ""
+  @apply(command) catch refusal { @notice = refusal.text() }
+}
+
+fn Editor.apply(edit self, command: Command) {
+  match command {
+    :step(direction) => @move(direction, 1)
+    :leap(direction) => @move(direction, leap_length)
+    :cut => @toggle_cut()
+    :undo => @undo()
+    :redo => @redo()
+    :flip => @side = if @side is :top { :solder } else { :top }
+    :zoom => @zoom = if @zoom is :large { :compact } else { :large }
+  }
+}
+
+// The cursor stops at the board's edge.
+fn Editor.move(edit self, direction: Direction, distance: Int) {
+  right_by = if @side is :top { direction.right_by } else { -direction.right_by }
+  @cursor = Hole {
+    column: (@cursor.column + right_by * distance).clamp(0, @board.columns - 1),
+    row: (@cursor.row + direction.down_by * distance).clamp(0, @board.rows - 1),
+  }
+}
+
+// Makes this the board, as one step that can be undone.
+fn Editor.commit(edit self, take next: Board) {
+  if next == @board.value { return }
+  @earlier.push(replace(edit @board, Frozen.of(next)))
+  @undone.clear()
+}
+
+fn Editor.undo(edit self) {
+  previous = @earlier.pop() else {
+    @notice = "There's nothing to undo"
+    return
+  }
+
+  @undone.push(replace(edit @board, previous))
+}
+
+fn Editor.redo(edit self) {
+  next = @undone.pop() else {
+    @notice = "There's nothing to redo"
+    return
+  }
+
+  @earlier.push(replace(edit @board, next))
+}
+
+fn Editor.toggle_cut(edit self) {
+  var next = copy @board.value
+  if next.cuts.has(@cursor) { next.mend(@cursor) } else { next.cut(@cursor) }
+  @commit(next)
+}

@@ -1,0 +1,32 @@
+// Turns a picture into colored characters, for the screen or for paper.
+import extra/tui { Frame, Style }
+import ./drawing { side_ruler_width, top_ruler_height }
+import ./picture { Ink, Picture, Point }
+
+pub table style(ink: Ink) -> Style {
+  :plain  => Style {}
+  :ruler  => Style { dim: true }
+  :copper => Style { color: :numbered(130) }
+  :cut    => Style { color: :numbered(15), bold: true }
+}
+
+// Where a picture's point lands in its frame, which has room for the rulers.
+pub fn position(at: Point) -> (Int, Int) { (at.x + side_ruler_width, at.y + top_ruler_height) }
+
+pub fn to_frame(picture: Picture) -> Frame {
+  var frame =
+    Frame.new((picture.width + 2 * side_ruler_width, picture.rows.size + top_ruler_height))
+  for y, cells in picture.rows {
+    for x, cell in cells {
+      (column, row) = position(Point { x, y })
+      frame.put(column, row, "{cell.mark.symbol}", style(cell.ink))
+    }
+  }
+
+  for label in picture.labels {
+    (column, row) = position(label.at)
+    frame.put(column, row, label.text, style(label.ink))
+  }
+
+  frame
+}

@@ -1,0 +1,52 @@
+// A Session runs the view with no terminal.
+import ./board { Board }
+import ./circuit
+
+const lamp = "board 8 5\npart D1 led red\npart J1 header2\nnet A D1.A J1.1\nnet K D1.K J1.2\n"
+
+fn frame_after(text: Str, typed: Str, size: (Int, Int) = (80, 24)) -> Frame {
+  parsed = circuit.parse(text)
+  var editor = Editor.new(parsed, Board.new(parsed.columns, parsed.rows), :large)
+  var session = ui.Session.new(size)
+  session.send_keys(typed, uses_alt: false)
+  session.render((edit provider) => with ui.View = edit provider { show(edit editor) })
+}
+
+fn screen_after(typed: Str) -> Text { frame_after(lamp, typed).text() }
+
+fn under_cursor(frame: Frame) -> Char {
+  (column, row) = frame.cursor else panic("the cursor is hidden")
+  frame.text().lines()[row].char_list()[column]
+}
+
+test "x cuts a strip, and mends it again" {
+  expect screen_after("jlx").contains("B ══o══ X ══o═══o═══o═══o═══o═══o══ B")
+  expect screen_after("jlxx") == screen_after("jl")
+}
+
+test "f shows the board from behind" {
+  screen = screen_after("jlxf")
+  expect screen.contains("Soldering side") and screen.contains("8   7   6   5   4   3   2   1")
+  expect screen.contains("B ══o═══o═══o═══o═══o═══o══ X ══o══ B")
+}
+
+test "the arrows follow the screen on the soldering side" {
+  expect screen_after("f\x1b[D\x1b[D\x1b[B").contains("\nB3")
+}
+
+test "u undoes, and U redoes until there's a new change" {
+  expect screen_after("xlxu") == screen_after("xl")
+  expect screen_after("xlxuuUU") == screen_after("xlx")
+  expect screen_after("xuxU").contains("nothing to redo")
+  expect screen_after("u").contains("nothing to undo")
+}
+
+test "a large board scrolls to keep the cursor's hole in view" {
+  moves = each("", "LLJ", "LLLLLLLLLLLLLJJJJJJJJJ")
+  view = each("", "f", "z", "fz")
+  expect under_cursor(frame_after("board 60 40\npart D1 led", "{moves}x{view}")) == 'X'
+}
+
+test "any size of terminal can be drawn on" {
+  _ = frame_after(lamp, "LJx", (each(0, 1, 26, 40), each(0, 1, 5)))
+}
