@@ -1,4 +1,4 @@
-const blinker: Str = embed "../circuits/blinker.circuit"
+import ./helpers { blinker }
 
 // Lists each pin with its net.
 fn wiring(text: Str) -> Text {

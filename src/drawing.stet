@@ -1,8 +1,11 @@
 // Draws a board as a picture. Everything is drawn from the top, and the soldering side is that
 // picture's mirror image, so the two can't disagree.
-import ./board { Board }
+import ./board { Board, Piece }
+import ./circuit { Circuit }
 import ./hole { Hole, Length, row_name }
-import ./picture { Cell, Label, Picture, Point, is_mirror }
+import ./picture { Cell, Ink, Label, Picture, Point, is_mirror, stroke }
+
+part drawing_pieces
 
 pub table Side | title: Str {
   top          | "Top view"
@@ -60,7 +63,10 @@ pub fn Window.point_from(self, side: Side, at: Hole) -> Point {
   if side is :top { point } else { Point { x: @width() - 1 - point.x, y: point.y } }
 }
 
-pub data Scene { board: read Board }
+// A piece that's being moved, and where its legs would go.
+pub data Held { piece: Piece, holes: List<Hole> }
+
+pub data Scene { circuit: read Circuit, board: read Board, held: Held? = none }
 
 pub fn draw(scene: Scene, window: Window, side: Side) -> Picture {
   claim match side {
@@ -72,13 +78,20 @@ pub fn draw(scene: Scene, window: Window, side: Side) -> Picture {
   if side is :top { top } else { top.mirrored() }
 }
 
-// A picture that's being drawn.
-type Sketch { picture: Picture, window: Window }
+// A picture that's being drawn. `lettered` has the cells that its labels cover.
+type Sketch { picture: Picture, window: Window, lettered: Set<Point> = Set() }
 
 fn top_view(scene: Scene, window: Window) -> Picture {
   var sketch = Sketch { picture: Picture.new(window.width(), window.height()), window }
   sketch.strips()
-  sketch.cuts(scene.board)
+  sketch.gaps(scene.board)
+  figures = scene.figures()
+  for figure in figures { sketch.body(scene.circuit, figure) }
+
+  // Parts may cross, but nothing may hide a cut or a leg.
+  for at in scene.board.cuts { sketch.paint_hole(at, Cell { mark: :cut, ink: :cut }) }
+  for figure in figures { sketch.legs(figure) }
+  for figure in reverse figures { sketch.names(scene.circuit, figure) }
   sketch.rulers()
   sketch.picture
 }
@@ -98,14 +111,12 @@ fn Sketch.strips(edit self) {
   }
 }
 
-fn Sketch.cuts(edit self, board: Board) {
+fn Sketch.gaps(edit self, board: Board) {
   for at in board.cuts {
     point = @window.point(at)
     for step in [-1, 1] {
       @picture.paint(Point { x: point.x + step, y: point.y }, Cell {})
     }
-
-    @picture.paint(point, Cell { mark: :cut, ink: :cut })
   }
 }
 

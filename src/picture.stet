@@ -1,13 +1,35 @@
 // A grid of symbols with words on top, and its mirror image. It knows nothing about boards.
 
 // What a symbol stands for, which decides its color.
-pub type Ink = plain | ruler | copper | cut
+pub type Ink = plain | ruler | copper | cut | part | name | held | refused
 
 pub table Mark | symbol: Char {
   blank        | ' '
   copper       | '═'
   hole         | 'o'
   cut          | 'X'
+  leg          | '●'
+  body         | '█'
+  chip         | '▒'
+  level        | '─'
+  upright      | '│'
+  rising       | '\u{2571}'
+  falling      | '\u{2572}'
+}
+
+// Only the slanted marks look different in a mirror.
+pub fn Mark.mirrored(self) -> Mark {
+  claim result.symbol == match @symbol {
+    '\u{2571}' => '\u{2572}'
+    '\u{2572}' => '\u{2571}'
+    else => @symbol
+  }
+
+  match self {
+    :rising => :falling
+    :falling => :rising
+    :blank | :copper | :hole | :cut | :leg | :body | :chip | :level | :upright => self
+  }
 }
 
 pub data Cell { mark: Mark = :blank, ink: Ink = :plain }
@@ -44,7 +66,9 @@ pub spec fn is_mirror(image: Picture, original: Picture) -> Bool {
   image.width == original.width
     and image.rows.size == original.rows.size
     and (every y, row in original.rows {
-      every x, cell in row { image.rows[y].get(original.width - 1 - x) == cell }
+      every x, cell in row {
+        image.rows[y].get(original.width - 1 - x) == Cell { ..cell, mark: cell.mark.mirrored() }
+      }
     })
     and image.labels.size == original.labels.size
     and every i, label in original.labels {
@@ -59,9 +83,48 @@ pub fn Picture.mirrored(self) -> Picture {
 
   Picture {
     width: @width,
-    rows: @rows.map(row => row.reversed()),
+    rows: @rows.map(row => row.reversed().map(cell => Cell { ..cell, mark: cell.mark.mirrored() })),
     labels: @labels.map(label => {
       Label { ..label, at: Point { x: @width - label.at.x - label.text.size, y: label.at.y } }
     }),
   }
+}
+
+// Returns the cells of a straight line, without its ends, and the mark that follows it in each.
+pub fn stroke(from: Point, to: Point) -> List<(Point, Mark)> {
+  (across, down) = (to.x - from.x, to.y - from.y)
+  slant: Mark = if (across > 0) == (down > 0) { :falling } else { :rising }
+
+  // A cell is twice as tall as it's wide, so a line of 45 degrees takes one mark in each row.
+  is_steep = across.abs() <= 2 * down.abs()
+  steps = if is_steep { down.abs() } else { across.abs() }
+  var cells = List<(Point, Mark)>(), previous = from
+  for step in 1..steps {
+    at = Point { x: from.x + share(across, step, steps), y: from.y + share(down, step, steps) }
+    mark: Mark = if at.x == previous.x {
+      :upright
+    } else if at.y == previous.y {
+      :level
+    } else {
+      slant
+    }
+
+    cells.push((at, mark))
+    previous = at
+  }
+
+  cells
+}
+
+// Returns step / steps of a distance, to the nearest whole number.
+fn share(distance: Int, step: Int, steps: Int) -> Int {
+  (2 * distance * step + steps).floor_div(2 * steps)
+}
+
+test "a stroke follows its line" {
+  origin = Point { x: 0, y: 0 }
+  expect stroke(origin, origin).is_empty()
+  expect stroke(origin, Point { x: 0, y: -2 }) == [(Point { x: 0, y: -1 }, :upright)]
+  expect stroke(origin, Point { x: -4, y: 2 }) == [(Point { x: -2, y: 1 }, :rising)]
+  expect stroke(origin, Point { x: 4, y: 1 }).map(cell => cell.1) == [:level, :falling, :level]
 }

@@ -4,10 +4,14 @@ import ./drawing { side_ruler_width, top_ruler_height }
 import ./picture { Ink, Picture, Point }
 
 pub table style(ink: Ink) -> Style {
-  :plain  => Style {}
-  :ruler  => Style { dim: true }
-  :copper => Style { color: :numbered(130) }
-  :cut    => Style { color: :numbered(15), bold: true }
+  :plain   => Style {}
+  :ruler   => Style { dim: true }
+  :copper  => Style { color: :numbered(130) }
+  :cut     => Style { color: :numbered(15), bold: true }
+  :part    => Style { color: :cyan }
+  :name    => Style { bold: true }
+  :held    => Style { color: :yellow, bold: true }
+  :refused => Style { color: :red, bold: true }
 }
 
 // Where a picture's point lands in its frame, which has room for the rulers.

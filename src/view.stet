@@ -36,7 +36,11 @@ pub fn show(edit editor: Editor) {
 
 fn draw_board(editor: Editor, edit frame: Frame) {
   window = drawing.around(editor.board.value, editor.cursor, editor.zoom, frame.columns, frame.rows)
-  picture = drawing.draw(Scene { board: editor.board.value }, window, editor.side)
+  picture = drawing.draw(
+    Scene { circuit: editor.circuit.value, board: editor.board.value },
+    window,
+    editor.side,
+  )
   frame.put_frame(0, 0, render.to_frame(picture))
   frame.cursor = render.position(window.point_from(editor.side, editor.cursor))
 }

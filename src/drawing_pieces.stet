@@ -1,0 +1,102 @@
+// Draws the parts and their names.
+part of drawing
+
+data Figure { piece: Piece, holes: [Hole], ink: Ink }
+
+// The held piece comes last, so that it's drawn on top.
+fn Scene.figures(self) -> List<Figure> {
+  var figures = List<Figure>()
+  for piece, holes in @board.pieces {
+    if @held?.piece != piece { figures.push(Figure { piece, holes, ink: :part }) }
+  }
+
+  if @held is some(held) {
+    ink: Ink = if @board.refusal(held.piece, held.holes) is none { :held } else { :refused }
+    figures.push(Figure { piece: held.piece, holes: held.holes, ink })
+  }
+
+  figures
+}
+
+fn Sketch.body(edit self, circuit: Circuit, figure: Figure) {
+  :part(number) = figure.piece else return
+  points = figure.holes.map(at => @window.point(at))
+  match circuit.parts[number].shape {
+    :leaded(_) => for i in 1..points.size { @leads(points[i - 1], points[i], figure.ink) }
+    :dip(_, _) | :header(_) => @block(points, figure.ink)
+  }
+}
+
+// Draws a wire that has a body in its middle third.
+fn Sketch.leads(edit self, from: Point, to: Point, ink: Ink) {
+  cells = stroke(from, to)
+  lead = cells.size / 3
+  for i, (at, mark) in cells {
+    @picture.paint(at, Cell { mark: if lead <= i < cells.size - lead { :body } else { mark }, ink })
+  }
+}
+
+// Returns the top left and bottom right corners of the rectangle around a piece's legs.
+fn corners(points: [Point]) -> (Point, Point) {
+  var low = points[0], high = points[0]
+  for point in points {
+    low = Point { x: min(low.x, point.x), y: min(low.y, point.y) }
+    high = Point { x: max(high.x, point.x), y: max(high.y, point.y) }
+  }
+
+  (low, high)
+}
+
+fn Sketch.block(edit self, points: [Point], ink: Ink) {
+  (low, high) = corners(points)
+  for y in low.y..=high.y {
+    for x in low.x..=high.x { @picture.paint(Point { x, y }, Cell { mark: :chip, ink }) }
+  }
+}
+
+fn Sketch.legs(edit self, figure: Figure) {
+  for at in figure.holes { @paint_hole(at, Cell { mark: :leg, ink: figure.ink }) }
+}
+
+// Writes each leg's name beside it, toward the part's middle, and the part's name near that middle.
+fn Sketch.names(edit self, circuit: Circuit, figure: Figure) {
+  :part(number) = figure.piece else return
+  component = circuit.parts[number]
+  points = figure.holes.map(at => @window.point(at))
+  (low, high) = corners(points)
+  middle = Point { x: (low.x + high.x).floor_div(2), y: (low.y + high.y).floor_div(2) }
+  for leg, point in points {
+    // There's little room in the compact view, and the first leg shows which way round a part is.
+    if leg > 0 and @window.zoom is :compact { break }
+    name = component.leg_names[leg]
+    (left, right) = (Point { ..point, x: point.x - name.size }, Point { ..point, x: point.x + 1 })
+    @letter(name, figure.ink, if point.x > middle.x { [left, right] } else { [right, left] })
+  }
+
+  // The name of a part that lies along a strip goes in the gap beside that strip, if there is one.
+  var centered_on = List<Int>()
+  if component.shape is :dip(_, _) or low.y == high.y { centered_on = [0, -1, 1] }
+  if low.y == high.y and @window.zoom is :large { centered_on = [-1, 1, 0] }
+  size = component.name.size
+  var places = centered_on.map(down => Point { x: middle.x - size / 2, y: middle.y + down })
+  for y in [middle.y, middle.y - 1, middle.y + 1] {
+    for x in [middle.x + 1, middle.x - size] { places.push(Point { x, y }) }
+  }
+
+  @letter(component.name, :name, places)
+}
+
+// Writes a word at the first of these places where it hides no leg, cut or other word, if any.
+fn Sketch.letter(edit self, text: Str, ink: Ink, places: [Point]) {
+  at = places.first_where(place => every i in 0..text.size {
+    @is_spare(Point { ..place, x: place.x + i })
+  }) else return
+
+  for i in 0..text.size { @lettered.add(Point { ..at, x: at.x + i }) }
+  @picture.write(Label { at, text, ink })
+}
+
+fn Sketch.is_spare(self, at: Point) -> Bool {
+  cell = @picture.get(at) else return false
+  cell.mark is not :leg | :cut and not @lettered.has(at)
+}
