@@ -1,9 +1,11 @@
 // An editing session: the board, the cursor and what each command does. It knows nothing about
 // keys or the terminal.
-import ./board { Board }
+import ./board { Board, Leg, Piece }
 import ./circuit { Circuit }
-import ./drawing { Side, Zoom }
+import ./drawing { Held, Side, Zoom }
 import ./hole { Hole }
+
+part editor_hand
 
 // As seen on the screen.
 pub table Direction | right_by: Int | down_by: Int {
@@ -13,7 +15,29 @@ pub table Direction | right_by: Int | down_by: Int {
   down              | 0             | 1
 }
 
-pub type Command = step(Direction) | leap(Direction) | cut | undo | redo | flip | zoom
+pub type Command =
+  | step(Direction)
+  | leap(Direction)
+  | next_part
+  | grab  // picks up a piece, or puts it down
+  | rotate
+  | cancel
+  | delete
+  | cut
+  | undo
+  | redo
+  | flip
+  | zoom
+
+// Why a command does nothing just now.
+table Objection   | message: Str {
+  hand_is_full    | "Put this down first, with Enter or Esc"
+  hand_is_empty   | "Pick up a part first"
+  no_leg          | "There's no leg in this hole"
+  all_placed      | "Every part is on the board"
+  nothing_to_undo | "There's nothing to undo"
+  nothing_to_redo | "There's nothing to redo"
+}
 
 const leap_length = 5
 
@@ -24,6 +48,7 @@ pub type Editor {
   pub readonly cursor: Hole = Hole { column: 0, row: 0 },
   pub readonly side: Side = :top,
   pub readonly zoom: Zoom,
+  pub readonly hand: Hand? = none,
   // What the last command had to say.
   pub notice: Text = "",
   undone: List<Frozen<Board>> = [],
@@ -36,13 +61,23 @@ pub fn Editor.new(take circuit: Circuit, take board: Board, zoom: Zoom) -> Edito
 
 pub fn Editor.run(edit self, command: Command) {
   @notice = ""
-  @apply(command) catch refusal { @notice = refusal.text() }
+  @apply(command) catch e {
+    @notice = match e {
+      board.Refusal(refusal) => refusal.text()
+      Objection(objection) => objection.message
+    }
+  }
 }
 
 fn Editor.apply(edit self, command: Command) {
   match command {
     :step(direction) => @move(direction, 1)
     :leap(direction) => @move(direction, leap_length)
+    :next_part => @take_next_part()
+    :grab => if @hand is none { @pick_up() } else { @put_down() }
+    :rotate => @rotate()
+    :cancel => @hand = none
+    :delete => @delete()
     :cut => @toggle_cut()
     :undo => @undo()
     :redo => @redo()
@@ -54,10 +89,13 @@ fn Editor.apply(edit self, command: Command) {
 // The cursor stops at the board's edge.
 fn Editor.move(edit self, direction: Direction, distance: Int) {
   right_by = if @side is :top { direction.right_by } else { -direction.right_by }
-  @cursor = Hole {
+  target = Hole {
     column: (@cursor.column + right_by * distance).clamp(0, @board.columns - 1),
     row: (@cursor.row + direction.down_by * distance).clamp(0, @board.rows - 1),
   }
+
+  if edit @hand is some(hand) { hand.shift(target.minus(@cursor)) }
+  @cursor = target
 }
 
 // Makes this the board, as one step that can be undone.
@@ -67,25 +105,24 @@ fn Editor.commit(edit self, take next: Board) {
   @undone.clear()
 }
 
-fn Editor.undo(edit self) {
-  previous = @earlier.pop() else {
-    @notice = "There's nothing to undo"
-    return
-  }
+fn Editor.check_hand_is_empty(self) {
+  if @hand is not none { fail Objection.hand_is_full }
+}
 
+fn Editor.undo(edit self) {
+  @check_hand_is_empty()
+  previous = @earlier.pop() else fail Objection.nothing_to_undo
   @undone.push(replace(edit @board, previous))
 }
 
 fn Editor.redo(edit self) {
-  next = @undone.pop() else {
-    @notice = "There's nothing to redo"
-    return
-  }
-
+  @check_hand_is_empty()
+  next = @undone.pop() else fail Objection.nothing_to_redo
   @earlier.push(replace(edit @board, next))
 }
 
 fn Editor.toggle_cut(edit self) {
+  @check_hand_is_empty()
   var next = copy @board.value
   if next.cuts.has(@cursor) { next.mend(@cursor) } else { next.cut(@cursor) }
   @commit(next)

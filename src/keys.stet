@@ -3,18 +3,23 @@ import extra/tui { Key }
 import ./editor { Command }
 
 pub table command(key: Key) -> Command? {
-  :left or :char('h')  => :step(:left)
-  :right or :char('l') => :step(:right)
-  :up or :char('k')    => :step(:up)
-  :down or :char('j')  => :step(:down)
-  :char('H')           => :leap(:left)
-  :char('L')           => :leap(:right)
-  :char('K')           => :leap(:up)
-  :char('J')           => :leap(:down)
-  :char('x')           => :cut
-  :char('u')           => :undo
-  :char('U')           => :redo
-  :char('f')           => :flip
-  :char('z')           => :zoom
-  else                 => none
+  :left or :char('h')                 => :step(:left)
+  :right or :char('l')                => :step(:right)
+  :up or :char('k')                   => :step(:up)
+  :down or :char('j')                 => :step(:down)
+  :char('H')                          => :leap(:left)
+  :char('L')                          => :leap(:right)
+  :char('K')                          => :leap(:up)
+  :char('J')                          => :leap(:down)
+  :char('n') or :tab                  => :next_part
+  :enter or :char(' ')                => :grab
+  :char('r')                          => :rotate
+  :escape                             => :cancel
+  :char('d') or :delete or :backspace => :delete
+  :char('x')                          => :cut
+  :char('u')                          => :undo
+  :char('U')                          => :redo
+  :char('f')                          => :flip
+  :char('z')                          => :zoom
+  else                                => none
 }

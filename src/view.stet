@@ -1,6 +1,8 @@
 // What the screen shows.
 import extra/term_ui as ui
 import extra/tui { Frame, Style }
+import ./board { Leg }
+import ./circuit { Circuit }
 import ./drawing { Scene }
 import ./editor { Editor }
 import ./keys
@@ -19,9 +21,9 @@ pub fn show(edit editor: Editor) {
     ui.column(width: :fixed(sidebar_width), () => parts_panel(editor))
   })
 
-  ui.label("{editor.cursor}")
+  ui.label(status(editor))
   if editor.notice.is_empty() {
-    ui.label("x cut  f flip  z zoom  u undo  q quit", style: Style { dim: true })
+    ui.label(hints(editor), style: Style { dim: true })
   } else {
     ui.label(editor.notice, style: Style { color: :yellow, bold: true })
   }
@@ -37,7 +39,7 @@ pub fn show(edit editor: Editor) {
 fn draw_board(editor: Editor, edit frame: Frame) {
   window = drawing.around(editor.board.value, editor.cursor, editor.zoom, frame.columns, frame.rows)
   picture = drawing.draw(
-    Scene { circuit: editor.circuit.value, board: editor.board.value },
+    Scene { circuit: editor.circuit.value, board: editor.board.value, held: editor.hand?.held },
     window,
     editor.side,
   )
@@ -45,8 +47,54 @@ fn draw_board(editor: Editor, edit frame: Frame) {
   frame.cursor = render.position(window.point_from(editor.side, editor.cursor))
 }
 
+// Says what's under the cursor, or in hand.
+fn status(editor: Editor) -> Text {
+  here = editor.cursor
+  if editor.hand is some(hand) {
+    refusal = editor.board.refusal(hand.held.piece, hand.held.holes)
+    warning = if refusal is some(reason) { "  It doesn't fit: {reason}" } else { "" }
+    return "{here}  Holding {describe_leg(editor.circuit.value, hand.leg())}{warning}"
+  }
+
+  if editor.board.occupants.get(here) is some(leg) {
+    "{here}  {describe_leg(editor.circuit.value, leg)}"
+  } else {
+    "{here}  {if editor.board.cuts.has(here) { "cut" } else { "empty" }}"
+  }
+}
+
+fn describe_leg(circuit: Circuit, leg: Leg) -> Text {
+  :part(number) = leg.piece else return "a jumper's end"
+  pin = circuit.pin_at(number, leg.index)
+  "{circuit.pin_name(pin)} ({circuit.net_name(pin.net)})"
+}
+
+fn hints(editor: Editor) -> Str {
+  if editor.hand is none {
+    "n next part  Enter pick up  x cut  f flip  u undo  q quit"
+  } else {
+    "arrows move  Enter put down  r rotate  n next part  d remove  Esc cancel"
+  }
+}
+
+// Lists the parts that are still to be placed first, beginning with the one in hand.
 fn parts_panel(editor: Editor) {
-  ui.panel("Parts", height: :fill, () => {
-    for part in editor.circuit.parts { ui.label("{part.name} {part.shape.name()} {part.value}") }
-  })
+  parts = editor.circuit.parts
+  waiting = editor.waiting_parts()
+  placed: List<Size> = List
+    .filled_by(parts.size, number => Size(number))
+    .filter(number => editor.board.pieces.has(:part(number)))
+  order = waiting + placed
+  ui.panel("Parts {placed.size}/{parts.size}", height: :fill, () => ui.with_size((_, rows) => {
+    for number in order.first_items(rows) {
+      part = parts[number]
+      is_held = editor.hand?.held.piece == :part(number)
+      is_placed = editor.board.pieces.has(:part(number))
+      value: Text = if part.value.is_empty() { part.shape.name() } else { part.value }
+      ui.label("{if is_placed { "✓" } else { " " }} {part.name} {value}", style: Style {
+        dim: is_placed and not is_held,
+        reverse: is_held,
+      })
+    }
+  }))
 }

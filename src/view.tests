@@ -50,3 +50,21 @@ test "a large board scrolls to keep the cursor's hole in view" {
 test "any size of terminal can be drawn on" {
   _ = frame_after(lamp, "LJx", (each(0, 1, 26, 40), each(0, 1, 5)))
 }
+
+test "n takes the parts in turn, and Enter puts one down" {
+  expect screen_after("n").contains("Holding D1.A (A)")
+  expect screen_after("nn").contains("Holding J1.1 (A)")
+  expect screen_after("nnn").contains("Holding D1.A (A)")
+  screen = screen_after("n\rj")
+  expect screen.contains("Parts 1/2")
+    and screen.contains("✓ D1 red")
+    and screen.contains("B1  D1.K (K)")
+  expect screen_after("n\rlln\rn").contains("Every part is on the board")
+}
+
+test "a part that doesn't fit stays in hand, and the screen says why" {
+  expect screen_after("n\rjn").contains("It doesn't fit: B1 already holds a leg")
+  screen = screen_after("jxkn\r")
+  expect screen.contains("The strip is cut at B1") and screen.contains("Holding D1.A")
+  expect screen_after("n\rx").contains("A1 already holds a leg")
+}

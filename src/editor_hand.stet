@@ -1,0 +1,65 @@
+// Picking pieces up, moving them and putting them down. The board doesn't change until a piece is
+// put down, so canceling only has to empty the hand.
+part of editor
+
+// The leg numbered `index` is under the cursor.
+pub data Hand { held: Held, index: Size }
+
+pub fn Hand.leg(self) -> Leg { Leg { piece: @held.piece, index: @index } }
+
+fn Hand.shift(edit self, step: Hole) {
+  for edit at in @held.holes { at = at.plus(step) }
+}
+
+// Returns the parts that aren't on the board, in the order that they'll be taken. The one in hand
+// is first.
+pub fn Editor.waiting_parts(self) -> List<Size> {
+  count = @circuit.parts.size
+  start = if @hand?.held.piece is some(:part(number)) { number } else { 0 }
+  all: List<Size> = List.filled_by(count, i => (start + i) % count)
+  all.filter(number => not @board.pieces.has(:part(number)))
+}
+
+fn Editor.take_next_part(edit self) {
+  waiting = @waiting_parts()
+  first = waiting.first() else fail Objection.all_placed
+
+  // A new part can be swapped for another, but any other piece has to be put down.
+  if @hand is some(hand) and hand.held.piece != :part(first) { fail Objection.hand_is_full }
+  number = if @hand is none { first } else { waiting[1 % waiting.size] }
+  holes = @circuit.parts[number].shape.footprint().map(offset => @cursor.plus(offset))
+  @hand = Hand { held: Held { piece: :part(number), holes }, index: 0 }
+}
+
+fn Editor.leg_at_cursor(self) -> Leg { @board.occupants.get(@cursor) else fail Objection.no_leg }
+
+fn Editor.pick_up(edit self) {
+  leg = @leg_at_cursor()
+  @hand = Hand {
+    held: Held { piece: leg.piece, holes: @board.pieces[leg.piece] },
+    index: leg.index,
+  }
+}
+
+fn Editor.put_down(edit self) {
+  hand = @hand else fail Objection.hand_is_empty
+  var next = copy @board.value
+  next.place(hand.held.piece, hand.held.holes)
+  @hand = none
+  @commit(next)
+}
+
+// Turns the piece in hand around the cursor.
+fn Editor.rotate(edit self) {
+  edit hand = @hand else fail Objection.hand_is_empty
+  for edit at in hand.held.holes { at = @cursor.plus(at.minus(@cursor).turned()) }
+}
+
+// A part that's taken off the board goes back to the list.
+fn Editor.delete(edit self) {
+  piece: Piece = if @hand is some(hand) { hand.held.piece } else { @leg_at_cursor().piece }
+  var next = copy @board.value
+  next.remove(piece)
+  @hand = none
+  @commit(next)
+}
