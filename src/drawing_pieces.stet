@@ -1,4 +1,4 @@
-// Draws the parts and their names.
+// Draws the jumpers, the parts and their names.
 part of drawing
 
 data Figure { piece: Piece, holes: [Hole], ink: Ink }
@@ -7,7 +7,8 @@ data Figure { piece: Piece, holes: [Hole], ink: Ink }
 fn Scene.figures(self) -> List<Figure> {
   var figures = List<Figure>()
   for piece, holes in @board.pieces {
-    if @held?.piece != piece { figures.push(Figure { piece, holes, ink: :part }) }
+    ink: Ink = if piece is :part(_) { :part } else { :jumper }
+    if @held?.piece != piece { figures.push(Figure { piece, holes, ink }) }
   }
 
   if @held is some(held) {
@@ -19,8 +20,15 @@ fn Scene.figures(self) -> List<Figure> {
 }
 
 fn Sketch.body(edit self, circuit: Circuit, figure: Figure) {
-  :part(number) = figure.piece else return
   points = figure.holes.map(at => @window.point(at))
+  :part(number) = figure.piece else {
+    for (at, mark) in stroke(points[0], points[1]) {
+      @picture.paint(at, Cell { mark, ink: figure.ink })
+    }
+
+    return
+  }
+
   match circuit.parts[number].shape {
     :leaded(_) => for i in 1..points.size { @leads(points[i - 1], points[i], figure.ink) }
     :dip(_, _) | :header(_) => @block(points, figure.ink)
@@ -55,7 +63,8 @@ fn Sketch.block(edit self, points: [Point], ink: Ink) {
 }
 
 fn Sketch.legs(edit self, figure: Figure) {
-  for at in figure.holes { @paint_hole(at, Cell { mark: :leg, ink: figure.ink }) }
+  cell = Cell { mark: if figure.piece is :part(_) { :leg } else { :end }, ink: figure.ink }
+  for at in figure.holes { @paint_hole(at, cell) }
 }
 
 // Writes each leg's name beside it, toward the part's middle, and the part's name near that middle.
@@ -98,5 +107,5 @@ fn Sketch.letter(edit self, text: Str, ink: Ink, places: [Point]) {
 
 fn Sketch.is_spare(self, at: Point) -> Bool {
   cell = @picture.get(at) else return false
-  cell.mark is not :leg | :cut and not @lettered.has(at)
+  cell.mark is not :leg | :end | :cut and not @lettered.has(at)
 }

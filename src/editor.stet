@@ -21,6 +21,8 @@ pub type Command =
   | next_part
   | grab  // picks up a piece, or puts it down
   | rotate
+  | stretch
+  | jumper  // starts one, or finishes it
   | cancel
   | delete
   | cut
@@ -34,6 +36,7 @@ table Objection   | message: Str {
   hand_is_full    | "Put this down first, with Enter or Esc"
   hand_is_empty   | "Pick up a part first"
   no_leg          | "There's no leg in this hole"
+  rigid           | "The legs of a chip or a header can't be stretched"
   all_placed      | "Every part is on the board"
   nothing_to_undo | "There's nothing to undo"
   nothing_to_redo | "There's nothing to redo"
@@ -76,6 +79,8 @@ fn Editor.apply(edit self, command: Command) {
     :next_part => @take_next_part()
     :grab => if @hand is none { @pick_up() } else { @put_down() }
     :rotate => @rotate()
+    :stretch => @toggle_stretch()
+    :jumper => if @hand?.held.piece is some(:jumper(_)) { @put_down() } else { @start_jumper() }
     :cancel => @hand = none
     :delete => @delete()
     :cut => @toggle_cut()

@@ -16,11 +16,19 @@ fn Editor.press(edit self, typed: Str) {
   }
 }
 
+// Leaves out the jumpers' numbers, which mean nothing.
+fn contents(board: Board) -> (Set<(Size?, List<Hole>)>, Set<Hole>) {
+  pieces = board.pieces.map(
+    (piece, holes) => (if piece is :part(number) { some(number) } else { none }, copy holes)
+  )
+  (Set.of(pieces), board.cuts)
+}
+
 // Returns whether typing these keys turns one layout into the other.
 fn turns(before: Str, typed: Str, after: Str) -> Bool {
   var editor = editor_with(before)
   editor.press(typed)
-  editor.hand is none and editor.board.value == editor_with(after).board.value
+  editor.hand is none and contents(editor.board.value) == contents(editor_with(after).board.value)
 }
 
 test "a new part goes where the cursor is" {
@@ -34,6 +42,34 @@ test "a part is moved and turned by any of its legs" {
   expect turns("U1 A1 B1 B4 A4", " rl ", "U1 A2 A1 D1 D2")
 }
 
+test "e moves one leg alone" {
+  expect turns("R1 A1 E1", "Jekkl ", "R1 A1 C2")
+  expect turns("Q1 A1 B1 C1", "jell ", "Q1 A1 B3 C1")
+}
+
+test "a new part can be shortened before it's put down" { expect turns("", "nejjje ", "R1 D1 E1") }
+
+test "a chip can't be stretched" {
+  var editor = editor_with("U1 A1 B1 B4 A4")
+  editor.press(each("e", " e"))
+  expect editor.notice == Objection.rigid.message and not (editor.hand?.is_stretching else false)
+}
+
+test "w lays a jumper, which can be stretched, moved and removed" {
+  expect turns("", each("wjjw", "wjj "), "jumper A1 C1")
+  expect turns("jumper A1 C1", "ell ", "jumper A3 C1")
+  expect turns("jumper A1 C1", " l ", "jumper A2 C2")
+  expect turns("jumper A1 C1\njumper A2 C2", "dllwjw", "jumper A2 C2\njumper A3 B3")
+}
+
+test "a jumper's ends need two free holes" {
+  expect turns(
+    "R1 A1 E1\ncut A2",
+    each("w", "lw", "llww!", "llwhw!", "llwhhw!"),
+    "R1 A1 E1\ncut A2",
+  )
+}
+
 test "Esc leaves a part where it was" { expect turns("R1 A1 E1", " lr!", "R1 A1 E1") }
 
 test "d takes a part off the board, and u puts it back" {
@@ -44,7 +80,7 @@ test "d takes a part off the board, and u puts it back" {
 test "other changes wait until the hand is empty" {
   var editor = editor_with("R1 A1 E1")
   editor.press(" l")
-  editor.press(each("x", "u", "U", "n"))
+  editor.press(each("x", "u", "U", "n", "w"))
   expect editor.notice == Objection.hand_is_full.message
 }
 

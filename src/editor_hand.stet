@@ -2,13 +2,15 @@
 // put down, so canceling only has to empty the hand.
 part of editor
 
-// The leg numbered `index` is under the cursor.
-pub data Hand { held: Held, index: Size }
+// The leg numbered `index` is under the cursor. While it's being stretched, it moves alone.
+pub data Hand { held: Held, index: Size, is_stretching: Bool = false }
 
 pub fn Hand.leg(self) -> Leg { Leg { piece: @held.piece, index: @index } }
 
 fn Hand.shift(edit self, step: Hole) {
-  for edit at in @held.holes { at = at.plus(step) }
+  for index, edit at in @held.holes {
+    if index == @index or not @is_stretching { at = at.plus(step) }
+  }
 }
 
 // Returns the parts that aren't on the board, in the order that they'll be taken. The one in hand
@@ -33,6 +35,10 @@ fn Editor.take_next_part(edit self) {
 
 fn Editor.leg_at_cursor(self) -> Leg { @board.occupants.get(@cursor) else fail Objection.no_leg }
 
+fn Editor.piece_at_cursor(self) -> Piece {
+  if @hand is some(hand) { hand.held.piece } else { @leg_at_cursor().piece }
+}
+
 fn Editor.pick_up(edit self) {
   leg = @leg_at_cursor()
   @hand = Hand {
@@ -55,11 +61,28 @@ fn Editor.rotate(edit self) {
   for edit at in hand.held.holes { at = @cursor.plus(at.minus(@cursor).turned()) }
 }
 
+// Switches between moving the whole piece and moving only the leg under the cursor.
+fn Editor.toggle_stretch(edit self) {
+  if @piece_at_cursor() is :part(number) and @circuit.parts[number].shape is not :leaded(_) {
+    fail Objection.rigid
+  }
+
+  if @hand is none { @pick_up() }
+  if edit @hand is some(hand) { hand.is_stretching = not hand.is_stretching }
+}
+
+// One end stays in the cursor's hole, and the other follows the cursor.
+fn Editor.start_jumper(edit self) {
+  @check_hand_is_empty()
+  piece = @board.new_jumper()
+  if @board.obstacle(piece, @cursor) is some(reason) { fail reason }
+  @hand = Hand { held: Held { piece, holes: [@cursor, @cursor] }, index: 1, is_stretching: true }
+}
+
 // A part that's taken off the board goes back to the list.
 fn Editor.delete(edit self) {
-  piece: Piece = if @hand is some(hand) { hand.held.piece } else { @leg_at_cursor().piece }
   var next = copy @board.value
-  next.remove(piece)
+  next.remove(@piece_at_cursor())
   @hand = none
   @commit(next)
 }

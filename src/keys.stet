@@ -14,6 +14,8 @@ pub table command(key: Key) -> Command? {
   :char('n') or :tab                  => :next_part
   :enter or :char(' ')                => :grab
   :char('r')                          => :rotate
+  :char('e')                          => :stretch
+  :char('w')                          => :jumper
   :escape                             => :cancel
   :char('d') or :delete or :backspace => :delete
   :char('x')                          => :cut

@@ -9,6 +9,7 @@ pub table style(ink: Ink) -> Style {
   :copper  => Style { color: :numbered(130) }
   :cut     => Style { color: :numbered(15), bold: true }
   :part    => Style { color: :cyan }
+  :jumper  => Style { color: :green }
   :name    => Style { bold: true }
   :held    => Style { color: :yellow, bold: true }
   :refused => Style { color: :red, bold: true }

@@ -53,7 +53,8 @@ fn status(editor: Editor) -> Text {
   if editor.hand is some(hand) {
     refusal = editor.board.refusal(hand.held.piece, hand.held.holes)
     warning = if refusal is some(reason) { "  It doesn't fit: {reason}" } else { "" }
-    return "{here}  Holding {describe_leg(editor.circuit.value, hand.leg())}{warning}"
+    verb = if hand.is_stretching { "Stretching" } else { "Holding" }
+    return "{here}  {verb} {describe_leg(editor.circuit.value, hand.leg())}{warning}"
   }
 
   if editor.board.occupants.get(here) is some(leg) {
@@ -70,10 +71,12 @@ fn describe_leg(circuit: Circuit, leg: Leg) -> Text {
 }
 
 fn hints(editor: Editor) -> Str {
-  if editor.hand is none {
-    "n next part  Enter pick up  x cut  f flip  u undo  q quit"
+  hand = editor.hand
+    else return "n next part  Enter pick up  e stretch  w jumper  x cut  f flip  u undo  q quit"
+  if hand.is_stretching {
+    "arrows move this leg  Enter put down  e move all legs  Esc cancel"
   } else {
-    "arrows move  Enter put down  r rotate  n next part  d remove  Esc cancel"
+    "arrows move  Enter put down  r rotate  e stretch  n other part  Esc cancel"
   }
 }
 

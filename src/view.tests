@@ -68,3 +68,8 @@ test "a part that doesn't fit stays in hand, and the screen says why" {
   expect screen.contains("The strip is cut at B1") and screen.contains("Holding D1.A")
   expect screen_after("n\rx").contains("A1 already holds a leg")
 }
+
+test "a jumper is drawn as it's stretched" {
+  screen = screen_after("wll")
+  expect screen.contains("A ══◆───────◆═══o") and screen.contains("A3  Stretching a jumper's end")
+}
