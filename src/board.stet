@@ -12,7 +12,11 @@ pub type Refusal = off_board(Hole) | taken(Hole) | cut(Hole)
 pub Refusal is Shown {
   fn text(self) -> Text {
     match self {
-      :off_board(_) => "A leg would be off the board"
+      :off_board(at) => if at.column < 0 or at.row < 0 {
+        "A leg is off the board"
+      } else {
+        "{at} is off the board"
+      }
       :taken(at) => "{at} already holds a leg"
       :cut(at) => "The strip is cut at {at}"
     }
@@ -173,3 +177,11 @@ pub fn Board.new_jumper(self) -> Piece {
   while @pieces.has(:jumper(number)) { number += 1 }
   :jumper(number)
 }
+
+// Returns each jumper's two ends, in the reading order of its first.
+pub fn Board.jumpers(self) -> List<List<Hole>> {
+  ends = @pieces.filter_map((piece, holes) => if piece is :jumper(_) { copy holes } else { none })
+  ends.sorted_by(holes => holes[0].reading_order())
+}
+
+pub fn Board.sorted_cuts(self) -> List<Hole> { @cuts.keys().sorted_by(at => at.reading_order()) }

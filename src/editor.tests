@@ -1,12 +1,13 @@
 import ./circuit
 import ./helpers { build }
 import ./keys
+import ./layout
 
 const parts = "board 6 5\npart R1 resistor\npart U1 dip4\npart Q1 transistor\nnet A R1.1 U1.1 Q1.3\nnet B R1.2 U1.3"
 
-fn editor_with(layout: Str) -> Editor {
+fn editor_with(pieces: Str) -> Editor {
   parsed = circuit.parse(parts)
-  Editor.new(parsed, build(parsed, layout), :large)
+  Editor.new(parsed, build(parsed, pieces), :large)
 }
 
 // Here a space stands for Enter, and ! for Esc.
@@ -96,6 +97,10 @@ test "whatever is typed, a refused command changes nothing and undo leads back" 
     expect editor.board.contains(editor.cursor)
     if editor.hand is some(hand) { expect hand.held.holes[hand.index] == editor.cursor }
   }
+
+  // Whatever can be made can be saved and loaded.
+  saved = layout.to_text(editor.circuit.value, editor.board.value)
+  expect contents(layout.parse(editor.circuit.value, saved)) == contents(editor.board.value)
 
   editor.run(:cancel)
   for _ in commands { editor.run(:undo) }

@@ -19,6 +19,8 @@ pub fn Hole.minus(self, other: Hole) -> Hole {
 // A quarter turn clockwise around the origin.
 pub fn Hole.turned(self) -> Hole { Hole { column: -@row, row: @column } }
 
+pub fn Hole.reading_order(self) -> (Int, Int) { (@row, @column) }
+
 const letter_count = 26
 
 // Strips are named as a spreadsheet's columns are: A to Z, and then AA.

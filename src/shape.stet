@@ -52,6 +52,20 @@ pub fn Shape.footprint(self) -> List<Hole> {
   }
 }
 
+// Returns whether a part of this shape can have its legs in these holes. One that's rigid can be
+// turned, but not flipped over.
+pub fn Shape.allows(self, holes: [Hole]) -> Bool {
+  var offsets = @footprint()
+  if holes.size != offsets.size { return false }
+  if self is :leaded(_) { return true }
+  for _ in 0..4 {
+    if offsets.map(offset => holes[0].plus(offset)) == holes { return true }
+    for edit offset in offsets { offset = offset.turned() }
+  }
+
+  false
+}
+
 pub fn Shape.leg_names(self) -> List<Text> {
   if self is :leaded(kind) { return kind.leg_names.words().map(name => Text(name)) }
   List.filled_by(@footprint().size, i => "{i + 1}")
