@@ -1,6 +1,10 @@
 // These tests run the real main on a simulated machine.
+import tasks
 import extra/tui
-import server/scenarios { CommandResult, HostProcess, becomes_true, run_command, start_command }
+import server/scenarios {
+  CommandResult, HostProcess, becomes_true, main_host, read_file, write_file, run_command,
+  start_command,
+}
 
 const lamp = "board 6 4\npart D1 led red\npart J1 header2\nnet A D1.A J1.1\nnet K D1.K J1.2\n"
 
@@ -26,7 +30,7 @@ fn press(app: HostProcess, keys: Str, expected: Str) {
 }
 
 fn start() -> HostProcess {
-  app = start_command("lamp", has_terminal: true)
+  app = start_command("lamp plan", has_terminal: true)
   press(app, "", "D1")
   app
 }
@@ -42,9 +46,74 @@ test "q quits, and Ctrl-C isn't a success" with scenarios {
 
 test "it says why it can't start" with scenarios {
   with_machine(() => {
-    expect run_command("none")
+    expect run_command("none plan")
       == CommandResult { exit_code: 1, stderr: "stripboard: \"none\": no such file or folder\n" }
-    expect run_command("bad").stderr.starts_with(`stripboard: "bad": line 2: valve isn't a shape`)
-    expect run_command("lamp").stderr.contains("can't use the terminal")
+    expect run_command("bad plan").stderr
+      .starts_with(`stripboard: "bad": line 2: valve isn't a shape`)
+    expect run_command("lamp plan").stderr.contains("can't use the terminal")
+  })
+}
+
+test "each change is saved at once, and the next run carries on from it" with scenarios {
+  with_machine(() => {
+    first = start()
+    press(first, "n\rlx", "A2  cut")
+    first.signal(:kill)
+    expect read_file("plan") == "place D1 A1 B1\ncut A2\n"
+    press(start(), "", "✓ D1")
+  })
+}
+
+test "a layout that can't be loaded is left alone" with scenarios {
+  with_machine(() => {
+    write_file("plan", "place D9 A1 B1\n")
+    expect run_command("lamp plan") == CommandResult {
+      exit_code: 1,
+      stderr: "stripboard: \"plan\": line 1: the circuit has no part D9\n",
+    }
+
+    expect run_command("lamp lamp").exit_code == 1
+    expect read_file("plan") == "place D9 A1 B1\n" and read_file("lamp") == lamp
+  })
+}
+
+test "of two runs on one layout, neither's work is lost" with scenarios {
+  with_machine(() => {
+    runs = [start(), start()]
+    runs[0].type_text("xq")
+    runs[1].type_text("lxq")
+    codes = runs.map(app => app.wait_for_exit(10s))
+    (winner, loser) = if codes == [0, 1] { (0, 1) } else { (1, 0) }
+    expect codes[winner] == 0 and codes[loser] == 1
+    expect read_file("plan") == "cut A{winner + 1}\n"
+    expect runs[loser].terminal_output().contains("cut A{loser + 1}")
+  })
+}
+
+test "a full disk is reported, and the save is tried again" with scenarios {
+  with_machine(() => {
+    app = start()
+    main_host().edit_disk(disk => disk.free_bytes = 0)
+    press(app, "x", "Not saved")
+    main_host().edit_disk(disk => disk.free_bytes = 1 << 20)
+    app.type_text("q")
+    expect app.wait_for_exit(5s) == 0 and read_file("plan") == "cut A1\n"
+  })
+}
+
+test "a crash or a fault during the saves leaves a layout that was on the screen" with scenarios {
+  with_machine(() => {
+    write_file("plan", "cut D6\n")
+    app = start_command("lamp plan", has_terminal: true)
+    simulate(() => {
+      app.type_text("xlxq")
+      _ = tasks.sleep(10s)
+    })
+
+    found = read_file("plan") else panic("the layout is gone")
+
+    // A panic undoes just its own key, so A2 may be cut without A1.
+    expect found is "cut D6\n" | "cut A2\ncut D6\n" | "cut A1\ncut D6\n"
+      | "cut A1\ncut A2\ncut D6\n"
   })
 }

@@ -10,8 +10,9 @@ import ./render
 
 const sidebar_width = 24
 
-// This runs again after every key, so it changes the state only inside a handler.
-pub fn show(edit editor: Editor) {
+// This runs again after every key, so it changes the state only inside a handler. Returns
+// whether a command was given.
+pub fn show(edit editor: Editor) -> Bool {
   ui.row(height: :fill, () => {
     ui.panel(
       editor.side.title,
@@ -29,11 +30,15 @@ pub fn show(edit editor: Editor) {
   }
 
   if ui.is_pressed(:char('q')) { ui.quit() }
+  var has_run = false
   ui.on_event(event => {
     :key(key, :plain) = event else return false
     editor.run(keys.command(key) else return false)
+    has_run = true
     true
   })
+
+  has_run
 }
 
 fn draw_board(editor: Editor, edit frame: Frame) {

@@ -9,7 +9,7 @@ fn frame_after(text: Str, typed: Str, size: (Int, Int) = (80, 24)) -> Frame {
   var editor = Editor.new(parsed, Board.new(parsed.columns, parsed.rows), :large)
   var session = ui.Session.new(size)
   session.send_keys(typed, uses_alt: false)
-  session.render((edit provider) => with ui.View = edit provider { show(edit editor) })
+  session.render((edit provider) => with ui.View = edit provider { _ = show(edit editor) })
 }
 
 fn screen_after(typed: Str) -> Text { frame_after(lamp, typed).text() }
