@@ -8,6 +8,7 @@ pub fn at(name: Str) -> Hole { hole.parse(name) else panic("not a hole") }
 pub fn holes(names: Str) -> List<Hole> { names.words().map(name => at(name)) }
 
 pub const blinker: Str = embed "../circuits/blinker.circuit"
+pub const blinker_layout: Str = embed "../circuits/blinker.layout"
 
 // Builds a board from lines such as "R1 A1 E1", "jumper A2 C2" and "cut B3 B4".
 pub fn build(circuit: Circuit, text: Str) -> Board {
