@@ -4,6 +4,7 @@ import ./board { Board, Piece }
 import ./circuit { Circuit }
 import ./hole { Hole, Length, row_name }
 import ./picture { Cell, Ink, Label, Picture, Point, is_mirror, stroke }
+import ./report { Gap, Report }
 
 part drawing_pieces
 
@@ -66,7 +67,14 @@ pub fn Window.point_from(self, side: Side, at: Hole) -> Point {
 // A piece that's being moved, and where its legs would go.
 pub data Held { piece: Piece, holes: List<Hole> }
 
-pub data Scene { circuit: read Circuit, board: read Board, held: Held? = none }
+// The copper that's connected to `probe` is lit up.
+pub data Scene {
+  circuit: read Circuit,
+  board: read Board,
+  report: read Report,
+  held: Held? = none,
+  probe: Hole? = none,
+}
 
 pub fn draw(scene: Scene, window: Window, side: Side) -> Picture {
   claim match side {
@@ -83,10 +91,11 @@ type Sketch { picture: Picture, window: Window, lettered: Set<Point> = Set() }
 
 fn top_view(scene: Scene, window: Window) -> Picture {
   var sketch = Sketch { picture: Picture.new(window.width(), window.height()), window }
-  sketch.strips()
-  sketch.gaps(scene.board)
+  sketch.strips(scene)
+  sketch.breaks(scene.board)
   figures = scene.figures()
   for figure in figures { sketch.body(scene.circuit, figure) }
+  for gap in scene.report.gaps { sketch.faint_line(gap) }
 
   // Parts may cross, but nothing may hide a cut or a leg.
   for at in scene.board.cuts { sketch.paint_hole(at, Cell { mark: :cut, ink: :cut }) }
@@ -98,20 +107,38 @@ fn top_view(scene: Scene, window: Window) -> Picture {
 
 fn Sketch.paint_hole(edit self, at: Hole, cell: Cell) { @picture.paint(@window.point(at), cell) }
 
-fn Sketch.strips(edit self) {
+fn Sketch.strips(edit self, scene: Scene) {
+  groups = scene.report.groups
+  probed = if scene.probe is some(at) { groups.get(at) } else { none }
   for row in 0..@window.rows {
-    y = @window.point(@window.first.plus(Hole { column: 0, row })).y
-    for x in 0..@picture.width {
-      @picture.paint(Point { x, y }, Cell { mark: :copper, ink: :copper })
-    }
-
     for column in 0..@window.columns {
-      @paint_hole(@window.first.plus(Hole { column, row }), Cell { mark: :hole, ink: :copper })
+      at = @window.first.plus(Hole { column, row })
+      ink: Ink = if probed is not none and groups.get(at) == probed { :lit } else { :copper }
+      point = @window.point(at)
+
+      // Each hole paints the copper on both sides of it, but the one before it is already drawn.
+      for x in point.x - (if column == 0 { overhang } else { 1 })..=point.x + overhang {
+        @picture.paint(
+          Point { ..point, x },
+          Cell { mark: if x == point.x { :hole } else { :copper }, ink },
+        )
+      }
     }
   }
 }
 
-fn Sketch.gaps(edit self, board: Board) {
+// A dotted line, which goes over chips and under wires. It leaves the holes that it crosses in
+// sight if there's room between them.
+fn Sketch.faint_line(edit self, gap: Gap) {
+  for (at, _) in stroke(@window.point(gap.from.at), @window.point(gap.to.at)) {
+    below = @picture.get(at)?.mark else continue
+    if below is :blank | :copper | :chip or (below is :hole and @window.zoom is :compact) {
+      @picture.paint(at, Cell { mark: :dot, ink: :faint })
+    }
+  }
+}
+
+fn Sketch.breaks(edit self, board: Board) {
   for at in board.cuts {
     point = @window.point(at)
     for step in [-1, 1] {

@@ -1,27 +1,31 @@
 import ./circuit
 import ./helpers { build }
 import ./render
+import ./report
 
-const parts = "board 8 4\npart U1 dip4\npart R1 resistor\npart D1 led"
+const parts = "board 8 4\npart U1 dip4\npart R1 resistor\npart D1 led\nnet X U1.2 R1.1"
 const layout = "U1 A1 B1 B4 A4\nR1 D1 D5\nD1 A6 D8\ncut A2 D3"
 
 fn drawn(side: Side, zoom: Zoom) -> Text {
   parsed = circuit.parse(parts)
   board = build(parsed, layout)
-  frame = render.to_frame(draw(Scene { circuit: parsed, board }, whole(board, zoom), side))
+  checked = report.check(parsed, board)
+  frame = render.to_frame(
+    draw(Scene { circuit: parsed, board, report: checked }, whole(board, zoom), side)
+  )
   frame.text().lines().map(line => line.trim_end()).join("\n")
 }
 
-test "parts are drawn with their names, and hide no cut" {
+test "parts are drawn with their names and missing connections, and hide no cut" {
   expect drawn(:top, :large) == """
           1   2   3   4   5   6   7   8
 
       A ══●1▒▒X▒▒▒▒▒▒4●═══o═══●A══o═══o══ A
           ▒▒▒▒▒U1▒▒▒▒▒▒        \u{2572}
       B ══●2▒▒▒▒▒▒▒▒▒3●═══o═══o══█o═══o══ B
-                                  █D1
+          ·                       █D1
       C ══o═══o═══o═══o═══o═══o═══o█══o══ C
-                 R1                  \u{2572}
+          ·      R1                  \u{2572}
       D ══●1────██X██────2●═══o═══o══K●══ D
     """
 }
@@ -33,9 +37,9 @@ test "the soldering side is mirrored, and its words read forward" {
       A ══o═══o══A●═══o═══●4▒▒▒▒▒▒X▒▒1●══ A
                  \u{2571}        ▒▒▒▒▒▒U1▒▒▒▒▒
       B ══o═══o█══o═══o═══●3▒▒▒▒▒▒▒▒▒2●══ B
-            D1█
+            D1█                       ·
       C ══o══█o═══o═══o═══o═══o═══o═══o══ C
-           \u{2571}                  R1
+           \u{2571}                  R1      ·
       D ══●K══o═══o═══●2────██X██────1●══ D
     """
 }

@@ -4,6 +4,7 @@ import ./board { Board, Leg, Piece }
 import ./circuit { Circuit }
 import ./drawing { Held, Side, Zoom }
 import ./hole { Hole }
+import ./report { Report }
 
 part editor_hand
 
@@ -48,6 +49,8 @@ const leap_length = 5
 pub type Editor {
   pub readonly circuit: Frozen<Circuit>,
   pub readonly board: Frozen<Board>,
+  // This is about the board as it would be if the piece in hand were put down.
+  pub readonly report: Frozen<Report>,
   pub readonly cursor: Hole = Hole { column: 0, row: 0 },
   pub readonly side: Side = :top,
   pub readonly zoom: Zoom,
@@ -59,7 +62,8 @@ pub type Editor {
 }
 
 pub fn Editor.new(take circuit: Circuit, take board: Board, zoom: Zoom) -> Editor {
-  Editor { circuit: Frozen.of(circuit), board: Frozen.of(board), zoom }
+  checked = Frozen.of(report.check(circuit, board))
+  Editor { circuit: Frozen.of(circuit), board: Frozen.of(board), report: checked, zoom }
 }
 
 pub fn Editor.run(edit self, command: Command) {
@@ -70,6 +74,24 @@ pub fn Editor.run(edit self, command: Command) {
       Objection(objection) => objection.message
     }
   }
+
+  only_looks = command is :flip | :zoom or (command is :step(_) | :leap(_) and @hand is none)
+  if not only_looks {
+    @report = Frozen.of(report.check(@circuit.value, @preview()))
+  }
+}
+
+// A board is never finished on the strength of a piece that's still in hand.
+pub fn Editor.is_finished(self) -> Bool { @hand is none and @report.is_finished }
+
+// A piece that doesn't fit where it's held counts as being off the board.
+fn Editor.preview(self) -> Board {
+  var next = copy @board.value
+  if @hand is some(hand) {
+    next.place(hand.held.piece, hand.held.holes) catch _ { next.remove(hand.held.piece) }
+  }
+
+  next
 }
 
 fn Editor.apply(edit self, command: Command) {

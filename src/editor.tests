@@ -94,6 +94,10 @@ test "whatever is typed, a refused command changes nothing and undo leads back" 
     before = copy editor
     editor.run(command)
     if not editor.notice.is_empty() { expect editor.board.value == before.board.value }
+    if editor.hand is none {
+      expect editor.report.value == report.check(editor.circuit.value, editor.board.value)
+    }
+
     expect editor.board.contains(editor.cursor)
     if editor.hand is some(hand) { expect hand.held.holes[hand.index] == editor.cursor }
   }

@@ -1,5 +1,5 @@
 // Helpers that several modules' tests share.
-import ./board { Board }
+import ./board { Board, Piece }
 import ./circuit { Circuit }
 import ./hole { Hole }
 
@@ -26,4 +26,72 @@ pub fn build(circuit: Circuit, text: Str) -> Board {
   }
 
   board
+}
+
+// A small circuit with a net of three legs, two nets of two and an unused leg.
+pub const tangle = """
+  board 7 4
+  part R1 resistor
+  part R2 resistor
+  part R3 resistor
+  part R4 resistor
+  net A R1.1 R2.1 R3.1
+  net B R1.2 R4.1
+  net C R2.2 R3.2
+  """
+
+pub type Column = Int where 0 <= it < 7
+pub type Row = Int where 0 <= it < 4
+pub type Addition = two_legs(Column, Row, Column, Row) | cut(Column, Row)
+
+// Builds a board for `tangle`, leaving out what doesn't fit. The parts go on first, and then any
+// more pairs of holes become jumpers.
+pub fn random_board(additions: [Addition]) -> Board {
+  var board = Board.new(7, 4)
+  for addition in additions {
+    match addition {
+      :two_legs(column, row, other_column, other_row) => {
+        piece: Piece = if board.pieces.size < 4 {
+          :part(board.pieces.size)
+        } else {
+          board.new_jumper()
+        }
+
+        board.place(piece, [
+          Hole { column, row },
+          Hole { column: other_column, row: other_row },
+        ]) catch _ {}
+      }
+      :cut(column, row) => board.cut(Hole { column, row }) catch _ {}
+    }
+  }
+
+  board
+}
+
+// A slow, plain model of the copper: keeps merging the numbers of holes that touch.
+pub fn plain_groups(board: Board) -> Map<Hole, Int> {
+  var numbers = Map<Hole, Int>(), links = List<(Hole, Hole)>()
+  for row in 0..board.rows {
+    for column in 0..board.columns {
+      (here, left) = (Hole { column, row }, Hole { column: column - 1, row })
+      numbers[here] = row * board.columns + column
+      if column > 0 and not board.cuts.has(here) and not board.cuts.has(left) {
+        links.push((left, here))
+      }
+    }
+  }
+
+  for piece, ends in board.pieces {
+    if piece is :jumper(_) { links.push((ends[0], ends[1])) }
+  }
+
+  for (a, b) in links {
+    (from, to) = (numbers[a], numbers[b])
+    for _, edit number in numbers {
+      if number == from { number = to }
+    }
+  }
+
+  numbers
 }

@@ -1,7 +1,7 @@
 // A grid of symbols with words on top, and its mirror image. It knows nothing about boards.
 
 // What a symbol stands for, which decides its color.
-pub type Ink = plain | ruler | copper | cut | part | jumper | name | held | refused
+pub type Ink = plain | ruler | copper | lit | cut | faint | part | jumper | name | held | refused
 
 pub table Mark | symbol: Char {
   blank        | ' '
@@ -14,6 +14,7 @@ pub table Mark | symbol: Char {
   chip         | '▒'
   level        | '─'
   upright      | '│'
+  dot          | '·'
   rising       | '\u{2571}'
   falling      | '\u{2572}'
 }
@@ -29,7 +30,7 @@ pub fn Mark.mirrored(self) -> Mark {
   match self {
     :rising => :falling
     :falling => :rising
-    :blank | :copper | :hole | :cut | :leg | :end | :body | :chip | :level | :upright => self
+    :blank | :copper | :hole | :cut | :leg | :end | :body | :chip | :level | :upright | :dot => self
   }
 }
 

@@ -7,6 +7,8 @@ pub table style(ink: Ink) -> Style {
   :plain   => Style {}
   :ruler   => Style { dim: true }
   :copper  => Style { color: :numbered(130) }
+  :lit     => Style { color: :numbered(214), bold: true }
+  :faint   => Style { color: :numbered(246) }
   :cut     => Style { color: :numbered(15), bold: true }
   :part    => Style { color: :cyan }
   :jumper  => Style { color: :green }

@@ -19,7 +19,10 @@ pub fn show(edit editor: Editor) -> Bool {
       width: :fill,
       () => ui.canvas((edit frame) => draw_board(editor, edit frame)),
     )
-    ui.column(width: :fixed(sidebar_width), () => parts_panel(editor))
+    ui.column(width: :fixed(sidebar_width), () => {
+      parts_panel(editor)
+      check_panel(editor)
+    })
   })
 
   ui.label(status(editor))
@@ -43,11 +46,15 @@ pub fn show(edit editor: Editor) -> Bool {
 
 fn draw_board(editor: Editor, edit frame: Frame) {
   window = drawing.around(editor.board.value, editor.cursor, editor.zoom, frame.columns, frame.rows)
-  picture = drawing.draw(
-    Scene { circuit: editor.circuit.value, board: editor.board.value, held: editor.hand?.held },
-    window,
-    editor.side,
-  )
+  scene = Scene {
+    circuit: editor.circuit.value,
+    board: editor.board.value,
+    report: editor.report.value,
+    held: editor.hand?.held,
+    probe: editor.cursor,
+  }
+
+  picture = drawing.draw(scene, window, editor.side)
   frame.put_frame(0, 0, render.to_frame(picture))
   frame.cursor = render.position(window.point_from(editor.side, editor.cursor))
 }
@@ -103,6 +110,24 @@ fn parts_panel(editor: Editor) {
         dim: is_placed and not is_held,
         reverse: is_held,
       })
+    }
+  }))
+}
+
+fn check_panel(editor: Editor) {
+  circuit = editor.circuit.value
+  gaps = editor.report.gaps
+  ui.panel("Check", height: :fill, () => ui.with_size((_, rows) => {
+    if editor.is_finished() {
+      return ui.label("Finished!", style: Style { color: :green, bold: true })
+    }
+
+    ui.label("Not finished")
+    unplaced = editor.waiting_parts().size
+    if unplaced > 0 { ui.label("{unplaced.with_noun("part", "parts")} to place") }
+    if not gaps.is_empty() { ui.label("{gaps.size} missing", style: Style { bold: true }) }
+    for gap in gaps.first_items(rows) {
+      ui.label(" {circuit.pin_name(gap.from.pin)} to {circuit.pin_name(gap.to.pin)}")
     }
   }))
 }

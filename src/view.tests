@@ -73,3 +73,16 @@ test "a jumper is drawn as it's stretched" {
   screen = screen_after("wll")
   expect screen.contains("A ══◆───────◆═══o") and screen.contains("A3  Stretching a jumper's end")
 }
+
+test "missing connections are listed, and follow the part in hand" {
+  screen = screen_after("n\rnllljj")
+  expect screen.contains("2 missing") and screen.contains("D1.A to J1.1") and screen.contains("·")
+  expect not screen_after("n\rnlll").contains("missing")
+}
+
+test "the board is finished once the last part is put down, until something spoils it" {
+  expect screen_after("n\rnlll").contains("Not finished")
+  expect screen_after("n\rnlll\r").contains("Finished!")
+  expect screen_after("n\rnlll\rhx").contains("Not finished")
+  expect screen_after("n\rnlll\rhxu").contains("Finished!")
+}
