@@ -1,25 +1,20 @@
 // Compares a board with its circuit, and says what's still wrong.
 import ./board { Board }
-import ./circuit { Circuit, Pin }
+import ./circuit { Circuit }
 import ./copper
 import ./hole { Hole }
-import ./verdict
-
-// A pin that's on the board.
-pub data Spot { pin: Pin, at: Hole }
+import ./joins { Join }
+import ./verdict { Spot, spots }
 
 // Two legs of one net that aren't connected yet.
 pub data Gap { from: Spot, to: Spot }
 
 // `groups` has the holes that are connected to a part's leg, each with a label for its group.
-pub data Report { is_finished: Bool, groups: Map<Hole, Hole>, gaps: List<Gap> }
-
-pub fn spots(circuit: Circuit, board: Board) -> List<Spot> {
-  circuit.pins.filter_map(pin => Spot { pin, at: try verdict.hole_of(board, pin) })
-}
+pub data Report { is_finished: Bool, groups: Map<Hole, Hole>, gaps: List<Gap>, joins: List<Join> }
 
 pub fn check(circuit: Circuit, board: Board) -> Report {
   claim result.is_finished == verdict.matches(circuit, board)
+  claim every join in result.joins { joins.is_real(board, spots(circuit, board), join) }
 
   placed = spots(circuit, board)
   groups = copper.groups(board, placed.map(spot => spot.at))
@@ -28,7 +23,12 @@ pub fn check(circuit: Circuit, board: Board) -> Report {
     gaps.append(gaps_in_net(members, groups))
   }
 
-  Report { is_finished: verdict.is_finished(circuit, board), groups, gaps }
+  Report {
+    is_finished: verdict.is_finished(circuit, board),
+    groups,
+    gaps,
+    joins: joins.trace_all(board, placed),
+  }
 }
 
 // A leg that isn't in the tree yet, and the nearest one that is.

@@ -1,5 +1,6 @@
 import ./circuit
 import ./helpers { Addition, build, plain_groups, random_board, tangle }
+import ./layout
 
 fn report_on(pieces: Str) -> Report {
   parsed = circuit.parse(tangle)
@@ -25,4 +26,36 @@ test "each net lacks one connection for each extra group that it's in" (addition
   for gap in found.gaps {
     expect gap.from.pin.net == gap.to.pin.net and numbers[gap.from.at] != numbers[gap.to.at]
   }
+}
+
+fn traces_of(pieces: Str) -> List<Text> {
+  report_on(pieces).joins.map(join => layout.names(join.path))
+}
+
+test "a join is traced along the strips and through a jumper" {
+  expect traces_of("R1 A1 C4\njumper A3 C2") == ["A1 A2 A3 C2 C3 C4"]
+  expect traces_of("R1 A1 C4\njumper A3 C2\ncut C3").is_empty()
+}
+
+test "a leg between two of another net makes two joins" {
+  expect traces_of("R1 A1 A3\nR2 A6 B1") == ["A1 A2 A3", "A6 A5 A4 A3"]
+}
+
+test "every group that mixes nets is traced, and a board with no problem is finished" (
+  additions: List<Addition>,
+) {
+  (parsed, board) = (circuit.parse(tangle), random_board(additions))
+  (placed, numbers) = (spots(parsed, board), plain_groups(board))
+  found = check(parsed, board)
+  for a in placed {
+    is_shorted = placed.any(b => a.pin.net != b.pin.net and numbers[a.at] == numbers[b.at])
+    is_traced = found.joins.any(
+      join => numbers[join.from.at] == numbers[a.at]
+        and (join.from.pin.net == a.pin.net or join.to.pin.net == a.pin.net)
+    )
+    expect is_traced == is_shorted
+  }
+
+  expect found.is_finished
+    == (placed.size == parsed.pins.size and found.gaps.is_empty() and found.joins.is_empty())
 }

@@ -20,6 +20,17 @@ pub fn hole_of(board: Board, pin: Pin) -> Hole? {
   (try board.pieces.get(:part(pin.part))).get(pin.leg)
 }
 
+// A pin that's on the board.
+pub data Spot { pin: Pin, at: Hole }
+
+pub fn spots(circuit: Circuit, board: Board) -> List<Spot> {
+  claim every spot in result {
+    circuit.pins.has(spot.pin) and hole_of(board, spot.pin) == spot.at
+  }
+
+  circuit.pins.filter_map(pin => Spot { pin, at: try hole_of(board, pin) })
+}
+
 pub fn is_finished(circuit: Circuit, board: Board) -> Bool {
   claim result == matches(circuit, board)
 
