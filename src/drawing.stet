@@ -67,13 +67,14 @@ pub fn Window.point_from(self, side: Side, at: Hole) -> Point {
 // A piece that's being moved, and where its legs would go.
 pub data Held { piece: Piece, holes: List<Hole> }
 
-// The copper that's connected to `probe` is lit up.
+// The copper that's connected to `probe` is lit up, and `traced` picks out one of the joins.
 pub data Scene {
   circuit: read Circuit,
   board: read Board,
   report: read Report,
   held: Held? = none,
   probe: Hole? = none,
+  traced: Size? = none,
 }
 
 pub fn draw(scene: Scene, window: Window, side: Side) -> Picture {
@@ -96,6 +97,8 @@ fn top_view(scene: Scene, window: Window) -> Picture {
   figures = scene.figures()
   for figure in figures { sketch.body(scene.circuit, figure) }
   for gap in scene.report.gaps { sketch.faint_line(gap) }
+  for join in scene.report.joins { sketch.trace(join.path, :fault) }
+  if scene.traced is some(number) { sketch.trace(scene.report.joins[number].path, :traced) }
 
   // Parts may cross, but nothing may hide a cut or a leg.
   for at in scene.board.cuts { sketch.paint_hole(at, Cell { mark: :cut, ink: :cut }) }
@@ -135,6 +138,18 @@ fn Sketch.faint_line(edit self, gap: Gap) {
     if below is :blank | :copper | :chip or (below is :hole and @window.zoom is :compact) {
       @picture.paint(at, Cell { mark: :dot, ink: :faint })
     }
+  }
+}
+
+// Goes over the parts, since the commonest join is by the copper under a chip.
+fn Sketch.trace(edit self, path: [Hole], ink: Ink) {
+  for i in 1..path.size {
+    is_copper = path[i - 1].is_beside(path[i])
+    for (at, mark) in stroke(@window.point(path[i - 1]), @window.point(path[i])) {
+      @picture.paint(at, Cell { mark: if is_copper { :short } else { mark }, ink })
+    }
+
+    @paint_hole(path[i], Cell { mark: :hole, ink })
   }
 }
 

@@ -16,17 +16,17 @@ fn drawn(side: Side, zoom: Zoom) -> Text {
   frame.text().lines().map(line => line.trim_end()).join("\n")
 }
 
-test "parts are drawn with their names and missing connections, and hide no cut" {
+test "parts are drawn with their names and their problems, and hide no cut" {
   expect drawn(:top, :large) == """
           1   2   3   4   5   6   7   8
 
-      A ══●1▒▒X▒▒▒▒▒▒4●═══o═══●A══o═══o══ A
+      A ══●1▒▒X▒▒▒▒▒▒4●━━━o━━━●A══o═══o══ A
           ▒▒▒▒▒U1▒▒▒▒▒▒        \u{2572}
-      B ══●2▒▒▒▒▒▒▒▒▒3●═══o═══o══█o═══o══ B
+      B ══●2━━o━━━o━━3●═══o═══o══█o═══o══ B
           ·                       █D1
       C ══o═══o═══o═══o═══o═══o═══o█══o══ C
           ·      R1                  \u{2572}
-      D ══●1────██X██────2●═══o═══o══K●══ D
+      D ══●1────██X██────2●━━━o━━━o━━K●══ D
     """
 }
 
@@ -34,16 +34,16 @@ test "the soldering side is mirrored, and its words read forward" {
   expect drawn(:solder, :large) == """
           8   7   6   5   4   3   2   1
 
-      A ══o═══o══A●═══o═══●4▒▒▒▒▒▒X▒▒1●══ A
+      A ══o═══o══A●━━━o━━━●4▒▒▒▒▒▒X▒▒1●══ A
                  \u{2571}        ▒▒▒▒▒▒U1▒▒▒▒▒
-      B ══o═══o█══o═══o═══●3▒▒▒▒▒▒▒▒▒2●══ B
+      B ══o═══o█══o═══o═══●3━━o━━━o━━2●══ B
             D1█                       ·
       C ══o══█o═══o═══o═══o═══o═══o═══o══ C
            \u{2571}                  R1      ·
-      D ══●K══o═══o═══●2────██X██────1●══ D
+      D ══●K━━o━━━o━━━●2────██X██────1●══ D
     """
 }
 
 test "the compact view names only each part's first leg" {
-  expect drawn(:top, :compact).lines()[1] == "  A ══●1X▒▒▒●═o═●Ao═o══ A"
+  expect drawn(:top, :compact).lines()[1] == "  A ══●1X▒▒▒●━o━●Ao═o══ A"
 }

@@ -5,6 +5,7 @@ import ./circuit { Circuit }
 import ./drawing { Held, Side, Zoom }
 import ./hole { Hole }
 import ./report { Report }
+import ./wording
 
 part editor_hand
 
@@ -27,6 +28,7 @@ pub type Command =
   | cancel
   | delete
   | cut
+  | next_problem
   | undo
   | redo
   | flip
@@ -39,6 +41,7 @@ table Objection   | message: Str {
   no_leg          | "There's no leg in this hole"
   rigid           | "The legs of a chip or a header can't be stretched"
   all_placed      | "Every part is on the board"
+  no_problems     | "The parts on the board have no accidental joins or missing connections"
   nothing_to_undo | "There's nothing to undo"
   nothing_to_redo | "There's nothing to redo"
 }
@@ -55,6 +58,8 @@ pub type Editor {
   pub readonly side: Side = :top,
   pub readonly zoom: Zoom,
   pub readonly hand: Hand? = none,
+  // The problem that was last visited, counting the joins and then the gaps.
+  problem: Size? = none,
   // What the last command had to say.
   pub notice: Text = "",
   undone: List<Frozen<Board>> = [],
@@ -75,10 +80,11 @@ pub fn Editor.run(edit self, command: Command) {
     }
   }
 
-  only_looks = command is :flip | :zoom or (command is :step(_) | :leap(_) and @hand is none)
-  if not only_looks {
-    @report = Frozen.of(report.check(@circuit.value, @preview()))
-  }
+  only_looks =
+    command is :flip | :zoom | :next_problem or (command is :step(_) | :leap(_) and @hand is none)
+  if only_looks { return }
+  @report = Frozen.of(report.check(@circuit.value, @preview()))
+  @problem = none
 }
 
 // A board is never finished on the strength of a piece that's still in hand.
@@ -106,6 +112,7 @@ fn Editor.apply(edit self, command: Command) {
     :cancel => @hand = none
     :delete => @delete()
     :cut => @toggle_cut()
+    :next_problem => @visit_next_problem()
     :undo => @undo()
     :redo => @redo()
     :flip => @side = if @side is :top { :solder } else { :top }
@@ -153,4 +160,24 @@ fn Editor.toggle_cut(edit self) {
   var next = copy @board.value
   if next.cuts.has(@cursor) { next.mend(@cursor) } else { next.cut(@cursor) }
   @commit(next)
+}
+
+fn Editor.visit_next_problem(edit self) {
+  @check_hand_is_empty()
+  (joins, gaps) = (@report.joins, @report.gaps)
+  count = joins.size + gaps.size
+  if count == 0 { fail Objection.no_problems }
+  number = if @problem is some(last) { (last + 1) % count } else { 0 }
+  (@cursor, @notice) = if joins.get(number) is some(join) {
+    (join.path[join.path.size / 2], wording.join(@circuit.value, join))
+  } else {
+    gap = gaps[number - joins.size]
+    (gap.from.at, wording.gap(@circuit.value, gap))
+  }
+
+  @problem = number
+}
+
+pub fn Editor.traced_join(self) -> Size? {
+  if @problem is some(number) and number < @report.joins.size { number } else { none }
 }

@@ -19,6 +19,11 @@ pub fn Hole.minus(self, other: Hole) -> Hole {
 // A quarter turn clockwise around the origin.
 pub fn Hole.turned(self) -> Hole { Hole { column: -@row, row: @column } }
 
+// Next to each other on one strip.
+pub fn Hole.is_beside(self, other: Hole) -> Bool {
+  @row == other.row and (@column - other.column).abs() == 1
+}
+
 pub fn Hole.reading_order(self) -> (Int, Int) { (@row, @column) }
 
 const letter_count = 26

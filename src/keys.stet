@@ -19,6 +19,7 @@ pub table command(key: Key) -> Command? {
   :escape                             => :cancel
   :char('d') or :delete or :backspace => :delete
   :char('x')                          => :cut
+  :char('t')                          => :next_problem
   :char('u')                          => :undo
   :char('U')                          => :redo
   :char('f')                          => :flip

@@ -1,7 +1,20 @@
 // A grid of symbols with words on top, and its mirror image. It knows nothing about boards.
 
 // What a symbol stands for, which decides its color.
-pub type Ink = plain | ruler | copper | lit | cut | faint | part | jumper | name | held | refused
+pub type Ink =
+  | plain
+  | ruler
+  | copper
+  | lit
+  | cut
+  | faint
+  | fault
+  | traced
+  | part
+  | jumper
+  | name
+  | held
+  | refused
 
 pub table Mark | symbol: Char {
   blank        | ' '
@@ -15,6 +28,7 @@ pub table Mark | symbol: Char {
   level        | '─'
   upright      | '│'
   dot          | '·'
+  short        | '━'
   rising       | '\u{2571}'
   falling      | '\u{2572}'
 }
@@ -30,7 +44,8 @@ pub fn Mark.mirrored(self) -> Mark {
   match self {
     :rising => :falling
     :falling => :rising
-    :blank | :copper | :hole | :cut | :leg | :end | :body | :chip | :level | :upright | :dot => self
+    :blank | :copper | :hole | :cut | :leg | :end | :body | :chip | :level | :upright | :dot
+      | :short => self
   }
 }
 

@@ -9,6 +9,8 @@ pub table style(ink: Ink) -> Style {
   :copper  => Style { color: :numbered(130) }
   :lit     => Style { color: :numbered(214), bold: true }
   :faint   => Style { color: :numbered(246) }
+  :fault   => Style { color: :red, bold: true }
+  :traced  => Style { color: :numbered(15), background: :red, bold: true }
   :cut     => Style { color: :numbered(15), bold: true }
   :part    => Style { color: :cyan }
   :jumper  => Style { color: :green }

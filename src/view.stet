@@ -7,6 +7,7 @@ import ./drawing { Scene }
 import ./editor { Editor }
 import ./keys
 import ./render
+import ./wording
 
 const sidebar_width = 24
 
@@ -29,7 +30,7 @@ pub fn show(edit editor: Editor) -> Bool {
   if editor.notice.is_empty() {
     ui.label(hints(editor), style: Style { dim: true })
   } else {
-    ui.label(editor.notice, style: Style { color: :yellow, bold: true })
+    ui.text(editor.notice, style: Style { color: :yellow, bold: true })
   }
 
   if ui.is_pressed(:char('q')) { ui.quit() }
@@ -52,6 +53,7 @@ fn draw_board(editor: Editor, edit frame: Frame) {
     report: editor.report.value,
     held: editor.hand?.held,
     probe: editor.cursor,
+    traced: editor.traced_join(),
   }
 
   picture = drawing.draw(scene, window, editor.side)
@@ -78,8 +80,7 @@ fn status(editor: Editor) -> Text {
 
 fn describe_leg(circuit: Circuit, leg: Leg) -> Text {
   :part(number) = leg.piece else return "a jumper's end"
-  pin = circuit.pin_at(number, leg.index)
-  "{circuit.pin_name(pin)} ({circuit.net_name(pin.net)})"
+  wording.pin(circuit, circuit.pin_at(number, leg.index))
 }
 
 fn hints(editor: Editor) -> Str {
@@ -116,7 +117,7 @@ fn parts_panel(editor: Editor) {
 
 fn check_panel(editor: Editor) {
   circuit = editor.circuit.value
-  gaps = editor.report.gaps
+  (joins, gaps) = (editor.report.joins, editor.report.gaps)
   ui.panel("Check", height: :fill, () => ui.with_size((_, rows) => {
     if editor.is_finished() {
       return ui.label("Finished!", style: Style { color: :green, bold: true })
@@ -125,6 +126,17 @@ fn check_panel(editor: Editor) {
     ui.label("Not finished")
     unplaced = editor.waiting_parts().size
     if unplaced > 0 { ui.label("{unplaced.with_noun("part", "parts")} to place") }
+    if not joins.is_empty() {
+      ui.label(
+        joins.size.with_noun("accidental join", "accidental joins"),
+        style: render.style(:fault),
+      )
+    }
+
+    for join in joins.first_items(if gaps.is_empty() { rows } else { rows / 4 }) {
+      ui.label(" {circuit.pin_name(join.from.pin)} and {circuit.pin_name(join.to.pin)}")
+    }
+
     if not gaps.is_empty() { ui.label("{gaps.size} missing", style: Style { bold: true }) }
     for gap in gaps.first_items(rows) {
       ui.label(" {circuit.pin_name(gap.from.pin)} to {circuit.pin_name(gap.to.pin)}")

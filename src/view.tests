@@ -86,3 +86,16 @@ test "the board is finished once the last part is put down, until something spoi
   expect screen_after("n\rnlll\rhx").contains("Not finished")
   expect screen_after("n\rnlll\rhxu").contains("Finished!")
 }
+
+test "an accidental join is drawn along its copper" {
+  screen = screen_after("n\rjlllln\r")
+  expect screen.contains("1 accidental join") and screen.contains("B ══●K━━o━━━o━━━o━━━●1══o")
+}
+
+test "t goes through the joins and then the missing connections" {
+  expect screen_after("n\rjlllln\rt").contains("J1.1 (A) is joined to D1.K (K) by B5-B1")
+  expect screen_after("n\rjlllln\rtt").contains("A is missing from D1.A at A1 to J1.1 at B5")
+  expect screen_after("n\rjlllln\rtttt") == screen_after("n\rjlllln\rt")
+  expect screen_after("n\rllwjwt").contains("by A1-A3, jumper, B3-B1")
+  expect screen_after("t").contains("no accidental joins")
+}
