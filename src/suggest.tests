@@ -1,0 +1,63 @@
+import ./circuit
+import ./helpers { Addition, blinker, blinker_layout, build, plain_groups, random_board, tangle }
+import ./layout
+import ./verdict { Spot }
+
+fn suggested(pieces: Str) -> Text {
+  parsed = circuit.parse(tangle)
+  layout.names(cuts(parsed, build(parsed, pieces)))
+}
+
+fn with_cuts(board: Board, holes: [Hole]) -> Board {
+  var next = copy board
+  for at in holes { next.cut(at) }
+  next
+}
+
+test "a strip is cut halfway between two nets, unless there's no hole for it" {
+  expect suggested("R1 A1 A5") == "A3"
+  expect suggested(each("", "R1 A1 A2", "R1 A1 A5\ncut A2", "R1 A1 B1\nR2 A5 C1")) == ""
+}
+
+test "a jumper stays with the net that needs it, though another is nearer" {
+  expect suggested("R1 A1 A7\nR2 C1 D1\njumper A5 C5") == "A6"
+  expect suggested("R1 A1 A7\nR4 C1 D1\njumper A3 C3") == "A2"
+}
+
+test "two jumpers on one strip can go to different nets" {
+  expect suggested("R1 A1 A7\nR2 B1 D1\nR4 C1 D3\njumper A3 B3\njumper A5 C5") == "A4 D2"
+}
+
+test "the suggestions finish the blinker" {
+  parsed = circuit.parse(blinker)
+  uncut = layout.parse(
+    parsed,
+    blinker_layout.lines().filter(line => not line.starts_with("cut")).join("\n"),
+  )
+  expect layout.names(cuts(parsed, uncut)) == "C8 D8 E8 F8"
+  expect verdict.is_finished(parsed, with_cuts(uncut, cuts(parsed, uncut)))
+}
+
+// Returns whether the group that a hole is in has legs of two nets.
+fn is_mixed(placed: [Spot], groups: Map<Hole, Int>, at: Hole) -> Bool {
+  Set.of(placed.filter(spot => groups[spot.at] == groups[at]).map(spot => spot.pin.net)).size > 1
+}
+
+test "the cuts part all that can be parted, and each is needed" (additions: List<Addition>) {
+  (parsed, board) = (circuit.parse(tangle), random_board(additions))
+  (placed, found) = (verdict.spots(parsed, board), cuts(parsed, board))
+  after = plain_groups(with_cuts(board, found))
+  all_cut = plain_groups(with_cuts(board, after.keys().filter(at => not board.occupants.has(at))))
+
+  // A group still mixes nets only if some of it would with every empty hole cut.
+  for spot in placed {
+    expect is_mixed(placed, after, spot.at) == placed.any(
+      other => after[other.at] == after[spot.at] and is_mixed(placed, all_cut, other.at)
+    )
+  }
+
+  // So a group that was already right is never cut.
+  for at in found {
+    expect is_mixed(placed, plain_groups(with_cuts(board, found.filter(other => other != at))), at)
+  }
+}
