@@ -75,6 +75,7 @@ pub data Scene {
   held: Held? = none,
   probe: Hole? = none,
   traced: Size? = none,
+  suggestions: [Hole] = [],
 }
 
 pub fn draw(scene: Scene, window: Window, side: Side) -> Picture {
@@ -102,6 +103,10 @@ fn top_view(scene: Scene, window: Window) -> Picture {
 
   // Parts may cross, but nothing may hide a cut or a leg.
   for at in scene.board.cuts { sketch.paint_hole(at, Cell { mark: :cut, ink: :cut }) }
+  for at in scene.suggestions {
+    sketch.paint_hole(at, Cell { mark: :query, ink: :suggested })
+  }
+
   for figure in figures { sketch.legs(figure) }
   for figure in reverse figures { sketch.names(scene.circuit, figure) }
   sketch.rulers()

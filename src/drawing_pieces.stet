@@ -107,5 +107,5 @@ fn Sketch.letter(edit self, text: Str, ink: Ink, places: [Point]) {
 
 fn Sketch.is_spare(self, at: Point) -> Bool {
   cell = @picture.get(at) else return false
-  cell.mark is not :leg | :end | :cut and not @lettered.has(at)
+  cell.mark is not :leg | :end | :cut | :query and not @lettered.has(at)
 }

@@ -5,6 +5,7 @@ import ./circuit { Circuit }
 import ./drawing { Held, Side, Zoom }
 import ./hole { Hole }
 import ./report { Report }
+import ./suggest
 import ./wording
 
 part editor_hand
@@ -28,6 +29,8 @@ pub type Command =
   | cancel
   | delete
   | cut
+  | suggest_cuts
+  | accept_cuts
   | next_problem
   | undo
   | redo
@@ -42,6 +45,9 @@ table Objection   | message: Str {
   rigid           | "The legs of a chip or a header can't be stretched"
   all_placed      | "Every part is on the board"
   no_problems     | "The parts on the board have no accidental joins or missing connections"
+  no_joins        | "There's no accidental join to cut"
+  no_room_to_cut  | "No cut can help: the legs are side by side, or a jumper leads straight to them"
+  no_suggestions  | "Press s first, to see the suggested cuts"
   nothing_to_undo | "There's nothing to undo"
   nothing_to_redo | "There's nothing to redo"
 }
@@ -58,6 +64,8 @@ pub type Editor {
   pub readonly side: Side = :top,
   pub readonly zoom: Zoom,
   pub readonly hand: Hand? = none,
+  // The suggested cuts that are on show.
+  pub readonly suggestions: List<Hole> = [],
   // The problem that was last visited, counting the joins and then the gaps.
   problem: Size? = none,
   // What the last command had to say.
@@ -80,11 +88,15 @@ pub fn Editor.run(edit self, command: Command) {
     }
   }
 
-  only_looks =
-    command is :flip | :zoom | :next_problem or (command is :step(_) | :leap(_) and @hand is none)
+  only_looks = command is :flip | :zoom | :suggest_cuts | :next_problem
+    or (command is :step(_) | :leap(_) and @hand is none)
   if only_looks { return }
   @report = Frozen.of(report.check(@circuit.value, @preview()))
   @problem = none
+
+  // The suggestions stay while they're being cut one at a time.
+  is_choosing = command is :cut and not @suggestions.is_empty()
+  @suggestions = if is_choosing { suggest.cuts(@circuit.value, @board.value) } else { [] }
 }
 
 // A board is never finished on the strength of a piece that's still in hand.
@@ -112,6 +124,8 @@ fn Editor.apply(edit self, command: Command) {
     :cancel => @hand = none
     :delete => @delete()
     :cut => @toggle_cut()
+    :suggest_cuts => @suggest_cuts()
+    :accept_cuts => @accept_cuts()
     :next_problem => @visit_next_problem()
     :undo => @undo()
     :redo => @redo()
@@ -159,6 +173,20 @@ fn Editor.toggle_cut(edit self) {
   @check_hand_is_empty()
   var next = copy @board.value
   if next.cuts.has(@cursor) { next.mend(@cursor) } else { next.cut(@cursor) }
+  @commit(next)
+}
+
+fn Editor.suggest_cuts(edit self) {
+  @check_hand_is_empty()
+  if @report.joins.is_empty() { fail Objection.no_joins }
+  @suggestions = suggest.cuts(@circuit.value, @board.value)
+  @cursor = @suggestions.first() else fail Objection.no_room_to_cut
+}
+
+fn Editor.accept_cuts(edit self) {
+  if @suggestions.is_empty() { fail Objection.no_suggestions }
+  var next = copy @board.value
+  for at in @suggestions { next.cut(at) }
   @commit(next)
 }
 

@@ -78,10 +78,18 @@ test "d takes a part off the board, and u puts it back" {
   expect turns("R1 A1 E1", "du", "R1 A1 E1")
 }
 
+test "suggested cuts are made all at once, one at a time or not at all" {
+  chip = "U1 A1 B1 B4 A4"
+  expect turns(chip, "sa", "{chip}\ncut A2 B2")
+  expect turns(chip, "sx", "{chip}\ncut A2")
+  expect turns(chip, "slxa", "{chip}\ncut A3 B2")
+  expect turns(chip, each("s", "a", "s!a", "sau"), chip)
+}
+
 test "other changes wait until the hand is empty" {
   var editor = editor_with("R1 A1 E1")
   editor.press(" l")
-  editor.press(each("x", "u", "U", "n", "w"))
+  editor.press(each("x", "u", "U", "n", "w", "s"))
   expect editor.notice == Objection.hand_is_full.message
 }
 

@@ -19,6 +19,8 @@ pub table command(key: Key) -> Command? {
   :escape                             => :cancel
   :char('d') or :delete or :backspace => :delete
   :char('x')                          => :cut
+  :char('s')                          => :suggest_cuts
+  :char('a')                          => :accept_cuts
   :char('t')                          => :next_problem
   :char('u')                          => :undo
   :char('U')                          => :redo

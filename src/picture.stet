@@ -10,6 +10,7 @@ pub type Ink =
   | faint
   | fault
   | traced
+  | suggested
   | part
   | jumper
   | name
@@ -29,6 +30,7 @@ pub table Mark | symbol: Char {
   upright      | '│'
   dot          | '·'
   short        | '━'
+  query        | '?'
   rising       | '\u{2571}'
   falling      | '\u{2572}'
 }
@@ -45,7 +47,7 @@ pub fn Mark.mirrored(self) -> Mark {
     :rising => :falling
     :falling => :rising
     :blank | :copper | :hole | :cut | :leg | :end | :body | :chip | :level | :upright | :dot
-      | :short => self
+      | :short | :query => self
   }
 }
 

@@ -4,19 +4,20 @@ import ./drawing { side_ruler_width, top_ruler_height }
 import ./picture { Ink, Picture, Point }
 
 pub table style(ink: Ink) -> Style {
-  :plain   => Style {}
-  :ruler   => Style { dim: true }
-  :copper  => Style { color: :numbered(130) }
-  :lit     => Style { color: :numbered(214), bold: true }
-  :faint   => Style { color: :numbered(246) }
-  :fault   => Style { color: :red, bold: true }
-  :traced  => Style { color: :numbered(15), background: :red, bold: true }
-  :cut     => Style { color: :numbered(15), bold: true }
-  :part    => Style { color: :cyan }
-  :jumper  => Style { color: :green }
-  :name    => Style { bold: true }
-  :held    => Style { color: :yellow, bold: true }
-  :refused => Style { color: :red, bold: true }
+  :plain     => Style {}
+  :ruler     => Style { dim: true }
+  :copper    => Style { color: :numbered(130) }
+  :lit       => Style { color: :numbered(214), bold: true }
+  :faint     => Style { color: :numbered(246) }
+  :fault     => Style { color: :red, bold: true }
+  :traced    => Style { color: :numbered(15), background: :red, bold: true }
+  :suggested => Style { color: :black, background: :yellow, bold: true }
+  :cut       => Style { color: :numbered(15), bold: true }
+  :part      => Style { color: :cyan }
+  :jumper    => Style { color: :green }
+  :name      => Style { bold: true }
+  :held      => Style { color: :yellow, bold: true }
+  :refused   => Style { color: :red, bold: true }
 }
 
 // Where a picture's point lands in its frame, which has room for the rulers.

@@ -54,6 +54,7 @@ fn draw_board(editor: Editor, edit frame: Frame) {
     held: editor.hand?.held,
     probe: editor.cursor,
     traced: editor.traced_join(),
+    suggestions: editor.suggestions,
   }
 
   picture = drawing.draw(scene, window, editor.side)
@@ -83,7 +84,11 @@ fn describe_leg(circuit: Circuit, leg: Leg) -> Text {
   wording.pin(circuit, circuit.pin_at(number, leg.index))
 }
 
-fn hints(editor: Editor) -> Str {
+fn hints(editor: Editor) -> Text {
+  if not editor.suggestions.is_empty() {
+    return "{editor.suggestions.size.with_noun("cut", "cuts")} suggested at ?  a accept all  x cut here  Esc dismiss"
+  }
+
   hand = editor.hand
     else return "n next part  Enter pick up  e stretch  w jumper  x cut  f flip  u undo  q quit"
   if hand.is_stretching {

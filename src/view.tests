@@ -99,3 +99,10 @@ test "t goes through the joins and then the missing connections" {
   expect screen_after("n\rllwjwt").contains("by A1-A3, jumper, B3-B1")
   expect screen_after("t").contains("no accidental joins")
 }
+
+test "s marks the suggested cuts, or says why there are none" {
+  screen = screen_after("n\rjlllln\rs")
+  expect screen.contains("B ══●K━━o━━━?━━━o━━━●1") and screen.contains("1 cut suggested")
+  expect screen_after("s").contains("no accidental join")
+  expect screen_after("lnr\rs").contains("No cut can help")
+}
