@@ -7,15 +7,19 @@ import io
 import screen_io { ScreenIo }
 import terminal
 import extra/term_ui as ui
+import ./drawing { Zoom }
 import ./editor { Editor }
 import ./files { LayoutFile }
 import ./layout
+import ./sheet
 import ./view
 
 // Fits a circuit's parts, jumpers and cuts onto a stripboard.
 data Options {
   circuit: cli.File,  // the parts and the connections that they need
   layout: cli.File,   // where the layout is kept. It's saved after every change
+  print: Bool,        // print both sides of the board, and stop
+  sheet: cli.File?,   // the file that the p key prints to, if not stripboard-sheet.txt
   compact: Bool,      // draw the holes closer together
 }
 
@@ -24,23 +28,38 @@ Options is cli.Cli { circuit as "CIRCUIT", layout as "LAYOUT" }
 // How long the program has to finish after a signal such as SIGTERM.
 const time_to_stop = 5s
 
+type Paths { circuit: Path, layout: Path, sheet: Path }
 type State { editor: Editor, file: LayoutFile }
 
 fn State.save(edit self, path: Path) { @file.save(path, @editor.circuit.value, @editor.board) }
 
-// A save that fails is tried again at the next key.
-fn show(edit state: State, layout_path: Path) {
-  if view.show(edit state.editor) {
-    state.save(layout_path) catch e { state.editor.notice = "Not saved: {e}" }
+// The layout may not exist at the start, so the files are compared each time.
+fn print_sheet(editor: Editor, paths: Paths) {
+  if io.is_same_file(paths.sheet, paths.circuit) or io.is_same_file(paths.sheet, paths.layout) {
+    fail error.other("the sheet would overwrite the circuit or the layout")
+  }
+
+  io.save(paths.sheet, sheet.to_text(editor.circuit.value, editor.board.value, editor.zoom))
+}
+
+// A save that fails is tried again at the next command.
+fn show(edit state: State, paths: Paths) {
+  request = view.show(edit state.editor) else return
+  match request {
+    :save => state.save(paths.layout) catch e { state.editor.notice = "Not saved: {e}" }
+    :print => {
+      state.editor.notice = "Printed both sides to {paths.sheet.display()}"
+      print_sheet(state.editor, paths) catch e { state.editor.notice = "Not printed: {e}" }
+    }
   }
 }
 
 // Takes over the terminal, runs the view until it ends, and then puts the terminal back.
-fn run_on_screen(edit state: State, layout_path: Path) -> ui.Ending {
+fn run_on_screen(edit state: State, paths: Paths) -> ui.Ending {
   (ending, received) = terminal.full_screen(time_to_stop, screen => with ScreenIo = screen.io() {
     options = ui.Options { uses_mouse: false, uses_alt: false }
     ui.run(edit state, options, (edit draft, edit provider) => with ui.View = edit provider {
-      show(edit draft, layout_path)
+      show(edit draft, paths)
     })
   }) catch e {
     fail error.other("can't use the terminal: {e}")
@@ -52,13 +71,23 @@ fn run_on_screen(edit state: State, layout_path: Path) -> ui.Ending {
 }
 
 fn run(options: Options) -> u8 {
-  layout_path = options.layout.path()
-  circuit = files.load_circuit(options.circuit.path())
-  file = files.load_layout(layout_path, circuit)
-  editor = Editor.new(circuit, file.saved.value, if options.compact { :compact } else { :large })
-  var state = State { editor, file }
-  ending = run_on_screen(edit state, layout_path)
-  state.save(layout_path) catch e {
+  paths = Paths {
+    circuit: options.circuit.path(),
+    layout: options.layout.path(),
+    sheet: if options.sheet is some(named) { named.path() } else { "stripboard-sheet.txt" },
+  }
+
+  circuit = files.load_circuit(paths.circuit)
+  file = files.load_layout(paths.layout, circuit)
+  zoom: Zoom = if options.compact { :compact } else { :large }
+  if options.print {
+    io.write_stdout(sheet.to_text(circuit, file.saved.value, zoom))
+    return 0
+  }
+
+  var state = State { editor: Editor.new(circuit, file.saved.value, zoom), file }
+  ending = run_on_screen(edit state, paths)
+  state.save(paths.layout) catch e {
     Console.print(layout.to_text(circuit, state.editor.board.value).trim_end())
     fail error.other("can't save the layout, so it's printed above: {e}")
   }

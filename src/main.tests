@@ -117,3 +117,22 @@ test "a crash or a fault during the saves leaves a layout that was on the screen
       | "cut A1\ncut A2\ncut D6\n"
   })
 }
+
+test "p and --print give the same sheet" with scenarios {
+  with_machine(() => {
+    app = start()
+    press(app, "n\rlllln\rp", "Printed both sides")
+    printed = run_command("lamp plan --print")
+    expect printed.exit_code == 0 and printed.stdout.starts_with("Finished.")
+    expect read_file("stripboard-sheet.txt") == printed.stdout
+  })
+}
+
+test "the sheet never overwrites the circuit or the layout" with scenarios {
+  name = each("lamp", "plan")
+  with_machine(() => {
+    app = start_command("lamp plan --sheet ./{name}", has_terminal: true)
+    press(app, "xp", "Not printed")
+    expect read_file("lamp") == lamp and read_file("plan") == "cut A1\n"
+  })
+}

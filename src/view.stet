@@ -11,9 +11,11 @@ import ./wording
 
 const sidebar_width = 24
 
-// This runs again after every key, so it changes the state only inside a handler. Returns
-// whether a command was given.
-pub fn show(edit editor: Editor) -> Bool {
+// What a key has left for the caller to do with files.
+pub type Request = save | print
+
+// This runs again after every key, so it changes the state only inside a handler.
+pub fn show(edit editor: Editor) -> Request? {
   ui.row(height: :fill, () => {
     ui.panel(
       editor.side.title,
@@ -34,15 +36,16 @@ pub fn show(edit editor: Editor) -> Bool {
   }
 
   if ui.is_pressed(:char('q')) { ui.quit() }
-  var has_run = false
+  var request: Request? = none
+  if ui.is_pressed(:char('p')) { request = :print }
   ui.on_event(event => {
     :key(key, :plain) = event else return false
     editor.run(keys.command(key) else return false)
-    has_run = true
+    request = :save
     true
   })
 
-  has_run
+  request
 }
 
 fn draw_board(editor: Editor, edit frame: Frame) {
