@@ -70,6 +70,7 @@ pub type Editor {
   problem: Size? = none,
   // What the last command had to say.
   pub notice: Text = "",
+  pub shows_help: Bool = false,
   undone: List<Frozen<Board>> = [],
   earlier: List<Frozen<Board>> = [],
 }

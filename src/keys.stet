@@ -28,3 +28,21 @@ pub table command(key: Key) -> Command? {
   :char('z')                          => :zoom
   else                                => none
 }
+
+pub const help: List<(Text, Text)> = [
+  ("arrows, hjkl", "move one hole, or five with HJKL"),
+  ("n, Tab", "take the next part from the list"),
+  ("Enter, Space", "pick up or put down a part or a jumper"),
+  ("r", "rotate what's in hand"),
+  ("e", "stretch the leg under the cursor"),
+  ("Esc", "cancel the move"),
+  ("d, Delete", "take a part or a jumper off the board"),
+  ("w", "start a jumper, or finish it"),
+  ("x", "cut the strip here, or mend the cut"),
+  ("s, a", "suggest cuts, accept them all"),
+  ("t", "trace the next join or missing connection"),
+  ("u, U", "undo, redo"),
+  ("f, z", "flip the board, zoom"),
+  ("p", "print both sides to a file"),
+  ("q", "quit. Every change is saved as it's made"),
+]

@@ -35,6 +35,8 @@ pub fn show(edit editor: Editor) -> Request? {
     ui.text(editor.notice, style: Style { color: :yellow, bold: true })
   }
 
+  if editor.shows_help { help_dialog(edit editor) }
+  if ui.is_pressed(:char('?')) { editor.shows_help = true }
   if ui.is_pressed(:char('q')) { ui.quit() }
   var request: Request? = none
   if ui.is_pressed(:char('p')) { request = :print }
@@ -46,6 +48,20 @@ pub fn show(edit editor: Editor) -> Request? {
   })
 
   request
+}
+
+fn help_dialog(edit editor: Editor) {
+  ui.dialog("help", "Keys", width: :fixed(62), () => {
+    for (key, action) in keys.help { ui.label("{key.pad_end(14)}{action}") }
+    ui.label("")
+    ui.label("● leg  ◆ jumper's end  X cut  ·· missing  ━━ joined")
+    ui.label("Press any key to go back.", style: Style { dim: true })
+    ui.on_event(event => {
+      :key(_, :plain) = event else return false
+      editor.shows_help = false
+      true
+    })
+  })
 }
 
 fn draw_board(editor: Editor, edit frame: Frame) {
@@ -93,7 +109,7 @@ fn hints(editor: Editor) -> Text {
   }
 
   hand = editor.hand
-    else return "n next part  Enter pick up  e stretch  w jumper  x cut  f flip  u undo  q quit"
+    else return "n next part  Enter pick up  w jumper  x cut  s suggest  f flip  ? help  q quit"
   if hand.is_stretching {
     "arrows move this leg  Enter put down  e move all legs  Esc cancel"
   } else {

@@ -106,3 +106,8 @@ test "s marks the suggested cuts, or says why there are none" {
   expect screen_after("s").contains("no accidental join")
   expect screen_after("lnr\rs").contains("No cut can help")
 }
+
+test "? lists the keys, and the next key only closes the list" {
+  expect screen_after("?").contains("stretch the leg under the cursor")
+  expect screen_after("?x") == screen_after("")
+}
