@@ -33,9 +33,9 @@ type State { editor: Editor, file: LayoutFile }
 
 fn State.save(edit self, path: Path) { @file.save(path, @editor.circuit.value, @editor.board) }
 
-// The layout may not exist at the start, so the files are compared each time.
 fn print_sheet(editor: Editor, paths: Paths) {
-  if io.is_same_file(paths.sheet, paths.circuit) or io.is_same_file(paths.sheet, paths.layout) {
+  // Unlike `is_same_file`, this also recognizes a layout that hasn't been saved yet.
+  if io.is_within(paths.sheet, paths.circuit) or io.is_within(paths.sheet, paths.layout) {
     fail error.other("the sheet would overwrite the circuit or the layout")
   }
 

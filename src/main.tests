@@ -132,7 +132,9 @@ test "the sheet never overwrites the circuit or the layout" with scenarios {
   name = each("lamp", "plan")
   with_machine(() => {
     app = start_command("lamp plan --sheet ./{name}", has_terminal: true)
-    press(app, "xp", "Not printed")
+    press(app, "p", "Not printed")
+    press(app, "x", "A1  cut")
+    press(app, "p", "Not printed")
     expect read_file("lamp") == lamp and read_file("plan") == "cut A1\n"
   })
 }
