@@ -58,7 +58,11 @@ pub fn Board.new(columns: Length, rows: Length) -> Board { Board { columns, rows
 
 pub fn Board.contains(self, at: Hole) -> Bool { 0 <= at.column < @columns and 0 <= at.row < @rows }
 
-pub fn Board.has_copper(self, at: Hole) -> Bool { @contains(at) and not @cuts.has(at) }
+pub fn Board.has_copper(self, at: Hole) -> Bool {
+  claim result == (0 <= at.column < @columns and 0 <= at.row < @rows and not @cuts.has(at))
+
+  @contains(at) and not @cuts.has(at)
+}
 
 // Says why a leg of this piece can't go in a hole. A piece is never in its own way.
 pub fn Board.obstacle(self, piece: Piece, at: Hole) -> Refusal? {

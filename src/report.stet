@@ -14,6 +14,9 @@ pub data Report { is_finished: Bool, groups: Map<Hole, Hole>, gaps: List<Gap>, j
 
 pub fn check(circuit: Circuit, board: Board) -> Report {
   claim result.is_finished == verdict.matches(circuit, board)
+
+  // Nobody is told to solder a board that has a short on it.
+  claim if result.is_finished { result.joins.is_empty() }
   claim every join in result.joins { joins.is_real(board, spots(circuit, board), join) }
 
   placed = spots(circuit, board)

@@ -1,5 +1,5 @@
 // Decides whether a board is finished.
-import ./board { Board }
+import ./board { Board, Leg }
 import ./circuit { Circuit, Pin }
 import ./copper { connected }
 import ./hole { Hole }
@@ -17,6 +17,10 @@ pub spec fn matches(circuit: Circuit, board: Board) -> Bool {
 }
 
 pub fn hole_of(board: Board, pin: Pin) -> Hole? {
+  claim every at: Hole {
+    (result == at) == (board.occupants.get(at) == Leg { piece: :part(pin.part), index: pin.leg })
+  }
+
   (try board.pieces.get(:part(pin.part))).get(pin.leg)
 }
 
