@@ -5,6 +5,8 @@
   such leg is a required group of its own, and has to be cut off even from other unused legs.
 - **Where can a strip be cut?** "No leg sits on a cut" suggests cuts at holes, as a drill makes
   them, and that's the only kind. So two legs side by side on a strip can't be cut apart.
+- **Are a resistor's legs interchangeable?** No. A net names one leg, so a resistor that's the other way
+  round doesn't match until it's turned.
 - **What does "prints" mean?** Here it's a sheet of plain text. It isn't drawn to scale.
 
 ## Rules that must always hold
@@ -14,5 +16,27 @@
    required ones exactly.
 4. The soldering view is an exact mirror of the top.
 5. An accidental join is traced through copper and jumpers that really cause it.
-6. Taking the suggested cuts never spoils a connection that was already right.
+6. A suggested cut is always needed to part two nets, so copper that's already right is never cut.
 7. I never lose my layout: a refused move changes nothing, and a file that I can't load is left alone.
+
+## Other rules
+- A board has 1 to 1,000 holes each way. Strips are lettered from the top and columns are numbered
+  from the left of the top view, and a hole has the same name from both sides.
+- The board is turned over from left to right. The soldering side shows the parts too, as if through
+  the board. It can be edited, and there the arrow keys follow the screen.
+- Jumpers are insulated, and may run at any angle. Parts and jumpers may cross, and a leg or a cut may
+  lie under a part. Only the holes are checked for room.
+- A leg can be stretched any distance.
+- Spare jumpers and cuts don't stop a board from being finished.
+- While a piece is in hand, the problems shown are those of putting it down there, and the board isn't
+  called finished. Saving and printing use the board as it was before the piece was picked up.
+- When a short runs through a jumper that two nets could use, the suggestions give it to the net whose
+  leg comes first, reading from the top left. They may leave a connection missing that the short made.
+- The names of parts and legs are ASCII with no dot, and case matters. A part is listed before a net
+  uses it. A leg is in at most one net, and lines with the same net's name add to it.
+- The circuit is read once, at the start. If the layout no longer suits it, the program names the line
+  to mend or delete, and stops. Comments in a layout are lost when it's next saved.
+- If something else changes the layout during a run, it isn't overwritten. The screen says "Not saved",
+  and if it still can't be saved at the end, the layout is printed and the exit code is 1.
+- An unfinished board can be printed. Its sheet begins with NOT FINISHED and the problems.
+- Undo goes back to the start of the run.
