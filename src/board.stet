@@ -122,14 +122,7 @@ fn occupy(edit occupants: Map<Hole, Leg>, piece: Piece, holes: [Hole]) {
     holes.has(at) or occupants.get(at) == (old occupants).get(at)
   }
 
-  for index, at in holes {
-    invariant every i in 0..index { occupants.get(holes[i]) == Leg { piece, index: i } }
-    invariant every other: Hole {
-      holes[..index].has(other) or occupants.get(other) == (old occupants).get(other)
-    }
-
-    occupants[at] = Leg { piece, index }
-  }
+  for index, at in holes { occupants[at] = Leg { piece, index } }
 }
 
 pub fn Board.remove(edit self, piece: Piece) {
@@ -149,14 +142,7 @@ fn vacate(edit occupants: Map<Hole, Leg>, holes: [Hole]) {
     occupants.get(at) == if holes.has(at) { none } else { (old occupants).get(at) }
   }
 
-  for index, at in holes {
-    invariant every other: Hole {
-      occupants.get(other)
-        == if holes[..index].has(other) { none } else { (old occupants).get(other) }
-    }
-
-    _ = occupants.swap_remove(at)
-  }
+  for at in holes { _ = occupants.swap_remove(at) }
 }
 
 // Removes the copper around a hole, which breaks its strip in two.

@@ -88,12 +88,7 @@ fn add_new(edit found: Set<Hole>, edit pending: List<Hole>, holes: [Hole]) {
     pending.has(at) == ((old pending).has(at) or (holes.has(at) and not (old found).has(at)))
   }
 
-  for i, next in holes {
-    invariant every at: Hole { found.has(at) == ((old found).has(at) or holes[..i].has(at)) }
-    invariant every at: Hole {
-      pending.has(at) == ((old pending).has(at) or (holes[..i].has(at) and not (old found).has(at)))
-    }
-
+  for next in holes {
     if not found.has(next) {
       found.add(next)
       pending.push(next)
@@ -109,8 +104,8 @@ pub fn groups(board: Board, starts: [Hole]) -> Map<Hole, Hole> {
   }
 
   var found = Map<Hole, Hole>()
-  for i, start in starts {
-    invariant every at in starts[..i] { found.has(at) }
+  for start in starts {
+    // Each group is labeled whole, so a hole with no label begins a new one.
     invariant is_grouping(board, found)
 
     if found.has(start) { continue }

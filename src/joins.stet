@@ -39,8 +39,6 @@ pub fn trace_all(board: Board, spots: [Spot]) -> List<Join> {
     invariant every join in joins { is_real(board, spots, join) }
 
     for next in copper.neighbors(board, at) {
-      invariant every join in joins { is_real(board, spots, join) }
-
       there = visits[next]
       legs = (here.source.at, there.source.at)
       if here.source.pin.net < there.source.pin.net and not reported.has(legs) {

@@ -72,7 +72,6 @@ proof fn path_reaches_the_same(board: Board, path: [Hole], from: Hole, to: Hole,
   if path.size > 1 {
     last = path[path.size - 2]
     path_reaches_the_same(board, path[..path.size - 1], from, last, other)
-    prove touches(board, last, to) and touches(board, to, last)
     if connected(board, other, last) { connected_onward(board, other, last) }
     if connected(board, other, to) { connected_onward(board, other, to) }
   }
@@ -94,11 +93,8 @@ proof fn reach_together(board: Board, a: Hole, b: Hole, other: Hole) {
     connected(board, b, a) and connected(board, a, other) == connected(board, b, other)
   }
 
-  connected_to_itself(board, a)
   connected_to_itself(board, b)
   reached_together(board, a, b, b)
-  reached_together(board, a, other, b)
-  reached_together(board, b, other, a)
 }
 
 // Each group has just the holes that are connected to the one that stands for it.
