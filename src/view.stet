@@ -5,6 +5,7 @@ import ./board { Leg }
 import ./circuit { Circuit }
 import ./drawing { Scene }
 import ./editor { Editor }
+import ./hole { Hole }
 import ./keys
 import ./render
 import ./wording
@@ -16,9 +17,11 @@ pub type Request = save | print
 
 // This runs again after every key, so it changes the state only inside a handler.
 pub fn show(edit editor: Editor) -> Request? {
+  // The title says how far the board goes, since only a part of it may be in view.
+  far_corner = Hole { column: editor.board.columns - 1, row: editor.board.rows - 1 }
   ui.row(height: :fill, () => {
     ui.panel(
-      editor.side.title,
+      "{editor.side.title}, A1 to {far_corner}",
       width: :fill,
       () => ui.canvas((edit frame) => draw_board(editor, edit frame)),
     )

@@ -111,3 +111,7 @@ test "? lists the keys, and the next key only closes the list" {
   expect screen_after("?").contains("stretch the leg under the cursor")
   expect screen_after("?x") == screen_after("")
 }
+
+test "the title says how far the board goes" {
+  expect screen_after("").contains("Top view, A1 to E8")
+}
