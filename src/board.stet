@@ -53,6 +53,7 @@ pub type Board {
   claim every at, leg in @occupants {
     @pieces.get(leg.piece) is some(holes) and holes.get(leg.index) == at
   }
+  claim every method { @columns == old @columns and @rows == old @rows }
 
 pub fn Board.new(columns: Length, rows: Length) -> Board { Board { columns, rows } }
 
@@ -131,7 +132,7 @@ pub fn Board.remove(edit self, piece: Piece) {
     other == piece or @pieces.get(other) == (old @pieces).get(other)
   }
 
-  claim identical(@cuts, old @cuts) and @columns == old @columns and @rows == old @rows
+  claim identical(@cuts, old @cuts)
 
   holes = @pieces.swap_remove(piece) else return
   vacate(edit @occupants, holes)
@@ -157,7 +158,13 @@ pub fn Board.cut(edit self, at: Hole) {
   @cuts.add(at)
 }
 
-pub fn Board.mend(edit self, at: Hole) { _ = @cuts.swap_remove(at) }
+pub fn Board.mend(edit self, at: Hole) {
+  claim not @cuts.has(at)
+  claim every other: Hole { other == at or @cuts.has(other) == (old @cuts).has(other) }
+  claim identical(@pieces, old @pieces)
+
+  _ = @cuts.swap_remove(at)
+}
 
 // Returns a jumper that isn't on the board.
 pub fn Board.new_jumper(self) -> Piece {

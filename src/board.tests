@@ -30,6 +30,16 @@ test "a part can move into its own holes, and frees those that it leaves" {
   expect board.occupants.get(at("C1")) == Leg { piece: :part(0), index: 0 }
 }
 
+test "mending a cut leaves the others, and the pieces" {
+  var board = sample()
+  for other in holes("B4 D2") { board.cut(other) }
+  before = copy board
+  board.cut(at("B3"))
+  board.mend(at("B3"))
+  board.mend(at(each("A1", "A2", "E9")))
+  expect board == before
+}
+
 test "a mended cut and a removed part leave their holes free" {
   var board = sample()
   board.mend(at("B2"))
