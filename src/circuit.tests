@@ -1,4 +1,5 @@
 import ./helpers { blinker }
+import ./projects { random_project }
 
 // Lists each pin with its net.
 fn wiring(text: Str) -> Text {
@@ -22,6 +23,17 @@ test "legs can be renamed, and a net can take several lines" {
 test "each leg that's in no net is a net of its own" {
   circuit = parse("board 5 5\npart J header4\nnet X J.2")
   expect Set.of(circuit.pins.map(pin => pin.net)).size == 4
+}
+
+test "two legs share a net exactly when the file says so" (seed: u64) {
+  project = random_project(seed, 14, 8)
+  circuit = project.circuit
+  expect circuit.pins.map(pin => circuit.pin_name(pin)) == project.nets.keys()
+  written = project.nets.values()
+  for i, a in circuit.pins {
+    expect circuit.net_name(a.net) == if written[i].has('.') { "unused" } else { written[i] }
+    for j, b in circuit.pins { expect (a.net == b.net) == (written[i] == written[j]) }
+  }
 }
 
 test "a mistake is reported with its line" {

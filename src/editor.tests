@@ -1,5 +1,5 @@
 import ./circuit
-import ./helpers { build }
+import ./helpers { build, contents }
 import ./keys
 import ./layout
 
@@ -15,14 +15,6 @@ fn Editor.press(edit self, typed: Str) {
   for char in typed.chars {
     @run(keys.command(if char == '!' { :escape } else { :char(char) }) else panic("not a key"))
   }
-}
-
-// Leaves out the jumpers' numbers, which mean nothing.
-fn contents(board: Board) -> (Set<(Size?, List<Hole>)>, Set<Hole>) {
-  pieces = board.pieces.map(
-    (piece, holes) => (if piece is :part(number) { some(number) } else { none }, copy holes)
-  )
-  (Set.of(pieces), board.cuts)
 }
 
 // Returns whether typing these keys turns one layout into the other.

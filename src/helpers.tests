@@ -28,6 +28,14 @@ pub fn build(circuit: Circuit, text: Str) -> Board {
   board
 }
 
+// Leaves out the jumpers' numbers, which mean nothing.
+pub fn contents(board: Board) -> (Set<(Size?, List<Hole>)>, Set<Hole>) {
+  pieces = board.pieces.map(
+    (piece, holes) => (if piece is :part(number) { some(number) } else { none }, copy holes)
+  )
+  (Set.of(pieces), board.cuts)
+}
+
 // A small circuit with a net of three legs, two nets of two and an unused leg.
 pub const tangle = """
   board 7 4

@@ -1,6 +1,7 @@
 import ./circuit
-import ./helpers { build }
+import ./helpers { build, contents }
 import ./lines { Mistake }
+import ./projects { random_project }
 
 const parts = "board 6 5\npart R1 resistor\npart U1 dip4"
 const saved = "place R1 A1 E2\nplace U1 A6 A5 D5 D6\njumper B2 A3\njumper C1 C3\ncut B5\ncut C2\n"
@@ -10,6 +11,12 @@ test "a layout is written in order, and reads back" {
   board = build(parsed, "cut C2 B5\njumper C1 C3\nU1 A6 A5 D5 D6\njumper B2 A3\nR1 A1 E2")
   expect to_text(parsed, board) == saved
   expect to_text(parsed, parse(parsed, saved)) == saved
+}
+
+test "any board reads back as it was written" (seed: u64) {
+  project = random_project(seed, 12, 30)
+  loaded = parse(project.circuit, to_text(project.circuit, project.board))
+  expect contents(loaded) == contents(project.board)
 }
 
 test "a layout still loads after the circuit has grown" {

@@ -1,6 +1,7 @@
 import ./circuit
 import ./helpers { Addition, build, plain_groups, random_board, tangle }
 import ./layout
+import ./projects { random_project }
 
 fn report_on(pieces: Str) -> Report {
   parsed = circuit.parse(tangle)
@@ -16,8 +17,7 @@ test "a missing connection runs between the nearest legs of two groups" {
   expect gaps_of("R1 A1 B1\nR2 A6 D6\nR3 C7 D7\njumper A2 C2").is_empty()
 }
 
-test "each net lacks one connection for each extra group that it's in" (additions: List<Addition>) {
-  (parsed, board) = (circuit.parse(tangle), random_board(additions))
+fn expect_right_gaps(parsed: Circuit, board: Board) {
   (placed, numbers) = (spots(parsed, board), plain_groups(board))
   found = check(parsed, board)
   nets = Set.of(placed.map(spot => spot.pin.net))
@@ -26,6 +26,21 @@ test "each net lacks one connection for each extra group that it's in" (addition
   for gap in found.gaps {
     expect gap.from.pin.net == gap.to.pin.net and numbers[gap.from.at] != numbers[gap.to.at]
   }
+
+  // Making those connections would leave each net in one piece.
+  var merged = copy numbers
+  for gap in found.gaps {
+    (from, to) = (merged[gap.from.at], merged[gap.to.at])
+    for _, edit number in merged {
+      if number == from { number = to }
+    }
+  }
+
+  expect Set.of(placed.map(spot => (spot.pin.net, merged[spot.at]))).size == nets.size
+}
+
+test "each net lacks one connection for each extra group that it's in" (additions: List<Addition>) {
+  expect_right_gaps(circuit.parse(tangle), random_board(additions))
 }
 
 fn traces_of(pieces: Str) -> List<Text> {
@@ -41,10 +56,7 @@ test "a leg between two of another net makes two joins" {
   expect traces_of("R1 A1 A3\nR2 A6 B1") == ["A1 A2 A3", "A6 A5 A4 A3"]
 }
 
-test "every group that mixes nets is traced, and a board with no problem is finished" (
-  additions: List<Addition>,
-) {
-  (parsed, board) = (circuit.parse(tangle), random_board(additions))
+fn expect_right_joins(parsed: Circuit, board: Board) {
   (placed, numbers) = (spots(parsed, board), plain_groups(board))
   found = check(parsed, board)
   for a in placed {
@@ -58,4 +70,16 @@ test "every group that mixes nets is traced, and a board with no problem is fini
 
   expect found.is_finished
     == (placed.size == parsed.pins.size and found.gaps.is_empty() and found.joins.is_empty())
+}
+
+test "every group that mixes nets is traced, and a board with no problem is finished" (
+  additions: List<Addition>,
+) {
+  expect_right_joins(circuit.parse(tangle), random_board(additions))
+}
+
+test "the problems are right on larger boards, with parts of every shape" (seed: u64) {
+  project = random_project(seed, 14, 8)
+  expect_right_gaps(project.circuit, project.board)
+  expect_right_joins(project.circuit, project.board)
 }

@@ -1,6 +1,7 @@
 import ./circuit
 import ./helpers { Addition, blinker, blinker_layout, build, plain_groups, random_board, tangle }
 import ./layout
+import ./projects { random_project }
 import ./verdict { Spot }
 
 fn suggested(pieces: Str) -> Text {
@@ -43,8 +44,7 @@ fn is_mixed(placed: [Spot], groups: Map<Hole, Int>, at: Hole) -> Bool {
   Set.of(placed.filter(spot => groups[spot.at] == groups[at]).map(spot => spot.pin.net)).size > 1
 }
 
-test "the cuts part all that can be parted, and each is needed" (additions: List<Addition>) {
-  (parsed, board) = (circuit.parse(tangle), random_board(additions))
+fn expect_right_cuts(parsed: Circuit, board: Board) {
   (placed, found) = (verdict.spots(parsed, board), cuts(parsed, board))
   after = plain_groups(with_cuts(board, found))
   all_cut = plain_groups(with_cuts(board, after.keys().filter(at => not board.occupants.has(at))))
@@ -60,4 +60,19 @@ test "the cuts part all that can be parted, and each is needed" (additions: List
   for at in found {
     expect is_mixed(placed, plain_groups(with_cuts(board, found.filter(other => other != at))), at)
   }
+}
+
+test "the cuts part all that can be parted, and each is needed" (additions: List<Addition>) {
+  expect_right_cuts(circuit.parse(tangle), random_board(additions))
+}
+
+test "the cuts are right on larger boards, with parts of every shape" (seed: u64) {
+  (columns, rows) = each((14, 8), (30, 3))
+  project = random_project(seed, columns, rows)
+  expect_right_cuts(project.circuit, project.board)
+}
+
+test "a chain of jumpers stays with the net that needs it" {
+  chain = "jumper A5 B5\njumper B3 C3\njumper C5 D5"
+  expect suggested("R1 A1 A7\nR2 D1 B7\n{chain}") == "A6 B6"
 }

@@ -1,0 +1,72 @@
+// Makes up a circuit with parts of every shape, and a board for it. A seed decides everything,
+// since generated lists are too short to fill a board.
+import random { Rng }
+import ./board { Board }
+import ./circuit { Circuit }
+import ./hole { Hole, Length }
+import ./shape { Shape }
+
+// `nets` has the net that the circuit's text gives each leg, by a name such as P0.1. A leg that's
+// in none has its own name there.
+pub data Project { circuit: Circuit, board: Board, nets: Map<Text, Text> }
+
+const shapes: List<Text> = [
+  "resistor", "inductor", "diode", "capacitor", "electrolytic", "led", "transistor", "header1",
+  "header3", "dip4", "dip8", "widedip6",
+]
+
+// The board may be sparse or crowded, and some of the parts may be left off it.
+pub fn random_project(seed: u64, columns: Length, rows: Length) -> Project {
+  var rng = random.new(seed)
+  room = columns * rows
+  (text, nets) = random_circuit(edit rng, rng.between(1, 1 + room / 12))
+  parsed = circuit.parse("board {columns} {rows}\n{text}")
+  var board = Board.new(columns, rows)
+  for number, part in parsed.parts {
+    for _ in 0..3 {
+      board.place(:part(number), random_legs(edit rng, board, part.shape)) catch _ { continue }
+      break
+    }
+  }
+
+  for _ in 0..rng.between(0, room / 6) {
+    ends = [random_hole(edit rng, board), random_hole(edit rng, board)]
+    board.place(board.new_jumper(), ends) catch _ {}
+  }
+
+  for _ in 0..rng.between(0, room / 4) {
+    board.cut(random_hole(edit rng, board)) catch _ {}
+  }
+
+  Project { circuit: parsed, board, nets }
+}
+
+fn random_circuit(edit rng: Rng, part_count: Int) -> (Text, Map<Text, Text>) {
+  var text = "", nets = Map<Text, Text>()
+  net_count = rng.between(1, 2 + part_count)
+  for number in 0..part_count {
+    word = shapes[rng.below(shapes.size)]
+    text.add("part P{number} {word}\n")
+    for leg_name in (shape.parse(word) else panic("not a shape")).leg_names() {
+      leg = "P{number}.{leg_name}"
+      nets[leg] = if rng.chance(0.15) { leg } else { "N{rng.below(net_count)}" }
+      if nets[leg] != leg { text.add("net {nets[leg]} {leg}\n") }
+    }
+  }
+
+  (text, nets)
+}
+
+fn random_hole(edit rng: Rng, board: Board) -> Hole {
+  Hole { column: rng.below(board.columns), row: rng.below(board.rows) }
+}
+
+// The part is turned any way, and may be stretched if its shape allows that.
+fn random_legs(edit rng: Rng, board: Board, of: Shape) -> List<Hole> {
+  var legs = of.footprint()
+  for _ in 0..rng.below(4) { legs = legs.map(offset => offset.turned()) }
+  first = random_hole(edit rng, board)
+  legs = legs.map(offset => first.plus(offset))
+  if of is :leaded(_) and rng.chance(0.5) { legs[1] = random_hole(edit rng, board) }
+  legs
+}
