@@ -172,7 +172,9 @@ fn Sketch.rulers(edit self) {
   for column in first.column..first.column + @window.columns {
     if column > 0 and (column + 1) % @window.zoom.ruler_step != 0 { continue }
     text = "{column + 1}"
-    x = @window.point(Hole { ..first, column }).x - text.size / 2
+
+    // If 1000 were centered, it would touch 999.
+    x = @window.point(Hole { ..first, column }).x - min(text.size / 2, 1)
     @picture.write(Label { at: Point { x, y: -top_ruler_height }, text, ink: :ruler })
   }
 

@@ -1,15 +1,17 @@
 // A Session runs the view with no terminal.
 import ./board { Board }
 import ./circuit
+import ./drawing { Zoom }
+import ./helpers
+import ./projects { random_project }
+import ./screens { Glyph, board_pane, frame_of, words }
 
 const lamp = "board 8 5\npart D1 led red\npart J1 header2\nnet A D1.A J1.1\nnet K D1.K J1.2\n"
 
 fn frame_after(text: Str, typed: Str, size: (Int, Int) = (80, 24)) -> Frame {
   parsed = circuit.parse(text)
   var editor = Editor.new(parsed, Board.new(parsed.columns, parsed.rows), :large)
-  var session = ui.Session.new(size)
-  session.send_keys(typed, uses_alt: false)
-  session.render((edit provider) => with ui.View = edit provider { _ = show(edit editor) })
+  frame_of(edit editor, typed, size)
 }
 
 fn screen_after(typed: Str) -> Text { frame_after(lamp, typed).text() }
@@ -114,4 +116,109 @@ test "? lists the keys, and the next key only closes the list" {
 
 test "the title says how far the board goes" {
   expect screen_after("").contains("Top view, A1 to E8")
+}
+
+// Moves the cursor of a new editor.
+fn Editor.go_to(edit self, at: Hole) {
+  for _ in 0..at.column { @run(:step(:right)) }
+  for _ in 0..at.row { @run(:step(:down)) }
+}
+
+// Each hole on the screen has what the board has in the hole that the rulers name.
+fn expect_true_rulers(edit editor: Editor, size: (Int, Int)) {
+  pane = board_pane(frame_of(edit editor, "", size))
+  shown = pane.holes(editor.zoom, is_flipped: editor.side is :solder)
+  expect shown.get(editor.cursor) == pane.cursor
+  for at, (x, y) in shown {
+    (symbol, piece) = (pane.lines[y][x].symbol, editor.board.occupants.get(at)?.piece)
+    expect editor.board.contains(at)
+    expect (symbol == 'X') == editor.board.cuts.has(at)
+    expect (symbol == '●') == (piece is some(:part(_)))
+    expect (symbol == '◆') == (piece is some(:jumper(_)))
+  }
+}
+
+// A crowded board that's too large for the screen, and a screen with room for a number or two.
+type WideColumn = Int where 0 <= it < 32
+type WideRow = Int where 0 <= it < 28
+type Width = Int where 48 <= it <= 80
+type Height = Int where 10 <= it <= 24
+
+fn scrolled(seed: u64, zoom: Zoom, column: WideColumn, row: WideRow) -> Editor {
+  project = random_project(seed, 32, 28)
+  var editor = Editor.new(project.circuit, project.board, zoom)
+  editor.go_to(Hole { column, row })
+  editor
+}
+
+test "the rulers of a scrolled board name its holes, from either side" (
+  seed: u64,
+  zoom: Zoom,
+  cursor: (WideColumn, WideRow),
+  size: (Width, Height),
+) {
+  var editor = scrolled(seed, zoom, cursor.0, cursor.1)
+  expect_true_rulers(edit editor, size)
+  editor.run(:flip)
+  expect_true_rulers(edit editor, size)
+}
+
+test "the rulers can be read where their names grow longer, and at the far corner" {
+  parsed = circuit.parse("board 1000 1000\npart D1 led")
+  var editor = Editor.new(parsed, Board.new(1000, 1000), each(Zoom.all))
+  editor.go_to(helpers.at(each("Z10", "ZZ100", "ALL1000")))
+  editor.run(:cut)
+  expect_true_rulers(edit editor, (80, 24))
+  editor.run(:flip)
+  expect_true_rulers(edit editor, (80, 24))
+}
+
+fn in_a_mirror(line: [Glyph]) -> List<Glyph> {
+  line.reversed().map(glyph => match glyph.symbol {
+    '\u{2571}' => Glyph { ..glyph, symbol: '\u{2572}' }
+    '\u{2572}' => Glyph { ..glyph, symbol: '\u{2571}' }
+    else => glyph
+  })
+}
+
+// Words read forward on both sides, so only the cells that they cover are compared. An X in a
+// cut's color isn't part of a word.
+fn without_words(line: [Glyph]) -> List<Glyph> {
+  line.map(glyph => {
+    is_word =
+      glyph.symbol is '0'..='9' | 'A'..='Z' | '+' | '-' and glyph.style != render.style(:cut)
+    if is_word { Glyph { ..glyph, symbol: '#' } } else { glyph }
+  })
+}
+
+table Doing  | keys: Str {
+  nothing    | ""
+  tracing    | "t"
+  suggesting | "s"
+  holding    | "nr"
+  jumping    | "wlljjj"
+}
+
+test "the two sides of a scrolled board are mirror images, in every cell and color" (
+  seed: u64,
+  zoom: Zoom,
+  cursor: (WideColumn, WideRow),
+  size: (Width, Height),
+  doing: Doing,
+) {
+  var editor = scrolled(seed, zoom, cursor.0, cursor.1)
+
+  // The notice is cleared by f, and a long one leaves less room for the board.
+  top = board_pane(frame_of(edit editor, "{doing.keys}ff", size))
+  behind = board_pane(frame_of(edit editor, "f", size))
+
+  // The picture is at the left of its panel, with four cells for a strip's name on either side.
+  strip_names = words(top.lines[zoom.down], glyph => glyph.symbol != ' ')
+  width = strip_names[strip_names.size - 1].x + 3
+  expect behind.cursor == (width - 1 - top.cursor.0, top.cursor.1)
+  expect behind.lines.size == top.lines.size
+  for y, line in top.lines {
+    expect without_words(behind.lines[y][..width]) == in_a_mirror(without_words(line[..width]))
+    expect (line[width..] + behind.lines[y][width..]).all(glyph => glyph.symbol == ' ')
+  }
 }
