@@ -78,6 +78,14 @@ test "suggested cuts are made all at once, one at a time or not at all" {
   expect turns(chip, each("s", "a", "s!a", "sau"), chip)
 }
 
+test "a makes all the cuts under a 40-pin chip" {
+  parsed = circuit.parse("board 7 20\npart U1 widedip40")
+  var editor = Editor.new(parsed, build(parsed, ""), :large)
+  editor.press("n sa")
+  expect editor.board.sorted_cuts() == List.filled_by(20, row => Hole { column: 3, row })
+  expect editor.is_finished()
+}
+
 test "other changes wait until the hand is empty" {
   var editor = editor_with("R1 A1 E1")
   editor.press(" l")

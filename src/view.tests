@@ -5,6 +5,7 @@ import ./drawing { Zoom }
 import ./helpers
 import ./projects { random_project }
 import ./screens { Glyph, board_pane, frame_of, words }
+import ./suggest
 
 const lamp = "board 8 5\npart D1 led red\npart J1 header2\nnet A D1.A J1.1\nnet K D1.K J1.2\n"
 
@@ -221,4 +222,63 @@ test "the two sides of a scrolled board are mirror images, in every cell and col
     expect without_words(behind.lines[y][..width]) == in_a_mirror(without_words(line[..width]))
     expect (line[width..] + behind.lines[y][width..]).all(glyph => glyph.symbol == ' ')
   }
+}
+
+// Returns the holes of a route such as "A1-A3, jumper, B3-B1".
+fn holes_on(route: Str) -> List<Hole> {
+  var path = List<Hole>()
+  for stretch in route.split_text(", jumper, ") {
+    [from, to] = stretch.split('-').map(name => helpers.at(name)) else panic("not a stretch")
+    expect from.row == to.row
+    across = to.column - from.column
+    for i in 0..=across.abs() {
+      path.push(Hole { ..from, column: from.column + i * across.sign() })
+    }
+  }
+
+  path
+}
+
+test "t picks out the join that its words describe, for each join in turn" (seed: u64) {
+  project = random_project(seed, 10, 6)
+  var editor = Editor.new(project.circuit, project.board, :large)
+  for join in copy editor.report.joins {
+    pane = board_pane(frame_of(edit editor, "t"))
+    (from, to) = (project.circuit.pin_name(join.from.pin), project.circuit.pin_name(join.to.pin))
+    (legs, some(route)) = editor.notice.cut_text(" by ") else panic("it has no route")
+    expect legs.starts_with("{from} (") and legs.contains(" is joined to {to} (")
+    path = holes_on(route)
+    expect path == join.path and path.has(editor.cursor)
+
+    // A leg or a name may be drawn over a hole of the path.
+    shown = pane.holes(:large, is_flipped: false)
+    for at, (x, y) in shown {
+      glyph = pane.lines[y][x]
+      if glyph.symbol == 'o' {
+        expect (glyph.style == render.style(:traced)) == path.has(at)
+      }
+    }
+  }
+
+  // No join is picked out for a missing connection.
+  for gap in copy editor.report.gaps {
+    pane = board_pane(frame_of(edit editor, "t"))
+    expect editor.cursor == gap.from.at and editor.notice.ends_with(" at {gap.to.at}")
+    expect pane.lines.all(line => line.all(glyph => glyph.style != render.style(:traced)))
+  }
+}
+
+test "a makes every cut that s marks, and nothing else, in one step" (seed: u64) {
+  project = random_project(seed, 10, 8)
+  var editor = Editor.new(project.circuit, project.board, :large)
+  pane = board_pane(frame_of(edit editor, "s"))
+  marked = pane.holes(:large, is_flipped: false)
+    .filter_map((at, (x, y)) => if pane.lines[y][x].symbol == '?' { at } else { none })
+  expect marked == suggest.cuts(project.circuit, project.board)
+
+  _ = frame_of(edit editor, "a")
+  expect editor.board.cuts == project.board.cuts.union(Set.of(marked))
+  expect editor.board.pieces == project.board.pieces
+  _ = frame_of(edit editor, "u")
+  expect editor.board.value == project.board
 }
