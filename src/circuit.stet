@@ -1,7 +1,7 @@
 // The parts and the connections that they need, as read from a circuit file.
 import ./hole { Length, max_length }
 import ./lines { Line, Mistake }
-import ./shape { Shape }
+import ./shape { Shape, leg_count }
 
 // `first_pin` is where its legs begin in the circuit's `pins`.
 pub data Part { name: Text, shape: Shape, value: Text, leg_names: List<Text>, first_pin: Size }
@@ -10,13 +10,29 @@ pub data Part { name: Text, shape: Shape, value: Text, leg_names: List<Text>, fi
 pub data Pin { part: Size, leg: Size, net: Size }
 
 // The nets are numbered from 0. A pin that the file leaves out has a net of its own, with no name.
-pub data Circuit {
-  columns: Length,
-  rows: Length,
-  parts: List<Part>,
-  pins: List<Pin>,
-  net_names: List<Text>,
+pub type Circuit {
+  pub readonly columns: Length,
+  pub readonly rows: Length,
+  pub readonly parts: List<Part>,
+  pub readonly pins: List<Pin>,
+  pub readonly net_names: List<Text>,
 }
+  // Every leg of every part is a pin.
+  claim every number, part in @parts {
+    every leg in 0..leg_count(part.shape) {
+      @pins.get(part.first_pin + leg) is some(pin) and pin.part == number and pin.leg == leg
+    }
+  }
+  // There are no others, and no leg is there twice.
+  claim every i, pin in @pins {
+    @parts.get(pin.part) is some(part)
+      and pin.leg < leg_count(part.shape)
+      and i == part.first_pin + pin.leg
+  }
+  // Only a net that the file names can have two legs.
+  claim every i, a in @pins {
+    every b in @pins[..i] { a.net != b.net or a.net < @net_names.size }
+  }
 
 pub fn Circuit.pin_at(self, part: Size, leg: Size) -> Pin { @pins[@parts[part].first_pin + leg] }
 
@@ -36,6 +52,19 @@ type Draft {
   part_numbers: Map<Text, Size> = Map(),
   net_numbers: Map<Text, Size> = Map(),
   nets: Map<(Size, Size), Size> = Map(),
+}
+  claim every number, part in @parts {
+    part.leg_names.size == leg_count(part.shape) and part.first_pin == legs_before(@parts, number)
+  }
+  claim every _, net in @net_numbers { net < @net_numbers.size }
+  claim every _, net in @nets { net < @net_numbers.size }
+
+spec fn legs_before(parts: [Part], number: Int) -> Int {
+  if 0 < number <= parts.size {
+    parts[number - 1].first_pin + leg_count(parts[number - 1].shape)
+  } else {
+    0
+  }
 }
 
 pub fn parse(text: Str) -> Circuit {
@@ -127,17 +156,60 @@ fn Draft.read_net(edit self, line: Line) {
 }
 
 fn Draft.finish(self) -> Circuit {
+  claim if succeeds {
+    result.parts == @parts and every pin in result.pins {
+      if @nets.get((pin.part, pin.leg)) is some(net) {
+        pin.net == net
+      } else {
+        pin.net >= result.net_names.size
+      }
+    }
+  }
+
   (columns, rows) = @size
     else fail Mistake { line: none, message: "it needs a line: board COLUMNS STRIPS" }
   if @parts.is_empty() { fail Mistake { line: none, message: "it has no parts" } }
 
   var pins = List<Pin>()
   for number, part in @parts {
+    invariant pins.size == legs_before(@parts, number)
+    invariant @has_pins_of(number, pins) and @are_right(pins)
+
     for leg in 0..part.leg_names.size {
+      invariant pins.size == part.first_pin + leg
+      invariant every done in 0..leg {
+        pins[part.first_pin + done].part == number and pins[part.first_pin + done].leg == done
+      }
+
+      invariant @has_pins_of(number, pins) and @are_right(pins)
+
       own_net = @net_numbers.size + pins.size
       pins.push(Pin { part: number, leg, net: @nets.get((number, leg)) else own_net })
     }
   }
 
   Circuit { columns, rows, parts: @parts, pins, net_names: @net_numbers.keys() }
+}
+
+// Each leg of the first `count` parts is in its place among these pins.
+spec fn Draft.has_pins_of(self, count: Int, pins: [Pin]) -> Bool {
+  every number, part in @parts {
+    number >= count or every leg in 0..leg_count(part.shape) {
+      pins.get(part.first_pin + leg) is some(pin) and pin.part == number and pin.leg == leg
+    }
+  }
+}
+
+// Each of these pins is a leg, in its place, with the net that the file gave it or one of its own.
+spec fn Draft.are_right(self, pins: [Pin]) -> Bool {
+  every i, pin in pins {
+    @parts.get(pin.part) is some(part)
+      and pin.leg < leg_count(part.shape)
+      and i == part.first_pin + pin.leg
+      and if @nets.get((pin.part, pin.leg)) is some(net) {
+        pin.net == net
+      } else {
+        pin.net == @net_numbers.size + i
+      }
+  }
 }

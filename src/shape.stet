@@ -40,9 +40,19 @@ pub fn Shape.name(self) -> Text {
   }
 }
 
+pub spec fn leg_count(shape: Shape) -> Int {
+  match shape {
+    :leaded(kind) => if kind is :transistor { 3 } else { 2 }
+    :dip(per_side, _) => 2 * per_side
+    :header(pins) => pins
+  }
+}
+
 // Each leg's position relative to the first. Parts start out across the strips, and a chip's pins
 // are numbered counterclockwise.
 pub fn Shape.footprint(self) -> List<Hole> {
+  claim result.size == leg_count(self)
+
   match self {
     :leaded(kind) =>
       List.filled_by(kind.leg_names.words().count(), i => Hole { column: 0, row: i * kind.span })
@@ -67,6 +77,8 @@ pub fn Shape.allows(self, holes: [Hole]) -> Bool {
 }
 
 pub fn Shape.leg_names(self) -> List<Text> {
+  claim result.size == leg_count(self)
+
   if self is :leaded(kind) { return kind.leg_names.words().map(name => Text(name)) }
   List.filled_by(@footprint().size, i => "{i + 1}")
 }

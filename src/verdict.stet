@@ -3,6 +3,7 @@ import ./board { Board, Leg }
 import ./circuit { Circuit, Pin }
 import ./copper { connected }
 import ./hole { Hole }
+import ./shape { leg_count }
 
 // Every leg is on the board, and any two are connected exactly when the circuit says they should
 // be.
@@ -14,6 +15,17 @@ pub spec fn matches(circuit: Circuit, board: Board) -> Bool {
         and connected(board, from, to) == (a.net == b.net)
     }
   }
+}
+
+// On a board that matches, every leg of every part is in a hole, and is among the pins compared.
+pub proof fn no_leg_is_overlooked(circuit: Circuit, board: Board, number: Size, leg: Size) {
+  require matches(circuit, board)
+  require number < circuit.parts.size and leg < leg_count(circuit.parts[number].shape)
+  claim board.pieces.get(:part(number)) is some(holes) and leg < holes.size
+  claim any pin in circuit.pins { pin.part == number and pin.leg == leg }
+
+  // This is the leg's pin.
+  prove circuit.pins.has(circuit.pins[circuit.parts[number].first_pin + leg])
 }
 
 pub fn hole_of(board: Board, pin: Pin) -> Hole? {
@@ -30,6 +42,10 @@ pub data Spot { pin: Pin, at: Hole }
 pub fn spots(circuit: Circuit, board: Board) -> List<Spot> {
   claim every spot in result {
     circuit.pins.has(spot.pin) and hole_of(board, spot.pin) == spot.at
+  }
+
+  claim every pin in circuit.pins {
+    if hole_of(board, pin) is some(at) { result.has(Spot { pin, at }) }
   }
 
   circuit.pins.filter_map(pin => Spot { pin, at: try hole_of(board, pin) })
