@@ -1,8 +1,10 @@
 // Traces each accidental join through the copper and the jumpers that cause it.
 import ./board { Board }
-import ./copper { leads, touches }
+import ./copper { Path, connected, leads, touches }
 import ./hole { Hole }
-import ./verdict { Spot }
+import ./verdict { Spot, are_apart }
+
+part proofs/joins
 
 // Two legs of different nets, and the holes that lead from one to the other.
 pub data Join { from: Spot, to: Spot, path: List<Hole> }
@@ -12,6 +14,14 @@ pub spec fn is_real(board: Board, spots: [Spot], join: Join) -> Bool {
     and spots.has(join.to)
     and join.from.pin.net != join.to.pin.net
     and leads(board, join.path, join.from.at, join.to.at)
+}
+
+// A join runs through the copper that this leg is on, and has the leg's net at one end.
+pub spec fn is_traced(board: Board, joins: [Join], leg: Spot) -> Bool {
+  any join in joins {
+    connected(board, leg.at, join.from.at)
+      and (join.from.pin.net == leg.pin.net or join.to.pin.net == leg.pin.net)
+  }
 }
 
 // How the search got to a hole from its nearest leg.
@@ -31,14 +41,33 @@ spec fn is_forest(board: Board, spots: [Spot], visits: Map<Hole, Visit>) -> Bool
 // Searches outward from every leg at once. Where the searches from legs of different nets meet,
 // there's a join that passes no other leg. Two legs that are joined twice are reported once.
 pub fn trace_all(board: Board, spots: [Spot]) -> List<Join> {
+  proved require are_apart(spots)
   claim every join in result { is_real(board, spots, join) }
+  claim every a in spots {
+    every b in spots {
+      if a.pin.net != b.pin.net and connected(board, a.at, b.at) { is_traced(board, result, a) }
+    }
+  }
 
   visits = search(board, spots)
   var joins = List<Join>(), reported = Set<(Hole, Hole)>()
   for at, here in visits {
     invariant every join in joins { is_real(board, spots, join) }
+    invariant every legs in reported { has_join(joins, legs.0, legs.1) }
+    invariant every a, _ in visits {
+      _rest.has(a) or every b: Hole {
+        if touches(board, a, b) { is_reported(visits, reported, a, b) }
+      }
+    }
 
-    for next in copper.neighbors(board, at) {
+    spec before = reported
+    around = copper.neighbors(board, at)
+    for i, next in around {
+      invariant every join in joins { is_real(board, spots, join) }
+      invariant every legs in reported { has_join(joins, legs.0, legs.1) }
+      invariant every legs in before { reported.has(legs) }
+      invariant every b in around[..i] { is_reported(visits, reported, at, b) }
+
       there = visits[next]
       legs = (here.source.at, there.source.at)
       if here.source.pin.net < there.source.pin.net and not reported.has(legs) {
@@ -52,30 +81,49 @@ pub fn trace_all(board: Board, spots: [Spot]) -> List<Join> {
     }
   }
 
-  joins.sorted_by(join => (join.from.at.reading_order(), join.to.at.reading_order()))
+  sorted = joins.sorted_by(join => (join.from.at.reading_order(), join.to.at.reading_order()))
+  prove every legs in reported { has_join(sorted, legs.0, legs.1) }
+  proof every_short_is_traced(board, spots, visits, reported, sorted)
+  sorted
 }
 
 fn search(board: Board, spots: [Spot]) -> Map<Hole, Visit> {
-  claim is_forest(board, spots, result)
+  proved require are_apart(spots)
+  claim is_forest(board, spots, result) and covers(board, spots, result)
 
   var visits = Map<Hole, Visit>(), pending = Deque<Hole>()
-  for spot in spots {
+  for i, spot in spots {
     invariant every at, visit in visits {
       spots.has(visit.source) and visit.source.at == at and visit.previous is none
     }
 
+    invariant every done in spots[..i] { visits.has(done.at) }
+    invariant every at, visit in visits {
+      pending.items().has(at) and connected(board, visit.source.at, at)
+    }
+
+    proof copper.connected_to_itself(board, spot.at)
     visits[spot.at] = Visit { source: spot, previous: none }
     pending.push_back(spot.at)
   }
 
   while pending.pop_front() is some(at) {
-    invariant is_forest(board, spots, visits)
+    invariant is_forest(board, spots, visits) and is_rooted(board, spots, visits)
+    invariant every a, _ in visits { pending.items().has(a) or is_explored(board, visits, a) }
 
     source = visits[at].source
-    for next in copper.neighbors(board, at) {
+    around = copper.neighbors(board, at)
+    for i, next in around {
       invariant is_forest(board, spots, visits) and visits.get(at)?.source == source
+      invariant is_rooted(board, spots, visits)
+      invariant every a, _ in visits {
+        a == at or pending.items().has(a) or is_explored(board, visits, a)
+      }
+
+      invariant every b in around[..i] { visits.has(b) }
 
       if visits.has(next) { continue }
+      proof copper.connected_onward(board, source.at, at)
       visits[next] = Visit { source, previous: at }
       pending.push_back(next)
     }

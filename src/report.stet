@@ -1,7 +1,7 @@
 // Compares a board with its circuit, and says what's still wrong.
 import ./board { Board }
 import ./circuit { Circuit }
-import ./copper
+import ./copper { connected }
 import ./hole { Hole }
 import ./joins { Join }
 import ./verdict { Spot, spots }
@@ -18,6 +18,15 @@ pub fn check(circuit: Circuit, board: Board) -> Report {
   // Nobody is told to solder a board that has a short on it.
   claim if result.is_finished { result.joins.is_empty() }
   claim every join in result.joins { joins.is_real(board, spots(circuit, board), join) }
+
+  // Every short is traced.
+  claim every a in spots(circuit, board) {
+    every b in spots(circuit, board) {
+      if a.pin.net != b.pin.net and connected(board, a.at, b.at) {
+        joins.is_traced(board, result.joins, a)
+      }
+    }
+  }
 
   placed = spots(circuit, board)
   groups = copper.groups(board, placed.map(spot => spot.at))

@@ -39,7 +39,14 @@ pub fn hole_of(board: Board, pin: Pin) -> Hole? {
 // A pin that's on the board.
 pub data Spot { pin: Pin, at: Hole }
 
+pub spec fn are_apart(spots: [Spot]) -> Bool {
+  every a in spots {
+    every b in spots { a == b or a.at != b.at }
+  }
+}
+
 pub fn spots(circuit: Circuit, board: Board) -> List<Spot> {
+  claim are_apart(result)
   claim every spot in result {
     circuit.pins.has(spot.pin) and hole_of(board, spot.pin) == spot.at
   }

@@ -6,13 +6,13 @@ proof fn path_connects(board: Board, path: Path, from: Hole, to: Hole) {
   claim connected(board, from, to)
 }
 
-proof fn connected_to_itself(board: Board, at: Hole) {
+pub proof fn connected_to_itself(board: Board, at: Hole) {
   claim connected(board, at, at)
 
   path_connects(board, Path { holes: [at] }, at, at)
 }
 
-proof fn connected_onward(board: Board, from: Hole, to: Hole) {
+pub proof fn connected_onward(board: Board, from: Hole, to: Hole) {
   require connected(board, from, to)
   claim every next: Hole {
     if touches(board, to, next) { connected(board, from, next) }
@@ -77,7 +77,7 @@ proof fn path_reaches_the_same(board: Board, path: [Hole], from: Hole, to: Hole,
   }
 }
 
-proof fn reached_together(board: Board, a: Hole, b: Hole, other: Hole) {
+pub proof fn reached_together(board: Board, a: Hole, b: Hole, other: Hole) {
   claim if connected(board, a, b) { connected(board, other, a) == connected(board, other, b) }
 
   prove every path: Path {
@@ -88,7 +88,7 @@ proof fn reached_together(board: Board, a: Hole, b: Hole, other: Hole) {
 }
 
 // Holes that are connected are connected to the same holes.
-proof fn reach_together(board: Board, a: Hole, b: Hole, other: Hole) {
+pub proof fn reach_together(board: Board, a: Hole, b: Hole, other: Hole) {
   claim if connected(board, a, b) {
     connected(board, b, a) and connected(board, a, other) == connected(board, b, other)
   }
