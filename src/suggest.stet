@@ -8,20 +8,20 @@ import ./hole { Hole }
 import ./verdict
 
 // A hole that holds a leg or a jumper's end. `links` has the nodes that it's directly connected to,
-// and `bonds` those of them that no cut can part it from. A node with no net yet is *free*.
+// and `bonds` those of them that no cut can part it from. Only a part's leg has a `net` of its own.
 data Node { at: Hole, net: Size? = none, links: List<Size> = [], bonds: List<Size> = [] }
+
+// The net that each node has been given. A node with none yet is *free*.
+type Nets = List<Size?>
 
 // Returns empty holes to cut, in reading order.
 pub fn cuts(circuit: Circuit, board: Board) -> List<Hole> {
-  var nodes = network(circuit, board)
-  for leg in assigned(nodes) { _ = assign(edit nodes, leg, nodes[leg].net) }
-  keep_connections(edit nodes)
-  share_out_the_rest(edit nodes)
-
+  nodes = network(circuit, board)
+  nets = choose_nets(nodes)
   var found = List<Hole>()
   for number, node in nodes {
     next = nodes.get(number + 1) else break
-    if node.net != next.net
+    if nets[number] != nets[number + 1]
         and is_same_copper(board, node.at, next.at)
         and not node.at.is_beside(next.at) {
       found.push(Hole { ..node.at, column: (node.at.column + next.at.column) / 2 })
@@ -37,7 +37,7 @@ fn is_same_copper(board: Board, left: Hole, right: Hole) -> Bool {
     and every column in left.column..right.column { board.has_copper(Hole { ..left, column }) }
 }
 
-// Returns the nodes in reading order. Only the parts' legs have nets so far.
+// Returns the nodes in reading order.
 fn network(circuit: Circuit, board: Board) -> List<Node> {
   holes = board.occupants.keys().sorted_by(at => at.reading_order())
   var nodes = holes.map(at => Node { at }), numbers = Map<Hole, Size>()
@@ -59,23 +59,31 @@ fn Node.link(edit self, other: Size, is_bond: Bool) {
   if is_bond { @bonds.push(other) }
 }
 
-fn assigned(nodes: [Node]) -> List<Size> {
+fn choose_nets(nodes: [Node]) -> Nets {
+  var nets = nodes.map(node => node.net)
+  for leg in assigned(nets) { _ = assign(nodes, edit nets, leg, nets[leg]) }
+  keep_connections(nodes, edit nets)
+  share_out_the_rest(nodes, edit nets)
+  nets
+}
+
+fn assigned(nets: Nets) -> List<Size> {
   var numbers = List<Size>()
-  for number, node in nodes {
-    if node.net is not none { numbers.push(number) }
+  for number, net in nets {
+    if net is not none { numbers.push(number) }
   }
 
   numbers
 }
 
 // Gives a net to a node, and to the free nodes that can't be parted from it. Returns them all.
-fn assign(edit nodes: List<Node>, start: Size, net: Size?) -> List<Size> {
+fn assign(nodes: [Node], edit nets: Nets, start: Size, net: Size?) -> List<Size> {
   var members: List<Size> = [start], done = 0
-  nodes[start].net = net
+  nets[start] = net
   while done < members.size {
-    for other in copy nodes[members[done]].bonds {
-      if nodes[other].net is none {
-        nodes[other].net = net
+    for other in nodes[members[done]].bonds {
+      if nets[other] is none {
+        nets[other] = net
         members.push(other)
       }
     }
@@ -88,33 +96,33 @@ fn assign(edit nodes: List<Node>, start: Size, net: Size?) -> List<Size> {
 
 // Gives each net the jumpers that connect its legs. If two nets need the same one, the first in
 // reading order gets it.
-fn keep_connections(edit nodes: List<Node>) {
+fn keep_connections(nodes: [Node], edit nets: Nets) {
   var united = UnionFind.new()
-  for number in assigned(nodes) { unite(nodes, edit united, number) }
-  for start in assigned(nodes) {
-    while find_bridge(nodes, edit united, start) is some(bridge) {
+  for number in assigned(nets) { unite(nodes, nets, edit united, number) }
+  for start in assigned(nets) {
+    while find_bridge(nodes, nets, edit united, start) is some(bridge) {
       for step in bridge {
-        for member in assign(edit nodes, step, nodes[start].net) {
-          unite(nodes, edit united, member)
+        for member in assign(nodes, edit nets, step, nets[start]) {
+          unite(nodes, nets, edit united, member)
         }
       }
     }
   }
 }
 
-fn unite(nodes: [Node], edit united: UnionFind, number: Size) {
+fn unite(nodes: [Node], nets: Nets, edit united: UnionFind, number: Size) {
   for other in nodes[number].links {
-    if nodes[other].net == nodes[number].net { _ = united.union(number, other) }
+    if nets[other] == nets[number] { _ = united.union(number, other) }
   }
 }
 
 // Returns the fewest free nodes that lead from this one to a separate piece of its net.
-fn find_bridge(nodes: [Node], edit united: UnionFind, start: Size) -> List<Size>? {
+fn find_bridge(nodes: [Node], nets: Nets, edit united: UnionFind, start: Size) -> List<Size>? {
   var came_from = Map<Size, Size>(), pending = Deque<Size>()
   pending.push_back(start)
   while pending.pop_front() is some(number) {
     for other in nodes[number].links {
-      if nodes[other].net == nodes[start].net and united.find(other) != united.find(start) {
+      if nets[other] == nets[start] and united.find(other) != united.find(start) {
         var bridge = List<Size>(), last = number
         while last != start {
           bridge.push(last)
@@ -124,7 +132,7 @@ fn find_bridge(nodes: [Node], edit united: UnionFind, start: Size) -> List<Size>
         return bridge
       }
 
-      if nodes[other].net is none and not came_from.has(other) {
+      if nets[other] is none and not came_from.has(other) {
         came_from[other] = number
         pending.push_back(other)
       }
@@ -135,13 +143,13 @@ fn find_bridge(nodes: [Node], edit united: UnionFind, start: Size) -> List<Size>
 }
 
 // A jumper that no net needs goes to the nearest, so that it's never cut off for nothing.
-fn share_out_the_rest(edit nodes: List<Node>) {
+fn share_out_the_rest(nodes: [Node], edit nets: Nets) {
   var pending = Deque<Size>()
-  for number in assigned(nodes) { pending.push_back(number) }
+  for number in assigned(nets) { pending.push_back(number) }
   while pending.pop_front() is some(number) {
-    for other in copy nodes[number].links {
-      if nodes[other].net is not none { continue }
-      for member in assign(edit nodes, other, nodes[number].net) { pending.push_back(member) }
+    for other in nodes[number].links {
+      if nets[other] is not none { continue }
+      for member in assign(nodes, edit nets, other, nets[number]) { pending.push_back(member) }
     }
   }
 }
