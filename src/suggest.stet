@@ -7,6 +7,8 @@ import ./copper
 import ./hole { Hole }
 import ./verdict
 
+part proofs/suggest_nets
+
 // A hole that holds a leg or a jumper's end. `links` has the nodes that it's directly connected to,
 // and `bonds` those of them that no cut can part it from. Only a part's leg has a `net` of its own.
 data Node { at: Hole, net: Size? = none, links: List<Size> = [], bonds: List<Size> = [] }
@@ -39,12 +41,31 @@ fn is_same_copper(board: Board, left: Hole, right: Hole) -> Bool {
 
 // Returns the nodes in reading order.
 fn network(circuit: Circuit, board: Board) -> List<Node> {
+  claim is_graph(result)
+
   holes = board.occupants.keys().sorted_by(at => at.reading_order())
   var nodes = holes.map(at => Node { at }), numbers = Map<Hole, Size>()
-  for number, at in holes { numbers[at] = number }
-  for spot in verdict.spots(circuit, board) { nodes[numbers[spot.at]].net = spot.pin.net }
   for number, at in holes {
-    for end in copper.other_ends(board, at) { nodes[number].link(numbers[end], is_bond: true) }
+    invariant every other, found in numbers { holes.get(found) == other }
+
+    numbers[at] = number
+  }
+
+  for spot in verdict.spots(circuit, board) {
+    invariant nodes.size == holes.size and is_graph(nodes)
+
+    nodes[numbers[spot.at]].net = spot.pin.net
+  }
+
+  for number, at in holes {
+    invariant nodes.size == holes.size and is_graph(nodes)
+
+    for end in copper.other_ends(board, at) {
+      invariant nodes.size == holes.size and is_graph(nodes)
+
+      nodes[number].link(numbers[end], is_bond: true)
+    }
+
     if holes.get(number + 1) is some(next) and is_same_copper(board, at, next) {
       nodes[number].link(number + 1, is_bond: at.is_beside(next))
       nodes[number + 1].link(number, is_bond: at.is_beside(next))
@@ -60,16 +81,32 @@ fn Node.link(edit self, other: Size, is_bond: Bool) {
 }
 
 fn choose_nets(nodes: [Node]) -> Nets {
+  proved require is_graph(nodes)
+  claim is_rooted(nodes, result) and is_shared_out(nodes, result)
+
   var nets = nodes.map(node => node.net)
-  for leg in assigned(nets) { _ = assign(nodes, edit nets, leg, nets[leg]) }
+  proof legs_are_rooted(nodes, nets)
+  legs = assigned(nets)
+  for leg in legs {
+    invariant is_rooted(nodes, nets) and every number in legs { has_net(nets, number) }
+
+    _ = assign(nodes, edit nets, leg, nets[leg])
+  }
+
   keep_connections(nodes, edit nets)
   share_out_the_rest(nodes, edit nets)
   nets
 }
 
 fn assigned(nets: Nets) -> List<Size> {
+  claim every number: Size { result.has(number) == has_net(nets, number) }
+
   var numbers = List<Size>()
   for number, net in nets {
+    invariant every other: Size {
+      numbers.has(other) == (other < number and has_net(nets, other))
+    }
+
     if net is not none { numbers.push(number) }
   }
 
@@ -78,11 +115,27 @@ fn assigned(nets: Nets) -> List<Size> {
 
 // Gives a net to a node, and to the free nodes that can't be parted from it. Returns them all.
 fn assign(nodes: [Node], edit nets: Nets, start: Size, net: Size?) -> List<Size> {
+  proved require is_graph(nodes), is_rooted(nodes, nets), may_join(nodes, nets, start, net)
+  claim is_rooted(nodes, nets) and nets.get(start) == some(net)
+  claim only_gives(old nets, nets, net, result) and every member in result { has_net(nets, member) }
+
   var members: List<Size> = [start], done = 0
+  proof joining_stays_rooted(nodes, nets, start, net)
   nets[start] = net
   while done < members.size {
-    for other in nodes[members[done]].bonds {
+    invariant is_rooted(nodes, nets) and only_gives(old nets, nets, net, members)
+    invariant members.has(start) and every member in members { nets.get(member) == some(net) }
+
+    member = members[done]
+    for other in nodes[member].bonds {
+      invariant is_rooted(nodes, nets) and only_gives(old nets, nets, net, members)
+      invariant members.has(start)
+        and members.has(member)
+        and every each_member in members { nets.get(each_member) == some(net) }
+
       if nets[other] is none {
+        prove are_linked(nodes, member, other)
+        proof joining_stays_rooted(nodes, nets, other, net)
         nets[other] = net
         members.push(other)
       }
@@ -97,11 +150,28 @@ fn assign(nodes: [Node], edit nets: Nets, start: Size, net: Size?) -> List<Size>
 // Gives each net the jumpers that connect its legs. If two nets need the same one, the first in
 // reading order gets it.
 fn keep_connections(nodes: [Node], edit nets: Nets) {
+  proved require is_graph(nodes), is_rooted(nodes, nets)
+  claim is_rooted(nodes, nets)
+
   var united = UnionFind.new()
   for number in assigned(nets) { unite(nodes, nets, edit united, number) }
-  for start in assigned(nets) {
+  starts = assigned(nets)
+  for start in starts {
+    invariant is_rooted(nodes, nets) and every number in starts { has_net(nets, number) }
+
     while find_bridge(nodes, nets, edit united, start) is some(bridge) {
-      for step in bridge {
+      invariant is_rooted(nodes, nets) and every number in starts { has_net(nets, number) }
+
+      spec before = nets
+      for i, step in bridge {
+        invariant is_rooted(nodes, nets)
+        invariant every number in 0..nets.size {
+          nets[number] == before[number]
+            or (before[number] is none and nets[number] == before[start])
+        }
+
+        invariant i == 0 or nets.get(bridge[i - 1]) == some(before[start])
+
         for member in assign(nodes, edit nets, step, nets[start]) {
           unite(nodes, nets, edit united, member)
         }
@@ -118,13 +188,29 @@ fn unite(nodes: [Node], nets: Nets, edit united: UnionFind, number: Size) {
 
 // Returns the fewest free nodes that lead from this one to a separate piece of its net.
 fn find_bridge(nodes: [Node], nets: Nets, edit united: UnionFind, start: Size) -> List<Size>? {
+  proved require is_graph(nodes), nets.size == nodes.size
+  claim if result is some(bridge) {
+    start < nets.size and is_bridge(nodes, nets, bridge, nets[start])
+  }
+
   var came_from = Map<Size, Size>(), pending = Deque<Size>()
   pending.push_back(start)
   while pending.pop_front() is some(number) {
+    invariant every to, from in came_from {
+      nets.get(to) == some(none) and are_linked(nodes, from, to)
+    }
+
     for other in nodes[number].links {
+      invariant every to, from in came_from {
+        nets.get(to) == some(none) and are_linked(nodes, from, to)
+      }
+
       if nets[other] == nets[start] and united.find(other) != united.find(start) {
         var bridge = List<Size>(), last = number
         while last != start {
+          invariant is_bridge(nodes, nets, bridge, nets[start])
+          invariant are_linked(nodes, bridge.last() else other, last)
+
           bridge.push(last)
           last = came_from[last]
         }
@@ -144,12 +230,32 @@ fn find_bridge(nodes: [Node], nets: Nets, edit united: UnionFind, start: Size) -
 
 // A jumper that no net needs goes to the nearest, so that it's never cut off for nothing.
 fn share_out_the_rest(nodes: [Node], edit nets: Nets) {
+  proved require is_graph(nodes), is_rooted(nodes, nets)
+  claim is_rooted(nodes, nets) and is_shared_out(nodes, nets)
+
   var pending = Deque<Size>()
-  for number in assigned(nets) { pending.push_back(number) }
+  enqueue(edit pending, assigned(nets))
   while pending.pop_front() is some(number) {
-    for other in nodes[number].links {
+    invariant is_rooted(nodes, nets) and every a in pending.items() { has_net(nets, a) }
+    invariant every a in 0..nodes.size { pending.items().has(a) or has_shared(nodes, nets, a) }
+
+    for i, other in nodes[number].links {
+      invariant is_rooted(nodes, nets) and every a in pending.items() { has_net(nets, a) }
+      invariant every a in 0..nodes.size {
+        a == number or pending.items().has(a) or has_shared(nodes, nets, a)
+      }
+
+      invariant has_net(nets, number) and every a in nodes[number].links[..i] { has_net(nets, a) }
+
       if nets[other] is not none { continue }
-      for member in assign(nodes, edit nets, other, nets[number]) { pending.push_back(member) }
+      prove are_linked(nodes, number, other)
+      enqueue(edit pending, assign(nodes, edit nets, other, nets[number]))
     }
   }
+}
+
+fn enqueue(edit pending: Deque<Size>, numbers: [Size]) {
+  claim pending.items() == (old pending).items() + numbers
+
+  for number in numbers { pending.push_back(number) }
 }
