@@ -3,11 +3,11 @@
 import graph { UnionFind }
 import ./board { Board }
 import ./circuit { Circuit }
-import ./copper
+import ./copper { connected, shares_jumper }
 import ./hole { Hole }
-import ./verdict
+import ./verdict { Spot, spots }
 
-part proofs/suggest_nets
+part proofs/suggest_cuts, proofs/suggest_nets
 
 // A hole that holds a leg or a jumper's end. `links` has the nodes that it's directly connected to,
 // and `bonds` those of them that no cut can part it from. Only a part's leg has a `net` of its own.
@@ -16,34 +16,81 @@ data Node { at: Hole, net: Size? = none, links: List<Size> = [], bonds: List<Siz
 // The net that each node has been given. A node with none yet is *free*.
 type Nets = List<Size?>
 
+// `later` is the same board, after any or all of these holes have been cut.
+pub spec fn is_cut_at_most(later: Board, board: Board, holes: [Hole]) -> Bool {
+  later.columns == board.columns
+    and later.rows == board.rows
+    and identical(later.pieces, board.pieces)
+    and every at: Hole {
+      if board.has_copper(at) and not holes.has(at) { later.has_copper(at) }
+    }
+}
+
+// The copper on one side of this hole leads to a leg of one net, and on the other to another's.
+pub spec fn lies_between_nets(board: Board, legs: [Spot], at: Hole) -> Bool {
+  board.contains(at) and any a in legs {
+    any b in legs {
+      a.pin.net != b.pin.net
+        and connected(board, a.at, Hole { ..at, column: at.column - 1 })
+        and connected(board, b.at, Hole { ..at, column: at.column + 1 })
+    }
+  }
+}
+
+pub spec fn is_shorted(board: Board, legs: [Spot], at: Hole) -> Bool {
+  any a in legs {
+    any b in legs {
+      a.pin.net != b.pin.net and connected(board, a.at, at) and connected(board, b.at, at)
+    }
+  }
+}
+
 // Returns empty holes to cut, in reading order.
 pub fn cuts(circuit: Circuit, board: Board) -> List<Hole> {
+  claim every at in result { board.has_copper(at) and not board.occupants.has(at) }
+
+  // Each cut is needed, whichever of the others are made.
+  claim every later: Board {
+    if is_cut_at_most(later, board, result) {
+      every at in result { lies_between_nets(later, spots(circuit, board), at) }
+    }
+  }
+
+  // Copper that's already right is never cut.
+  claim every at in result { is_shorted(board, spots(circuit, board), at) }
+
   nodes = network(circuit, board)
   nets = choose_nets(nodes)
   var found = List<Hole>()
   for number, node in nodes {
+    invariant every at in found { is_border(board, nodes, nets, at) }
+
     next = nodes.get(number + 1) else break
     if nets[number] != nets[number + 1]
         and is_same_copper(board, node.at, next.at)
         and not node.at.is_beside(next.at) {
       found.push(Hole { ..node.at, column: (node.at.column + next.at.column) / 2 })
+      prove every at in found[found.size - 1..] { is_border_after(board, nodes, nets, at, number) }
     }
   }
 
+  proof borders_are_needed(board, spots(circuit, board), nodes, nets, found)
   found
 }
 
 // `left` comes before `right` in reading order.
 fn is_same_copper(board: Board, left: Hole, right: Hole) -> Bool {
+  claim result == is_unbroken(board, left, right)
+
   left.row == right.row
     and every column in left.column..right.column { board.has_copper(Hole { ..left, column }) }
 }
 
 // Returns the nodes in reading order.
 fn network(circuit: Circuit, board: Board) -> List<Node> {
-  claim is_graph(result)
+  claim is_graph(result) and is_network(board, spots(circuit, board), result)
 
-  holes = board.occupants.keys().sorted_by(at => at.reading_order())
+  holes = occupied_holes(board)
   var nodes = holes.map(at => Node { at }), numbers = Map<Hole, Size>()
   for number, at in holes {
     invariant every other, found in numbers { holes.get(found) == other }
@@ -51,17 +98,29 @@ fn network(circuit: Circuit, board: Board) -> List<Node> {
     numbers[at] = number
   }
 
-  for spot in verdict.spots(circuit, board) {
-    invariant nodes.size == holes.size and is_graph(nodes)
+  legs = spots(circuit, board)
+  for spot in legs {
+    invariant are_at(nodes, holes)
+      and is_graph(nodes)
+      and has_true_links(board, nodes)
+      and has_true_nets(legs, nodes)
 
     nodes[numbers[spot.at]].net = spot.pin.net
   }
 
   for number, at in holes {
-    invariant nodes.size == holes.size and is_graph(nodes)
+    invariant are_at(nodes, holes)
+      and is_graph(nodes)
+      and has_true_links(board, nodes)
+      and has_true_nets(legs, nodes)
+    invariant has_strip_links(board, nodes, number)
 
     for end in copper.other_ends(board, at) {
-      invariant nodes.size == holes.size and is_graph(nodes)
+      invariant are_at(nodes, holes)
+        and is_graph(nodes)
+        and has_true_links(board, nodes)
+        and has_true_nets(legs, nodes)
+      invariant has_strip_links(board, nodes, number)
 
       nodes[number].link(numbers[end], is_bond: true)
     }
@@ -73,6 +132,15 @@ fn network(circuit: Circuit, board: Board) -> List<Node> {
   }
 
   nodes
+}
+
+fn occupied_holes(board: Board) -> List<Hole> {
+  claim every at: Hole { result.has(at) == board.occupants.has(at) }
+  claim every j in 0..result.size {
+    every i in 0..j { comes_before(result[i], result[j]) }
+  }
+
+  board.occupants.keys().sorted_by(at => at.reading_order())
 }
 
 fn Node.link(edit self, other: Size, is_bond: Bool) {

@@ -97,6 +97,25 @@ pub proof fn reach_together(board: Board, a: Hole, b: Hole, other: Hole) {
   reached_together(board, a, b, b)
 }
 
+pub proof fn strip_connects(board: Board, left: Hole, right: Hole) {
+  require left.row == right.row, left.column <= right.column
+  require every at: Hole {
+    if at.row == left.row and left.column <= at.column <= right.column { board.has_copper(at) }
+  }
+
+  claim connected(board, left, right) and connected(board, right, left)
+  decreases right.column - left.column
+
+  connected_to_itself(board, left)
+  if left.column < right.column {
+    before = Hole { ..right, column: right.column - 1 }
+    strip_connects(board, left, before)
+    connected_onward(board, left, before)
+    prove touches(board, before, right)
+    reach_together(board, left, right, right)
+  }
+}
+
 // Each group has just the holes that are connected to the one that stands for it.
 spec fn is_grouping(board: Board, found: Map<Hole, Hole>) -> Bool {
   every _, group in found {
