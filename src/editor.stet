@@ -81,6 +81,8 @@ pub fn Editor.new(take circuit: Circuit, take board: Board, zoom: Zoom) -> Edito
 }
 
 pub fn Editor.run(edit self, command: Command) {
+  // The suggestions stay while they're being cut one at a time.
+  is_choosing = command is :cut and not @suggestions.is_empty()
   @notice = ""
   @apply(command) catch e {
     @notice = match e {
@@ -89,14 +91,9 @@ pub fn Editor.run(edit self, command: Command) {
     }
   }
 
-  only_looks = command is :flip | :zoom | :suggest_cuts | :next_problem
-    or (command is :step(_) | :leap(_) and @hand is none)
+  only_looks = command is :step(_) | :leap(_) | :flip | :zoom | :suggest_cuts | :next_problem
   if only_looks { return }
-  @report = Frozen.of(report.check(@circuit.value, @preview()))
   @problem = none
-
-  // The suggestions stay while they're being cut one at a time.
-  is_choosing = command is :cut and not @suggestions.is_empty()
   @suggestions = if is_choosing { suggest.cuts(@circuit.value, @board.value) } else { [] }
 }
 
@@ -104,25 +101,41 @@ pub fn Editor.run(edit self, command: Command) {
 pub fn Editor.is_finished(self) -> Bool { @hand is none and @report.is_finished }
 
 // A piece that doesn't fit where it's held counts as being off the board.
-fn Editor.preview(self) -> Board {
-  var next = copy @board.value
-  if @hand is some(hand) {
-    next.place(hand.held.piece, hand.held.holes) catch _ { next.remove(hand.held.piece) }
-  }
-
+fn preview(board: Board, held: Held) -> Board {
+  var next = copy board
+  next.place(held.piece, held.holes) catch _ { next.remove(held.piece) }
   next
 }
+
+fn report_on(circuit: Circuit, board: Board, hand: Hand?) -> Report {
+  if hand is some(full) {
+    report.check(circuit, preview(board, full.held))
+  } else {
+    report.check(circuit, board)
+  }
+}
+
+// The board and the hand change only here, together with all that was worked out from them.
+fn Editor.update(edit self, take board: Frozen<Board>, take hand: Hand?) {
+  @report = Frozen.of(report_on(@circuit.value, board.value, hand))
+  @board = board
+  @hand = hand
+  @problem = none
+  @suggestions = []
+}
+
+fn Editor.hold(edit self, take hand: Hand?) { @update(@board, hand) }
 
 fn Editor.apply(edit self, command: Command) {
   match command {
     :step(direction) => @move(direction, 1)
     :leap(direction) => @move(direction, leap_length)
     :next_part => @take_next_part()
-    :grab => if @hand is none { @pick_up() } else { @put_down() }
+    :grab => if @hand is none { @hold(@hand_at_cursor()) } else { @put_down() }
     :rotate => @rotate()
     :stretch => @toggle_stretch()
     :jumper => if @hand?.held.piece is some(:jumper(_)) { @put_down() } else { @start_jumper() }
-    :cancel => @hand = none
+    :cancel => @hold(none)
     :delete => @delete()
     :cut => @toggle_cut()
     :suggest_cuts => @suggest_cuts()
@@ -143,15 +156,16 @@ fn Editor.move(edit self, direction: Direction, distance: Int) {
     row: (@cursor.row + direction.down_by * distance).clamp(0, @board.rows - 1),
   }
 
-  if edit @hand is some(hand) { hand.shift(target.minus(@cursor)) }
+  if @hand is some(hand) { @hold(hand.shifted(target.minus(@cursor))) }
   @cursor = target
 }
 
-// Makes this the board, as one step that can be undone.
+// Makes this the board, as one step that can be undone, and empties the hand.
 fn Editor.commit(edit self, take next: Board) {
-  if next == @board.value { return }
-  @earlier.push(replace(edit @board, Frozen.of(next)))
+  if next == @board.value { return @hold(none) }
+  @earlier.push(@board)
   @undone.clear()
+  @update(Frozen.of(next), none)
 }
 
 fn Editor.check_hand_is_empty(self) {
@@ -161,13 +175,15 @@ fn Editor.check_hand_is_empty(self) {
 fn Editor.undo(edit self) {
   @check_hand_is_empty()
   previous = @earlier.pop() else fail Objection.nothing_to_undo
-  @undone.push(replace(edit @board, previous))
+  @undone.push(@board)
+  @update(previous, none)
 }
 
 fn Editor.redo(edit self) {
   @check_hand_is_empty()
   next = @undone.pop() else fail Objection.nothing_to_redo
-  @earlier.push(replace(edit @board, next))
+  @earlier.push(@board)
+  @update(next, none)
 }
 
 fn Editor.toggle_cut(edit self) {

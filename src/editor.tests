@@ -1,7 +1,9 @@
+import random
 import ./circuit
 import ./helpers { build, contents }
 import ./keys
 import ./layout
+import ./projects { random_project }
 
 const parts = "board 6 5\npart R1 resistor\npart U1 dip4\npart Q1 transistor\nnet A R1.1 U1.1 Q1.3\nnet B R1.2 U1.3"
 
@@ -117,4 +119,40 @@ test "whatever is typed, a refused command changes nothing and undo leads back" 
   editor.run(:cancel)
   for _ in commands { editor.run(:undo) }
   expect editor.board.value == start.board.value
+}
+
+// A seed gives longer runs than a generated list does, in which parts get carried and put down.
+test "the problems are those of the board with the piece in hand, and undo retraces each step" (
+  seed: u64,
+) {
+  project = random_project(seed, 10, 6)
+  var editor = Editor.new(project.circuit, project.board, :large), rng = random.new(seed)
+  var history: List<Board> = [project.board], position = 0
+  for _ in 0..60 {
+    key = rng.choice("hjklhjklHJKL    nrew!dxxsatuuUf".char_list()) else panic("no keys")
+    editor.press("{key}")
+    if key == 'u' and editor.hand is none {
+      position = max(position - 1, 0)
+    } else if key == 'U' and editor.hand is none {
+      position = min(position + 1, history.size - 1)
+    } else if editor.board.value != history[position] {
+      position += 1
+      history = history[..position] + [editor.board.value]
+    }
+
+    expect editor.board.value == history[position]
+    var expected = copy editor.board.value
+    if editor.hand is some(hand) {
+      expected.remove(hand.held.piece)
+      expected.place(hand.held.piece, hand.held.holes) catch _ {}
+    }
+
+    expect editor.report.value == report.check(project.circuit, expected)
+    expect editor.suggestions.is_empty()
+      or editor.suggestions == suggest.cuts(project.circuit, expected)
+  }
+
+  expect contents(
+    layout.parse(project.circuit, layout.to_text(project.circuit, editor.board.value))
+  ) == contents(editor.board.value)
 }

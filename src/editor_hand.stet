@@ -7,10 +7,13 @@ pub data Hand { held: Held, index: Size, is_stretching: Bool = false }
 
 pub fn Hand.leg(self) -> Leg { Leg { piece: @held.piece, index: @index } }
 
-fn Hand.shift(edit self, step: Hole) {
-  for index, edit at in @held.holes {
+fn Hand.shifted(self, step: Hole) -> Hand {
+  var moved = copy self
+  for index, edit at in moved.held.holes {
     if index == @index or not @is_stretching { at = at.plus(step) }
   }
+
+  moved
 }
 
 // Returns the parts that aren't on the board, in the order that they'll be taken. The one in hand
@@ -30,7 +33,7 @@ fn Editor.take_next_part(edit self) {
   if @hand is some(hand) and hand.held.piece != :part(first) { fail Objection.hand_is_full }
   number = if @hand is none { first } else { waiting[1 % waiting.size] }
   holes = @circuit.parts[number].shape.footprint().map(offset => @cursor.plus(offset))
-  @hand = Hand { held: Held { piece: :part(number), holes }, index: 0 }
+  @hold(Hand { held: Held { piece: :part(number), holes }, index: 0 })
 }
 
 fn Editor.leg_at_cursor(self) -> Leg { @board.occupants.get(@cursor) else fail Objection.no_leg }
@@ -39,26 +42,23 @@ fn Editor.piece_at_cursor(self) -> Piece {
   if @hand is some(hand) { hand.held.piece } else { @leg_at_cursor().piece }
 }
 
-fn Editor.pick_up(edit self) {
+fn Editor.hand_at_cursor(self) -> Hand {
   leg = @leg_at_cursor()
-  @hand = Hand {
-    held: Held { piece: leg.piece, holes: @board.pieces[leg.piece] },
-    index: leg.index,
-  }
+  Hand { held: Held { piece: leg.piece, holes: @board.pieces[leg.piece] }, index: leg.index }
 }
 
 fn Editor.put_down(edit self) {
   hand = @hand else fail Objection.hand_is_empty
   var next = copy @board.value
   next.place(hand.held.piece, hand.held.holes)
-  @hand = none
   @commit(next)
 }
 
 // Turns the piece in hand around the cursor.
 fn Editor.rotate(edit self) {
-  edit hand = @hand else fail Objection.hand_is_empty
+  var hand = @hand else fail Objection.hand_is_empty
   for edit at in hand.held.holes { at = @cursor.plus(at.minus(@cursor).turned()) }
+  @hold(hand)
 }
 
 // Switches between moving the whole piece and moving only the leg under the cursor.
@@ -67,8 +67,8 @@ fn Editor.toggle_stretch(edit self) {
     fail Objection.rigid
   }
 
-  if @hand is none { @pick_up() }
-  if edit @hand is some(hand) { hand.is_stretching = not hand.is_stretching }
+  hand = @hand else @hand_at_cursor()
+  @hold(Hand { ..hand, is_stretching: not hand.is_stretching })
 }
 
 // One end stays in the cursor's hole, and the other follows the cursor.
@@ -76,13 +76,12 @@ fn Editor.start_jumper(edit self) {
   @check_hand_is_empty()
   piece = @board.new_jumper()
   if @board.obstacle(piece, @cursor) is some(reason) { fail reason }
-  @hand = Hand { held: Held { piece, holes: [@cursor, @cursor] }, index: 1, is_stretching: true }
+  @hold(Hand { held: Held { piece, holes: [@cursor, @cursor] }, index: 1, is_stretching: true })
 }
 
 // A part that's taken off the board goes back to the list.
 fn Editor.delete(edit self) {
   var next = copy @board.value
   next.remove(@piece_at_cursor())
-  @hand = none
   @commit(next)
 }
