@@ -6,6 +6,7 @@ import ./drawing { Held, Side, Zoom }
 import ./hole { Hole }
 import ./report { Report }
 import ./suggest
+import ./verdict
 import ./wording
 
 part editor_hand
@@ -74,13 +75,50 @@ pub type Editor {
   undone: List<Frozen<Board>> = [],
   earlier: List<Frozen<Board>> = [],
 }
+  // Nothing that's shown is out of date.
+  claim identical(@report.value, report_on(@circuit.value, @board.value, @hand))
+  claim @hand is not none or @report.is_finished == verdict.matches(@circuit.value, @board.value)
+  claim @suggestions.is_empty()
+    or (@hand is none and @suggestions == suggest.cuts(@circuit.value, @board.value))
 
 pub fn Editor.new(take circuit: Circuit, take board: Board, zoom: Zoom) -> Editor {
-  checked = Frozen.of(report.check(circuit, board))
+  claim identical(result.circuit.value, circuit) and identical(result.board.value, board)
+
+  checked = Frozen.of(report_on(circuit, board, none))
   Editor { circuit: Frozen.of(circuit), board: Frozen.of(board), report: checked, zoom }
 }
 
+spec fn has_more_cuts(after: Board, before: Board, holes: [Hole]) -> Bool {
+  after.pieces == before.pieces
+    and every at: Hole { after.cuts.has(at) == (before.cuts.has(at) or holes.has(at)) }
+}
+
+// Either the board is as it was, or the old one has been added to what can be undone.
+spec fn can_undo_to(after: Editor, before: Editor) -> Bool {
+  if after.earlier.size == before.earlier.size {
+    identical(after.board, before.board) and identical(after.earlier, before.earlier)
+  } else {
+    after.earlier.size == before.earlier.size + 1
+      and identical(after.earlier[before.earlier.size], before.board)
+      and every i, kept in before.earlier { identical(after.earlier[i], kept) }
+  }
+}
+
 pub fn Editor.run(edit self, command: Command) {
+  claim identical(@circuit, old @circuit)
+
+  // All the cuts that were on show are made, and no others.
+  claim if command is :accept_cuts {
+    has_more_cuts(@board.value, (old @board).value, old @suggestions)
+  }
+
+  // No board is lost: the one that a command changes is the next that undo brings back.
+  claim command is :undo or can_undo_to(self, old self)
+
+  claim if command is :undo and (old @hand) is none and (old @earlier).last() is some(previous) {
+    identical(@board, previous)
+  }
+
   // The suggestions stay while they're being cut one at a time.
   is_choosing = command is :cut and not @suggestions.is_empty()
   @notice = ""
@@ -98,7 +136,11 @@ pub fn Editor.run(edit self, command: Command) {
 }
 
 // A board is never finished on the strength of a piece that's still in hand.
-pub fn Editor.is_finished(self) -> Bool { @hand is none and @report.is_finished }
+pub fn Editor.is_finished(self) -> Bool {
+  claim result == (@hand is none and verdict.matches(@circuit.value, @board.value))
+
+  @hand is none and @report.is_finished
+}
 
 // A piece that doesn't fit where it's held counts as being off the board.
 fn preview(board: Board, held: Held) -> Board {
@@ -127,6 +169,10 @@ fn Editor.update(edit self, take board: Frozen<Board>, take hand: Hand?) {
 fn Editor.hold(edit self, take hand: Hand?) { @update(@board, hand) }
 
 fn Editor.apply(edit self, command: Command) {
+  // A command that's refused changes nothing.
+  claim if fails { identical(self, old self) }
+  claim command is :undo or can_undo_to(self, old self)
+
   match command {
     :step(direction) => @move(direction, 1)
     :leap(direction) => @move(direction, leap_length)
@@ -162,6 +208,8 @@ fn Editor.move(edit self, direction: Direction, distance: Int) {
 
 // Makes this the board, as one step that can be undone, and empties the hand.
 fn Editor.commit(edit self, take next: Board) {
+  claim can_undo_to(self, old self)
+
   if next == @board.value { return @hold(none) }
   @earlier.push(@board)
   @undone.clear()
@@ -201,13 +249,32 @@ fn Editor.suggest_cuts(edit self) {
 }
 
 fn Editor.accept_cuts(edit self) {
+  claim succeeds == not (old @suggestions).is_empty()
+  claim has_more_cuts(@board.value, (old @board).value, old @suggestions)
+
   if @suggestions.is_empty() { fail Objection.no_suggestions }
   var next = copy @board.value
-  for at in @suggestions { next.cut(at) }
+  for i, at in @suggestions {
+    invariant next.columns == @board.columns
+      and next.rows == @board.rows
+      and identical(next.pieces, @board.pieces)
+    invariant every other: Hole {
+      next.cuts.has(other) == (@board.cuts.has(other) or @suggestions[..i].has(other))
+    }
+
+    next.cut(at)
+  }
+
   @commit(next)
 }
 
 fn Editor.visit_next_problem(edit self) {
+  // The join that's picked out is the one that the words describe, and the cursor is on it.
+  claim if succeeds and @traced_join() is some(number) {
+    @notice == wording.join(@circuit.value, @report.joins[number])
+      and @report.joins[number].path.has(@cursor)
+  }
+
   @check_hand_is_empty()
   (joins, gaps) = (@report.joins, @report.gaps)
   count = joins.size + gaps.size
