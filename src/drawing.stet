@@ -40,6 +40,13 @@ fn Window.height(self) -> Size { @rows * @zoom.down + @zoom.down - 1 }
 // Returns the window around `center` that fits in so many cells, with its rulers. It has at least
 // one hole, however small the room is.
 pub fn around(board: Board, center: Hole, zoom: Zoom, width: Size, height: Size) -> Window {
+  claim 0 <= result.first.column and result.first.column + result.columns <= board.columns
+  claim 0 <= result.first.row and result.first.row + result.rows <= board.rows
+  claim if board.contains(center) {
+    0 <= center.column - result.first.column < result.columns
+      and 0 <= center.row - result.first.row < result.rows
+  }
+
   columns =
     ((width - 2 * (side_ruler_width + overhang) - 1) / zoom.across + 1).clamp(1, board.columns)
   rows = ((height - top_ruler_height - zoom.down + 1) / zoom.down).clamp(1, board.rows)

@@ -14,6 +14,10 @@ import ./layout
 import ./sheet
 import ./view
 
+// A file is only ever written by saving a layout that was loaded, or by printing the sheet.
+claim never uses files except [files.read, LayoutFile.save, print_sheet]
+claim before LayoutFile.save(_, _, _, _) { files.load_layout returned _ }
+
 // Fits a circuit's parts, jumpers and cuts onto a stripboard.
 data Options {
   circuit: cli.File,  // the parts and the connections that they need
@@ -34,6 +38,17 @@ type State { editor: Editor, file: LayoutFile }
 fn State.save(edit self, path: Path) { @file.save(path, @editor.circuit.value, @editor.board) }
 
 fn print_sheet(editor: Editor, paths: Paths) {
+  claim before io.save(_, text, _) {
+    text == sheet.to_text(editor.circuit.value, editor.board.value, editor.zoom).bytes
+  }
+
+  claim before io.save(path, _, _) {
+    io.is_within(path, paths.circuit) returned false
+      and io.is_within(path, paths.layout) returned false
+  }
+
+  claim never uses files except [files.read, io.save]
+
   // Unlike `is_same_file`, this also recognizes a layout that hasn't been saved yet.
   if io.is_within(paths.sheet, paths.circuit) or io.is_within(paths.sheet, paths.layout) {
     fail error.other("the sheet would overwrite the circuit or the layout")

@@ -92,6 +92,7 @@ pub spec fn is_mirror(image: Picture, original: Picture) -> Bool {
     and image.labels.size == original.labels.size
     and every i, label in original.labels {
       image.labels[i].text == label.text
+        and image.labels[i].ink == label.ink
         and image.labels[i].at.y == label.at.y
         and image.labels[i].at.x + label.text.size == original.width - label.at.x
     }

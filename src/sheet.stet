@@ -5,15 +5,18 @@ import ./drawing { Scene, Side, Zoom }
 import ./layout
 import ./render
 import ./report { Report }
+import ./verdict { matches }
 import ./wording
 
 const cuts_per_line = 10
 
 pub fn to_text(circuit: Circuit, board: Board, zoom: Zoom) -> Text {
+  claim result.starts_with(if matches(circuit, board) { "Finished." } else { "NOT FINISHED." })
+
   checked = report.check(circuit, board)
-  verdict = if checked.is_finished { "Finished" } else { "NOT FINISHED" }
+  heading = if checked.is_finished { "Finished" } else { "NOT FINISHED" }
   size = "{board.rows.with_noun("strip", "strips")} of {board.columns.with_noun("hole", "holes")}"
-  var text = "{verdict}. The board has {size}.\n"
+  var text = "{heading}. The board has {size}.\n"
   text += section("Problems", problems(circuit, board, checked))
   scene = Scene { circuit, board, report: checked }
   for side in Side.all {

@@ -8,6 +8,7 @@ import ./editor { Editor }
 import ./hole { Hole }
 import ./keys
 import ./render
+import ./verdict { matches }
 import ./wording
 
 const sidebar_width = 24
@@ -143,6 +144,9 @@ fn parts_panel(editor: Editor) {
 }
 
 fn check_panel(editor: Editor) {
+  spec is_done = editor.hand is none and matches(editor.circuit.value, editor.board.value)
+  claim before ui.label(text, _, _, _, _) { (text == "Finished!") == is_done }
+
   circuit = editor.circuit.value
   (joins, gaps) = (editor.report.joins, editor.report.gaps)
   ui.panel("Check", height: :fill, () => ui.with_size((_, rows) => {
