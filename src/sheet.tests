@@ -1,6 +1,7 @@
 import ./circuit
-import ./helpers { Addition, build, random_board, tangle }
+import ./helpers { Addition, build, contents, random_board, tangle }
 import ./hole { Hole }
+import ./projects { random_project }
 
 test "a finished sheet has both sides and a list to build from" {
   parsed = circuit.parse("board 5 2\npart D1 led red\npart R1 resistor\nnet X D1.K R1.1")
@@ -70,4 +71,42 @@ test "every leg and cut is in its hole on top, and in the mirrored one behind" (
       }
     }
   }
+}
+
+// Returns the lines under a title, without their indentation.
+fn listed(sheet: Str, title: Str) -> List<Text> {
+  (_, some(rest)) = sheet.cut_text("\n\n{title}\n") else return []
+  rest.cut_text("\n\n").0.lines().map(line => Text(line.trim()))
+}
+
+test "someone who follows the sheet's lists builds the same board" (seed: u64) {
+  project = random_project(seed, 14, 8)
+  sheet = to_text(project.circuit, project.board, :compact)
+  var steps = listed(sheet, "Cuts").map(line => "cut {line}")
+  for line in listed(sheet, "Jumpers") { steps.push("jumper {line.replace(" to ", " ")}") }
+  for line in listed(sheet, "Parts") {
+    (title, some(legs)) = line.cut_text(": ") else panic("it has no legs")
+    part = project.circuit.parts.first_where(
+      each_part => title == "{each_part.name} {each_part.shape.name()}"
+    ) else panic("no such part")
+    places = legs.split_text(", ").map(leg => leg.cut_text(" at "))
+    expect places.map(place => Text(place.0)) == part.leg_names
+    steps.push("{part.name} {places.map(place => place.1 else panic("no hole")).join(" ")}")
+  }
+
+  expect contents(build(project.circuit, steps.join("\n"))) == contents(project.board)
+}
+
+test "the sheet lists every problem" (seed: u64) {
+  project = random_project(seed, 14, 8)
+  (parsed, board) = (project.circuit, project.board)
+  (found, lines) =
+    (report.check(parsed, board), listed(to_text(parsed, board, :compact), "Problems"))
+  for number, part in parsed.parts {
+    expect lines.has("{part.name} isn't placed") == not board.pieces.has(:part(number))
+  }
+
+  expect lines.filter(line => not line.ends_with("isn't placed"))
+    == found.joins.map(join => wording.join(parsed, join))
+      + found.gaps.map(gap => wording.gap(parsed, gap))
 }
