@@ -1,5 +1,6 @@
 import ./circuit
-import ./helpers { build }
+import ./helpers { build, plain_groups }
+import ./projects { random_project }
 import ./render
 import ./report
 
@@ -46,4 +47,41 @@ test "the soldering side is mirrored, and its words read forward" {
 
 test "the compact view names only each part's first leg" {
   expect drawn(:top, :compact).lines()[1] == "  A ══●1X▒▒▒●━o━●Ao═o══ A"
+}
+
+test "each leg of a chip has its own number beside it" {
+  parsed = circuit.parse("board 4 4\npart U1 dip8")
+  board = build(parsed, "U1 A1 B1 C1 D1 D4 C4 B4 A4\ncut A2 B2 C2 D2")
+  scene = Scene { circuit: parsed, board, report: report.check(parsed, board) }
+  lines = render.to_frame(draw(scene, whole(board, :large), :top)).text().lines()
+  for row in 0..4 {
+    expect lines[2 + 2 * row].contains("●{1 + row}") and lines[2 + 2 * row].contains("{8 - row}●")
+  }
+}
+
+test "every problem is drawn, and only the probed copper is lit" (seed: u64) {
+  project = random_project(seed, 14, 8)
+  (board, checked) = (project.board, report.check(project.circuit, project.board))
+  (window, numbers) = (whole(board, :large), plain_groups(board))
+  probe = board.pieces.get(:part(0))?.first() else return
+  top = draw(Scene { circuit: project.circuit, board, report: checked, probe }, window, :top)
+
+  // A dotted line may pass under something, but it has no other breaks.
+  for gap in checked.gaps {
+    for (at, _) in stroke(window.point(gap.from.at), window.point(gap.to.at)) {
+      expect top.get(at)?.mark is some(mark) and mark is not :blank | :copper
+    }
+  }
+
+  for at, number in numbers {
+    some(Cell { mark: :hole, ink }) = top.get(window.point(at)) else continue
+    expect ink
+      == if checked.joins.any(join => join.path.has(at)) {
+        :fault
+      } else if number == numbers[probe] {
+        :lit
+      } else {
+        :copper
+      }
+  }
 }

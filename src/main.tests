@@ -128,6 +128,12 @@ test "p and --print give the same sheet" with scenarios {
   })
 }
 
+test "--compact prints the holes closer together" with scenarios {
+  with_machine(() => {
+    expect run_command("lamp plan --print --compact").stdout.contains("A ══o═o═o═o═o═o══ A")
+  })
+}
+
 test "the sheet never overwrites the circuit or the layout" with scenarios {
   name = each("lamp", "plan")
   with_machine(() => {

@@ -3,6 +3,7 @@ import ./board { Board }
 import ./circuit
 import ./drawing { Zoom }
 import ./helpers
+import ./picture
 import ./projects { random_project }
 import ./screens { Glyph, board_pane, frame_of, words }
 import ./suggest
@@ -281,4 +282,52 @@ test "a makes every cut that s marks, and nothing else, in one step" (seed: u64)
   expect editor.board.pieces == project.board.pieces
   _ = frame_of(edit editor, "u")
   expect editor.board.value == project.board
+}
+
+test "the screen counts the problems, and names the leg under the cursor" (seed: u64) {
+  project = random_project(seed, 10, 6)
+  var editor = Editor.new(project.circuit, project.board, :large)
+  part = project.circuit.parts[0]
+  legs = project.board.pieces.get(:part(0)) else return
+  editor.go_to(legs[legs.size - 1])
+  screen = frame_of(edit editor, "", (80, 40)).text()
+  expect screen.contains("\n{editor.cursor}  P0.{part.leg_names[legs.size - 1]} (")
+
+  (joins, gaps) = (editor.report.joins.size, editor.report.gaps.size)
+  expect screen.contains("│{joins} accidental join") == (joins > 0)
+  expect screen.contains("│{gaps} missing") == (gaps > 0)
+}
+
+test "a piece in hand turns red where it doesn't fit" {
+  (typed, ink) = each(("jxkln", picture.Ink.held), ("jxkn", picture.Ink.refused))
+  pane = board_pane(frame_after(lamp, typed))
+  expect pane.lines[pane.cursor.1][pane.cursor.0] == Glyph { symbol: '●', style: render.style(ink) }
+}
+
+test "each key that moves goes its own way, by one hole or five" {
+  (typed, name) = each(
+    ("h", "K10"),
+    ("\x1b[D", "K10"),
+    ("l", "K12"),
+    ("\x1b[C", "K12"),
+    ("k", "J11"),
+    ("\x1b[A", "J11"),
+    ("j", "L11"),
+    ("\x1b[B", "L11"),
+    ("H", "K6"),
+    ("L", "K16"),
+    ("K", "F11"),
+    ("J", "P11"),
+  )
+  expect frame_after("board 30 30\npart D1 led", "LLJJ{typed}").text().contains("\n{name}  empty")
+}
+
+test "Tab, Space, Delete and Backspace do what n, Enter and d do" {
+  expect screen_after("\t ") == screen_after("n\r")
+  expect screen_after("n\r{each("\x1b[3~", "\x7f", "d")}") == screen_after("")
+}
+
+test "z zooms out, and back in" {
+  expect screen_after("z").contains("A ══o═o═o═o═o═o═o═o══ A")
+  expect screen_after("zz") == screen_after("")
 }
