@@ -107,6 +107,9 @@ spec fn can_undo_to(after: Editor, before: Editor) -> Bool {
 pub fn Editor.run(edit self, command: Command) {
   claim identical(@circuit, old @circuit)
 
+  // A refused command leaves the board and the hand as they were.
+  claim if not Editor.apply returned _ { identical(@board, old @board) and @hand == old @hand }
+
   // All the cuts that were on show are made, and no others.
   claim if command is :accept_cuts {
     has_more_cuts(@board.value, (old @board).value, old @suggestions)
@@ -169,8 +172,8 @@ fn Editor.update(edit self, take board: Frozen<Board>, take hand: Hand?) {
 fn Editor.hold(edit self, take hand: Hand?) { @update(@board, hand) }
 
 fn Editor.apply(edit self, command: Command) {
-  // A command that's refused changes nothing.
   claim if fails { identical(self, old self) }
+  claim if command is :cut and (old @hand) is none { @hand is none }
   claim command is :undo or can_undo_to(self, old self)
 
   match command {
