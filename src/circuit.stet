@@ -176,7 +176,6 @@ fn Draft.finish(self) -> Circuit {
     invariant @has_pins_of(number, pins) and @are_right(pins)
 
     for leg in 0..part.leg_names.size {
-      invariant pins.size == part.first_pin + leg
       invariant every done in 0..leg {
         pins[part.first_pin + done].part == number and pins[part.first_pin + done].leg == done
       }

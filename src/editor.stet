@@ -258,9 +258,6 @@ fn Editor.accept_cuts(edit self) {
   if @suggestions.is_empty() { fail Objection.no_suggestions }
   var next = copy @board.value
   for i, at in @suggestions {
-    invariant next.columns == @board.columns
-      and next.rows == @board.rows
-      and identical(next.pieces, @board.pieces)
     invariant every other: Hole {
       next.cuts.has(other) == (@board.cuts.has(other) or @suggestions[..i].has(other))
     }

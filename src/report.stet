@@ -130,6 +130,7 @@ fn gaps_in_net(members: [Spot], groups: Map<Hole, Hole>) -> List<Gap> {
   })
 
   loop {
+    // Each leg is in the tree or a candidate, and a link is free exactly when it's within a group.
     invariant every gap in gaps { spans(members, groups, gap) }
     invariant members.has(newest)
       and is_in_tree(members, groups, gaps, newest)
@@ -146,8 +147,6 @@ fn gaps_in_net(members: [Spot], groups: Map<Hole, Hole>) -> List<Gap> {
     group = groups[newest.at]
     spec before = outside
     for i, edit candidate in outside {
-      invariant outside.size == before.size
-        and every j in i..outside.size { outside[j] == before[j] }
       invariant every j in 0..i {
         outside[j].spot == before[j].spot
           and is_candidate(members, groups, gaps, outside[j])
@@ -165,18 +164,14 @@ fn gaps_in_net(members: [Spot], groups: Map<Hole, Hole>) -> List<Gap> {
       if cost < candidate.cost { (candidate.nearest, candidate.cost) = (newest, cost) }
     }
 
-    spec priced = outside
     spec earlier = gaps
     chosen = outside.swap_remove(outside.find_min_by(candidate => candidate.cost) else return gaps)
     if chosen.cost > 0 { gaps.push(Gap { from: chosen.nearest, to: chosen.spot }) }
-    prove priced.has(chosen)
     prove every a in members {
       if is_in_tree(members, groups, earlier, a) { is_in_tree(members, groups, gaps, a) }
     }
 
     prove is_in_tree(members, groups, gaps, chosen.spot)
-    prove every candidate in outside { priced.has(candidate) }
-    prove every candidate in priced { candidate == chosen or outside.has(candidate) }
     newest = chosen.spot
   }
 }

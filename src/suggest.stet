@@ -63,6 +63,7 @@ pub fn cuts(circuit: Circuit, board: Board) -> List<Hole> {
   nets = choose_nets(nodes)
   var found = List<Hole>()
   for number, node in nodes {
+    // Each cut is between neighboring nodes of different nets.
     invariant every at in found { is_border(board, nodes, nets, at) }
 
     next = nodes.get(number + 1) else break
@@ -70,7 +71,6 @@ pub fn cuts(circuit: Circuit, board: Board) -> List<Hole> {
         and is_same_copper(board, node.at, next.at)
         and not node.at.is_beside(next.at) {
       found.push(Hole { ..node.at, column: (node.at.column + next.at.column) / 2 })
-      prove every at in found[found.size - 1..] { is_border_after(board, nodes, nets, at, number) }
     }
   }
 
@@ -155,11 +155,7 @@ fn choose_nets(nodes: [Node]) -> Nets {
   var nets = nodes.map(node => node.net)
   proof legs_are_rooted(nodes, nets)
   legs = assigned(nets)
-  for leg in legs {
-    invariant is_rooted(nodes, nets) and every number in legs { has_net(nets, number) }
-
-    _ = assign(nodes, edit nets, leg, nets[leg])
-  }
+  for leg in legs { _ = assign(nodes, edit nets, leg, nets[leg]) }
 
   keep_connections(nodes, edit nets)
   share_out_the_rest(nodes, edit nets)
@@ -171,10 +167,6 @@ fn assigned(nets: Nets) -> List<Size> {
 
   var numbers = List<Size>()
   for number, net in nets {
-    invariant every other: Size {
-      numbers.has(other) == (other < number and has_net(nets, other))
-    }
-
     if net is not none { numbers.push(number) }
   }
 
@@ -188,12 +180,8 @@ fn assign(nodes: [Node], edit nets: Nets, start: Size, net: Size?) -> List<Size>
   claim only_gives(old nets, nets, net, result) and every member in result { has_net(nets, member) }
 
   var members: List<Size> = [start], done = 0
-  proof joining_stays_rooted(nodes, nets, start, net)
   nets[start] = net
   while done < members.size {
-    invariant is_rooted(nodes, nets) and only_gives(old nets, nets, net, members)
-    invariant members.has(start) and every member in members { nets.get(member) == some(net) }
-
     member = members[done]
     for other in nodes[member].bonds {
       invariant is_rooted(nodes, nets) and only_gives(old nets, nets, net, members)
@@ -228,11 +216,8 @@ fn keep_connections(nodes: [Node], edit nets: Nets) {
     invariant is_rooted(nodes, nets) and every number in starts { has_net(nets, number) }
 
     while find_bridge(nodes, nets, edit united, start) is some(bridge) {
-      invariant is_rooted(nodes, nets) and every number in starts { has_net(nets, number) }
-
       spec before = nets
       for i, step in bridge {
-        invariant is_rooted(nodes, nets)
         invariant every number in 0..nets.size {
           nets[number] == before[number]
             or (before[number] is none and nets[number] == before[start])
@@ -269,14 +254,9 @@ fn find_bridge(nodes: [Node], nets: Nets, edit united: UnionFind, start: Size) -
     }
 
     for other in nodes[number].links {
-      invariant every to, from in came_from {
-        nets.get(to) == some(none) and are_linked(nodes, from, to)
-      }
-
       if nets[other] == nets[start] and united.find(other) != united.find(start) {
         var bridge = List<Size>(), last = number
         while last != start {
-          invariant is_bridge(nodes, nets, bridge, nets[start])
           invariant are_linked(nodes, bridge.last() else other, last)
 
           bridge.push(last)
@@ -308,7 +288,6 @@ fn share_out_the_rest(nodes: [Node], edit nets: Nets) {
     invariant every a in 0..nodes.size { pending.items().has(a) or has_shared(nodes, nets, a) }
 
     for i, other in nodes[number].links {
-      invariant is_rooted(nodes, nets) and every a in pending.items() { has_net(nets, a) }
       invariant every a in 0..nodes.size {
         a == number or pending.items().has(a) or has_shared(nodes, nets, a)
       }
@@ -316,7 +295,6 @@ fn share_out_the_rest(nodes: [Node], edit nets: Nets) {
       invariant has_net(nets, number) and every a in nodes[number].links[..i] { has_net(nets, a) }
 
       if nets[other] is not none { continue }
-      prove are_linked(nodes, number, other)
       enqueue(edit pending, assign(nodes, edit nets, other, nets[number]))
     }
   }

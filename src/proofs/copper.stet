@@ -111,7 +111,6 @@ pub proof fn strip_connects(board: Board, left: Hole, right: Hole) {
     before = Hole { ..right, column: right.column - 1 }
     strip_connects(board, left, before)
     connected_onward(board, left, before)
-    prove touches(board, before, right)
     reach_together(board, left, right, right)
   }
 }

@@ -61,14 +61,11 @@ proof fn path_meets_a_join(
   claim connected(board, leg.at, to) and visits.has(to)
   claim visits.get(to)?.source.pin.net == leg.pin.net or is_traced(board, joins, leg)
 
-  copper.connected_to_itself(board, leg.at)
   if path.size > 1 {
     last = path[path.size - 2]
     path_meets_a_join(board, spots, visits, joins, leg, path[..path.size - 1], last)
-    copper.connected_onward(board, leg.at, last)
     prove touches(board, last, to) and touches(board, to, last) and visits.has(to)
     copper.reached_together(board, visits[last].source.at, last, leg.at)
-    copper.reached_together(board, visits[to].source.at, to, leg.at)
   }
 }
 

@@ -83,34 +83,6 @@ spec fn is_plan(later: Board, board: Board, nodes: [Node], nets: [Size?], cuts: 
     and is_cut_at_most(later, board, cuts)
 }
 
-// Between two nodes, only their own border can be cut.
-proof fn copper_is_kept(
-  later: Board,
-  board: Board,
-  nodes: [Node],
-  nets: [Size?],
-  cuts: [Hole],
-  i: Size,
-) {
-  require is_plan(later, board, nodes, nets, cuts)
-  require i + 1 < nodes.size, is_unbroken(board, nodes[i].at, nodes[i + 1].at)
-  claim every at: Hole {
-    if at.row == nodes[i].at.row and nodes[i].at.column <= at.column <= nodes[i + 1].at.column {
-      later.has_copper(at) or is_border_after(board, nodes, nets, at, i)
-    }
-  }
-
-  prove every at in cuts {
-    every k in 0..nodes.size {
-      if is_border_after(board, nodes, nets, at, k)
-          and at.row == nodes[i].at.row
-          and nodes[i].at.column <= at.column <= nodes[i + 1].at.column {
-        k == i
-      }
-    }
-  }
-}
-
 proof fn link_is_kept(
   later: Board,
   board: Board,
@@ -126,12 +98,9 @@ proof fn link_is_kept(
 
   (a, b) = (nodes[i].at, nodes[j].at)
   if shares_jumper(board, a, b) {
-    prove shares_jumper(later, a, b)
-    copper.connected_to_itself(later, a)
     copper.connected_onward(later, a, a)
   } else {
     left = min(i, j)
-    copper_is_kept(later, board, nodes, nets, cuts, left)
     copper.strip_connects(later, nodes[left].at, nodes[left + 1].at)
   }
 }
@@ -149,7 +118,6 @@ proof fn chain_is_kept(
   claim to < nodes.size and connected(later, nodes[steps[0]].at, nodes[to].at)
 
   first = nodes[steps[0]].at
-  copper.connected_to_itself(later, first)
   if steps.size > 1 {
     last = steps[steps.size - 2]
     chain_is_kept(later, board, nodes, nets, cuts, steps[..steps.size - 1], last)
@@ -202,9 +170,6 @@ proof fn border_is_needed(
   claim lies_between_nets(later, legs, at)
 
   (left, right) = (Hole { ..at, column: at.column - 1 }, Hole { ..at, column: at.column + 1 })
-  prove has_shared(nodes, nets, i) and has_shared(nodes, nets, i + 1)
-  prove has_net(nets, i) and has_net(nets, i + 1)
-  copper_is_kept(later, board, nodes, nets, cuts, i)
   copper.strip_connects(later, nodes[i].at, left)
   copper.strip_connects(later, right, nodes[i + 1].at)
   net_reaches(later, board, legs, nodes, nets, cuts, i, left)
@@ -220,14 +185,6 @@ proof fn hole_between_nets_is_shorted(board: Board, legs: [Spot], at: Hole) {
   (left, right) = (Hole { ..at, column: at.column - 1 }, Hole { ..at, column: at.column + 1 })
   copper.strip_connects(board, left, at)
   copper.strip_connects(board, at, right)
-  prove every leg in legs {
-    if connected(board, leg.at, left) or connected(board, leg.at, right) {
-      connected(board, leg.at, at)
-    }
-  } by {
-    copper.reached_together(board, left, at, leg.at)
-    copper.reached_together(board, at, right, leg.at)
-  }
 }
 
 proof fn borders_are_needed(
@@ -260,7 +217,6 @@ proof fn borders_are_needed(
     border_is_needed(later, board, legs, nodes, nets, cuts, at, i)
   }
 
-  prove is_cut_at_most(board, board, cuts)
   prove every at in cuts { is_shorted(board, legs, at) } by {
     hole_between_nets_is_shorted(board, legs, at)
   }
