@@ -32,6 +32,7 @@
   called finished. Saving and printing use the board as it was before the piece was picked up.
 - When a short runs through a jumper that two nets could use, the suggestions give it to the net whose
   leg comes first, reading from the top left. They may leave a connection missing that the short made.
+- A cut between two nets is suggested even if they're also joined somewhere that no cut can part.
 - The names of parts and legs are ASCII with no dot, and case matters. A part is listed before a net
   uses it. A leg is in at most one net, and lines with the same net's name add to it.
 - The circuit is read once, at the start. If the layout no longer suits it, the program names the line

@@ -52,19 +52,55 @@ file that `--sheet` names.
 A leg that's in no net has to be connected to no other leg.
 
 ## What's proved
+**The board**
 - No hole holds two legs or jumper ends, and none sits on a cut or off the board. A piece that fits is
   always accepted, and a placement or a cut that's refused leaves the board as it was.
-- The check calls a board finished exactly when every leg is on it, and any two legs are joined by
-  copper and jumpers if and only if they're in the same net.
+- Placing, removing, cutting and mending each leave all the other pieces and cuts alone.
+
+**The check**
+- It calls a board finished exactly when every leg of every part is on it, and any two legs are joined
+  by copper and jumpers if and only if they're in the same net. Only a net that the circuit names can
+  have two legs. Reading the parts and the nets from the file's words is only tested.
+- Each accidental join is an unbroken path of copper and jumpers between legs of different nets. If a
+  leg is connected to another net's, there's a join on that copper with the leg's net at one end.
+- Each missing connection is between two legs of one net that aren't connected. If a leg isn't
+  connected to all of its net's placed legs, one of that net's missing connections ends on its copper.
+  That they're the fewest that would complete the net is only tested.
+- A board is unfinished exactly when it has a join, a missing connection or a leg that isn't placed.
+
+**Suggested cuts**
+- Each is in an empty hole, on copper that joins two nets, so copper that's already right is never
+  cut. Whichever of them are made, each has one net's leg connected on its left, and another's on its
+  right. That there are enough of them is only tested.
+- The editor's suggestions are always for its current board, and accepting them makes all of them and
+  changes no other cut or piece.
+
+**The editor, the screen and the sheet**
+- The editor's check is always that of its current board, with any piece in hand put down.
+- The Check panel says "Finished!" only if the hand is empty and the board is finished, and then it
+  lists nothing else. The sheet begins "Finished." if its board is finished, and "NOT FINISHED." if not.
+  `p` prints the current board. That the words reach the terminal, and that `--print` uses the saved
+  board, is only tested.
+- A refused command leaves the board and the hand as they were. After any command but undo has changed
+  the board, undo brings back the one before.
+- If going to the next problem selects a join, the words describe that join and the cursor is on it.
+  Coloring it is only tested.
 - The picture of the soldering side is the top's, mirrored cell for cell, with its words reading forward.
-- Each accidental join that's found is an unbroken path of copper and jumpers between legs of
-  different nets, and a finished board has none.
+  The proof stops at the picture. That the screen and the sheet show it faithfully is only tested.
+- Files are changed only by saving the layout, after one has loaded, and by printing the sheet, after
+  a check that it won't land on the circuit or the layout.
+
+A proof covers the calls that return. It doesn't rule out a panic, or a search that never ends.
 
 ## What's only tested
-- Reading the circuit, and that the screen and the sheet show the check of the current board.
-- Drawing the top view, and turning either picture into characters.
-- That every short is traced and every missing connection is found, against a plain model.
-- That the suggested cuts part all the nets that cuts can part, and that each of them is needed.
-- The keys, undo, and saving, including crashes, a full disk and two runs on one layout.
+Besides what's named above, and mostly on made-up circuits with parts of every shape:
+- Each shape's measurements, and that a layout reads back as it was written.
+- Drawing the top view. Tests read a scrolled screen by its rulers and compare each hole with the
+  board, and compare the two sides in every cell and color.
+- That every problem is drawn, counted and printed, and that the sheet's lists rebuild the board.
+- That the suggested cuts part all the nets that cuts can part, and that jumpers stay with the nets
+  that need them.
+- Which key does what, and redo.
+- Loading and saving, including an unreadable file, crashes, a full disk and two runs on one layout.
 
 Indexes and arithmetic that aren't proved safe are checked at run time.

@@ -76,3 +76,7 @@ test "a chain of jumpers stays with the net that needs it" {
   chain = "jumper A5 B5\njumper B3 C3\njumper C5 D5"
   expect suggested("R1 A1 A7\nR2 D1 B7\n{chain}") == "A6 B6"
 }
+
+test "a cut is suggested though its nets are also joined where no cut can help" {
+  expect suggested("R1 A2 A4\njumper A1 B1\njumper B2 A5") == "A3"
+}
