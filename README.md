@@ -76,7 +76,8 @@ A leg that's in no net has to be connected to no other leg.
   changes no other cut or piece.
 
 **The editor, the screen and the sheet**
-- The editor's check is always that of its current board, with any piece in hand put down.
+- The editor's check is never out of date, and with an empty hand its verdict is the current board's.
+  That a piece in hand is checked as if it were put down is only tested.
 - The Check panel says "Finished!" only if the hand is empty and the board is finished, and then it
   lists nothing else. The sheet begins "Finished." if its board is finished, and "NOT FINISHED." if not.
   `p` prints the current board. That the words reach the terminal, and that `--print` uses the saved
