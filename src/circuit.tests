@@ -20,6 +20,12 @@ test "legs can be renamed, and a net can take several lines" {
   ) == "Q.C=X Q.B=unused Q.E=Y D.A=unused D.K=X"
 }
 
+test "a name can end in #, as an active-low signal's does" {
+  expect wiring(
+    "board 5 5\npart J header2\nlegs J GND CS#\npart D led\nnet SELECT J.CS# D.K  # chip select"
+  ) == "J.GND=unused J.CS#=SELECT D.A=unused D.K=SELECT"
+}
+
 test "each leg that's in no net is a net of its own" {
   circuit = parse("board 5 5\npart J header4\nnet X J.2")
   expect Set.of(circuit.pins.map(pin => pin.net)).size == 4
