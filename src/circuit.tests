@@ -1,4 +1,6 @@
+import random { Rng }
 import ./helpers { blinker }
+import ./layout
 import ./projects { random_project }
 
 // Lists each pin with its net.
@@ -39,6 +41,36 @@ test "two legs share a net exactly when the file says so" (seed: u64) {
   for i, a in circuit.pins {
     expect circuit.net_name(a.net) == if written[i].has('.') { "unused" } else { written[i] }
     for j, b in circuit.pins { expect (a.net == b.net) == (written[i] == written[j]) }
+  }
+}
+
+// Any visible ASCII with no dot is a name, unless it begins a comment.
+fn random_name(edit rng: Rng) -> Text {
+  loop {
+    name = List.filled_by(rng.between(1, 6), _ => "{Char(u8(rng.between('!', '~')))}").join("")
+    if not name.has('.') and not name.starts_with("#") { return name }
+  }
+}
+
+test "every name that's allowed is read whole, in the circuit and in the layout" (seed: u64) {
+  var rng = random.new(seed)
+  for _ in 0..20 {
+    (part, leg, net) = (random_name(edit rng), random_name(edit rng), random_name(edit rng))
+    comment = ["", " #", "\t# {random_name(edit rng)}", " #{part}.spare_leg"][rng.below(4)]
+    text = [
+      "board 5 5",
+      "part {part} led",
+      "legs {part} spare_leg {leg}",
+      "part other_part header1",
+      "net {net} {part}.{leg} other_part.1",
+    ]
+      .map(line => "{line}{comment}\n")
+      .join("")
+    expect wiring(text) == "{part}.spare_leg=unused {part}.{leg}={net} other_part.1={net}"
+
+    placed = "place {part} A1 B1"
+    expect layout.to_text(parse(text), layout.parse(parse(text), "{placed}{comment}"))
+      == "{placed}\n"
   }
 }
 
