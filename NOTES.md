@@ -35,6 +35,7 @@
 - A cut between two nets is suggested even if they're also joined somewhere that no cut can part.
 - The names of parts and legs are ASCII with no dot, and case matters. A part is listed before a net
   uses it. A leg is in at most one net, and lines with the same net's name add to it.
+- In both files, a comment begins at a word that starts with `#`. So `CS#` is a name, and `#CS` isn't.
 - The circuit is read once, at the start. If the layout no longer suits it, the program names the line
   to mend or delete, and stops. Comments in a layout are lost when it's next saved.
 - If something else changes the layout during a run, it isn't overwritten. The screen says "Not saved",

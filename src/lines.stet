@@ -13,12 +13,14 @@ pub Mistake is Shown {
 
 pub fn Line.mistake(self, take message: Text) -> Mistake { Mistake { line: @number, message } }
 
-// Leaves out blank lines, and comments, which run from a # to the end of the line.
+// Leaves out blank lines and comments. A comment runs from a word that begins with # to the end of
+// the line, so a name such as CS# is kept whole.
 pub fn split(text: Str) -> List<Line> {
   var lines = List<Line>()
   for index, whole in text.trim_prefix("\u{feff}").lines() {
-    (content, _) = whole.cut('#')
-    line = Line { number: index + 1, words: content.words().map(word => Text(word)) }
+    var words = whole.words().map(word => Text(word))
+    if words.find_where(word => word.starts_with("#")) is some(comment) { words.truncate(comment) }
+    line = Line { number: index + 1, words }
     if line.words.any(word => word.chars.any(char => char.is_unsafe_to_print())) {
       fail line.mistake("it has a control character")
     }
