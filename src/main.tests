@@ -90,6 +90,17 @@ test "of two runs on one layout, neither's work is lost" with scenarios {
   })
 }
 
+test "work that something else saves over is printed, even if q is the next key" with scenarios {
+  with_machine(() => {
+    app = start()
+    press(app, "lx", "A2  cut")
+    write_file("plan", "cut D6\n")
+    app.type_text("q")
+    expect app.wait_for_exit(5s) == 1 and app.terminal_output().contains("cut A2")
+    expect read_file("plan") == "cut D6\n"
+  })
+}
+
 test "a full disk is reported, and the save is tried again" with scenarios {
   with_machine(() => {
     app = start()
