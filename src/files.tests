@@ -36,3 +36,39 @@ test "someone else's change is never saved over, even if it restores an earlier 
   for pieces in ["cut A2", "cut A3"] { expect file.save_pieces(pieces) fails error.Error { .. } }
   expect io.read_text("plan") == theirs
 }
+
+// The board that's saved has one cut, in this column. It was loaded with the cut in the first.
+type CutColumn = Int where 1 <= it <= 3
+type Event = save(CutColumn) | overwrite | remove
+
+test "whatever happens to the file, a save either leaves my work in it or fails" (
+  events: List<Event>,
+) {
+  theirs = "cut D6\n"
+  io.save("plan", "cut A1\n")
+  var file = load_layout("plan", lamp()), has_work = false
+  for event in events + [Event.save(each(1..=3))] {
+    match event {
+      :overwrite => io.save("plan", theirs)
+      :remove => io.remove("plan")
+      :save(column) => {
+        has_work = has_work or column != 1
+        before = contents_of_plan()
+        if not has_work {
+          file.save_pieces("cut A{column}")
+          expect contents_of_plan() == before
+        } else if before == theirs {
+          expect file.save_pieces("cut A{column}") fails error.Error { .. }
+          expect contents_of_plan() == theirs
+        } else {
+          file.save_pieces("cut A{column}")
+          expect contents_of_plan() == "cut A{column}\n"
+        }
+      }
+    }
+  }
+}
+
+fn contents_of_plan() -> Text? {
+  if io.exists("plan") { io.read_text("plan") } else { none }
+}
