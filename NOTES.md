@@ -38,7 +38,8 @@
 - In both files, a comment begins at a word that starts with `#`. So `CS#` is a name, and `#CS` isn't.
 - The circuit is read once, at the start. If the layout no longer suits it, the program names the line
   to mend or delete, and stops. Comments in a layout are lost when it's next saved.
-- If something else changes the layout during a run, it isn't overwritten. The screen says "Not saved",
-  and if it still can't be saved at the end, the layout is printed and the exit code is 1.
+- If something else changes the layout during a run, it isn't overwritten. Once the run has changed the
+  board, the screen says "Not saved" at the next command, and if it still can't be saved at the end,
+  the layout is printed and the exit code is 1. A layout that was removed is written again.
 - An unfinished board can be printed. Its sheet begins with NOT FINISHED and the problems.
 - Undo goes back to the start of the run.

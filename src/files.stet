@@ -16,14 +16,11 @@ pub fn load_circuit(path: Path) -> Circuit {
   circuit.parse(text) catch e { fail blame(path, e) }
 }
 
-// `saved` is the board that the file is known to hold. `ours` has the texts that may be
-// overwritten: the last that was read or saved, and those of any failed saves since, which may have
-// got through.
-pub type LayoutFile {
-  pub readonly saved: Frozen<Board>,
-  is_in_doubt: Bool = false,
-  ours: List<Text>,
-}
+// `saved` is the board that was last read or saved. `ours` has the texts that may be overwritten:
+// that board's, and then those of any failed saves since, which may have got through.
+pub type LayoutFile { pub readonly saved: Frozen<Board>, stage: Stage = :loaded, ours: List<Text> }
+
+type Stage = loaded | written | in_doubt
 
 // A missing file is an empty board.
 pub fn load_layout(path: Path, circuit: Circuit) -> LayoutFile {
@@ -32,12 +29,21 @@ pub fn load_layout(path: Path, circuit: Circuit) -> LayoutFile {
   LayoutFile { saved: Frozen.of(board), ours: [text] }
 }
 
-// Saves the board unless the file already holds it.
+// Until this run has written the file, there's no work in it to lose. From then on, it's read back,
+// since something else may have replaced it.
+fn LayoutFile.is_up_to_date(self, path: Path, board: Board) -> Bool {
+  board == @saved.value and match @stage {
+    :loaded => true
+    :written => (io.read_text(path) catch _ { return false }) == @ours[0]
+    :in_doubt => false
+  }
+}
+
 pub fn LayoutFile.save(edit self, path: Path, circuit: Circuit, board: Frozen<Board>) {
-  if not @is_in_doubt and board.value == @saved.value { return }
+  if @is_up_to_date(path, board.value) { return }
   text = layout.to_text(circuit, board.value)
   @ours.push_unique(text)
-  @is_in_doubt = true
+  @stage = :in_doubt
   io.update(path, wait: 2s, contents => {
     if contents is some(found) and not @ours.any(known => known.bytes == found) {
       fail error.other("something else has changed {path.display()}")
@@ -46,5 +52,5 @@ pub fn LayoutFile.save(edit self, path: Path, circuit: Circuit, board: Frozen<Bo
     copy text.bytes
   })
 
-  self = LayoutFile { saved: board, ours: [text] }
+  self = LayoutFile { saved: board, stage: :written, ours: [text] }
 }
