@@ -80,3 +80,12 @@ test "a chain of jumpers stays with the net that needs it" {
 test "a cut is suggested though its nets are also joined where no cut can help" {
   expect suggested("R1 A2 A4\njumper A1 B1\njumper B2 A5") == "A3"
 }
+
+test "a jumper that's only reached through two others stays with the net that needs it" {
+  // R1 and R2 are one net, which needs all three jumpers. J1 is beside the middle one.
+  parsed = circuit.parse(
+    "board 7 5\npart R1 resistor\npart R2 resistor\npart J1 header1\nnet A R1.1 R1.2 R2.1 R2.2"
+  )
+  board = build(parsed, "R1 A1 A7\nR2 E1 E7\nJ1 B1\njumper A5 B5\njumper B3 D3\njumper D5 E5")
+  expect layout.names(cuts(parsed, board)) == "B2"
+}
