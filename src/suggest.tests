@@ -1,3 +1,4 @@
+import random { Rng }
 import ./circuit
 import ./helpers { Addition, blinker, blinker_layout, build, plain_groups, random_board, tangle }
 import ./layout
@@ -88,4 +89,52 @@ test "a jumper that's only reached through two others stays with the net that ne
   )
   board = build(parsed, "R1 A1 A7\nR2 E1 E7\nJ1 B1\njumper A5 B5\njumper B3 D3\njumper D5 E5")
   expect layout.names(cuts(parsed, board)) == "B2"
+}
+
+// Jumpers join all the strips, some of them twice, and one net has legs on some. At the ends of the
+// strips are unused legs, which need no jumper. Returns the cuts that finish the board too.
+fn one_long_net(seed: u64) -> (Circuit, Board, List<Hole>) {
+  var rng = random.new(seed), board = Board.new(41, 16)
+  var rows = List.filled_by(board.rows, row => row)
+  rng.shuffle(edit rows)
+  var text = "board 41 16\n", answer = List<Hole>()
+  for i, row in rows {
+    for _ in 0..(if i == 0 { 0 } else if rng.chance(0.1) { 2 } else { 1 }) {
+      other = rows[rng.between(max(i - 3, 0), i - 1)]
+      ends = [inner_hole(edit rng, board, row), inner_hole(edit rng, board, other)]
+      board.place(board.new_jumper(), ends)
+    }
+  }
+
+  var count = 0
+  for row in rows {
+    for _ in 0..(if rng.chance(0.5) { 3 } else { 0 }) {
+      text.add("part P{count} header1\nnet A P{count}.1\n")
+      board.place(:part(count), [inner_hole(edit rng, board, row)])
+      count += 1
+    }
+
+    (end, beside) = if rng.chance(0.5) { (0, 1) } else { (40, 39) }
+    text.add("part P{count} header1\n")
+    board.place(:part(count), [Hole { column: end, row }])
+    answer.push(Hole { column: beside, row })
+    count += 1
+  }
+
+  (circuit.parse(text), board, answer)
+}
+
+fn inner_hole(edit rng: Rng, board: Board, row: Int) -> Hole {
+  loop {
+    at = Hole { column: rng.between(2, board.columns - 3), row }
+    if not board.occupants.has(at) { return at }
+  }
+}
+
+test "if only one net needs the jumpers, the suggestions finish a board that cuts can finish" (
+  seed: u64,
+) {
+  (parsed, board, answer) = one_long_net(seed)
+  expect verdict.is_finished(parsed, with_cuts(board, answer))
+  expect verdict.is_finished(parsed, with_cuts(board, cuts(parsed, board)))
 }
