@@ -203,34 +203,47 @@ fn assign(nodes: [Node], edit nets: Nets, start: Size, net: Size?) -> List<Size>
   members
 }
 
-// Gives each net the jumpers that connect its legs. If two nets need the same one, the first in
-// reading order gets it.
+// Gives each net the jumpers that connect its legs. If two nets need the same one, the first to
+// find it gets it. The legs search first, in reading order. A search stops at any node that has a
+// net, so each node that's given one has to search too.
 fn keep_connections(nodes: [Node], edit nets: Nets) {
   proved require is_graph(nodes), is_rooted(nodes, nets)
   claim is_rooted(nodes, nets)
 
-  var united = UnionFind.new()
+  var united = UnionFind.new(), pending = Deque<Size>()
   for number in assigned(nets) { unite(nodes, nets, edit united, number) }
-  starts = assigned(nets)
-  for start in starts {
-    invariant is_rooted(nodes, nets) and every number in starts { has_net(nets, number) }
+  enqueue(edit pending, assigned(nets))
+  while pending.pop_front() is some(start) {
+    invariant is_rooted(nodes, nets) and every number in pending.items() { has_net(nets, number) }
 
     while find_bridge(nodes, nets, edit united, start) is some(bridge) {
-      spec before = nets
-      for i, step in bridge {
-        invariant every number in 0..nets.size {
-          nets[number] == before[number]
-            or (before[number] is none and nets[number] == before[start])
-        }
+      invariant is_rooted(nodes, nets) and has_net(nets, start)
+      invariant every number in pending.items() { has_net(nets, number) }
 
-        invariant i == 0 or nets.get(bridge[i - 1]) == some(before[start])
-
-        for member in assign(nodes, edit nets, step, nets[start]) {
-          unite(nodes, nets, edit united, member)
-        }
-      }
+      members = assign_bridge(nodes, edit nets, bridge, nets[start])
+      for member in members { unite(nodes, nets, edit united, member) }
+      enqueue(edit pending, members)
     }
   }
+}
+
+// Gives a net to each step of a bridge, as `assign` does, and returns all the nodes that got it.
+fn assign_bridge(nodes: [Node], edit nets: Nets, bridge: [Size], net: Size?) -> List<Size> {
+  proved require is_graph(nodes), is_rooted(nodes, nets)
+  proved require net is not none, is_bridge(nodes, nets, bridge, net)
+  claim is_rooted(nodes, nets) and only_gives(old nets, nets, net, result)
+  claim every member in result { has_net(nets, member) }
+
+  var members = List<Size>()
+  for i, step in bridge {
+    invariant is_rooted(nodes, nets) and only_gives(old nets, nets, net, members)
+    invariant every member in members { has_net(nets, member) }
+    invariant i == 0 or nets.get(bridge[i - 1]) == some(net)
+
+    members.append(assign(nodes, edit nets, step, net))
+  }
+
+  members
 }
 
 fn unite(nodes: [Node], nets: Nets, edit united: UnionFind, number: Size) {
