@@ -96,6 +96,13 @@ test "an accidental join is drawn along its copper" {
   expect screen.contains("1 accidental join") and screen.contains("B ══●K━━o━━━o━━━o━━━●1══o")
 }
 
+test "a leg's name doesn't hide the join to the leg beside it" {
+  named = "board 8 5\npart J1 header2\nlegs J1 VCC GND\npart D1 led"
+  expect frame_after(named, "n\rln\rd").text().contains("●VCC")
+  strips = frame_after(named, "n\rln\r").text().lines().filter(line => line.contains("●"))
+  expect strips.size == 2 and strips.all(line => line.contains("━"))
+}
+
 test "t goes through the joins and then the missing connections" {
   expect screen_after("n\rjlllln\rt").contains("J1.1 (A) is joined to D1.K (K) by B5-B1")
   expect screen_after("n\rjlllln\rtt").contains("A is missing from D1.A at A1 to J1.1 at B5")
