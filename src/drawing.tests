@@ -3,6 +3,7 @@ import ./helpers { build, plain_groups }
 import ./projects { random_project }
 import ./render
 import ./report
+import ./screens { glyphs }
 
 const parts = "board 8 4\npart U1 dip4\npart R1 resistor\npart D1 led\nnet X U1.2 R1.1"
 const layout = "U1 A1 B1 B4 A4\nR1 D1 D5\nD1 A6 D8\ncut A2 D3"
@@ -83,5 +84,23 @@ test "every problem is drawn, and only the probed copper is lit" (seed: u64) {
       } else {
         :copper
       }
+  }
+}
+
+test "some of each join shows in the finished frame, whatever the names" (seed: u64) {
+  project = random_project(seed, 14, 8)
+  (board, checked) = (project.board, report.check(project.circuit, project.board))
+  (window, side) = (whole(board, each(Zoom.all)), each(Side.all))
+  frame =
+    render.to_frame(draw(Scene { circuit: project.circuit, board, report: checked }, window, side))
+  lines = glyphs(frame)
+  for join in checked.joins {
+    points = join.path.map(at => window.point_from(side, at))
+    expect any i in 1..points.size {
+      stroke(points[i - 1], points[i]).any(((at, _)) => {
+        (x, y) = render.position(at)
+        lines[y][x].style == render.style(:fault)
+      })
+    }
   }
 }

@@ -14,15 +14,18 @@ pub fn frame_of(edit editor: Editor, typed: Str, size: (Int, Int) = (80, 24)) ->
 
 pub data Glyph { symbol: Char, style: Style }
 
+pub fn glyphs(frame: Frame) -> List<List<Glyph>> {
+  frame.runs().map(runs => runs.flat_map(run => run.text.chars.map(symbol => Glyph {
+    symbol,
+    style: run.style,
+  })))
+}
+
 // What's inside the border of the board's panel, and where the cursor is in that.
 pub data Pane { lines: List<List<Glyph>>, cursor: (Int, Int) }
 
 pub fn board_pane(frame: Frame) -> Pane {
-  lines = frame.runs().map(runs => runs.flat_map(run => run.text.chars.map(symbol => Glyph {
-    symbol,
-    style: run.style,
-  })))
-
+  lines = glyphs(frame)
   right = lines[0].find_where(glyph => glyph.symbol is '┐' | '╮') else panic("no border")
   bottom = lines.find_where(line => line[0].symbol is '└' | '╰') else panic("no border")
   (x, y) = frame.cursor else panic("the cursor is hidden")
