@@ -26,6 +26,7 @@
   the board. It can be edited, and there the arrow keys follow the screen.
 - Jumpers are insulated, and may run at any angle. Parts and jumpers may cross, and a leg or a cut may
   lie under a part. Only the holes are checked for room.
+- A name is left out of the picture if it would hide a leg, a cut, another name or the middle of a join.
 - A leg can be stretched any distance.
 - Spare jumpers and cuts don't stop a board from being finished.
 - While a piece is in hand, the problems shown are those of putting it down there, and the board isn't

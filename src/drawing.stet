@@ -95,8 +95,8 @@ pub fn draw(scene: Scene, window: Window, side: Side) -> Picture {
   if side is :top { top } else { top.mirrored() }
 }
 
-// A picture that's being drawn. `lettered` has the cells that its labels cover.
-type Sketch { picture: Picture, window: Window, lettered: Set<Point> = Set() }
+// A picture that's being drawn. `reserved` has the cells that no more labels may cover.
+type Sketch { picture: Picture, window: Window, reserved: Set<Point> = Set() }
 
 fn top_view(scene: Scene, window: Window) -> Picture {
   var sketch = Sketch { picture: Picture.new(window.width(), window.height()), window }
@@ -115,6 +115,7 @@ fn top_view(scene: Scene, window: Window) -> Picture {
   }
 
   for figure in figures { sketch.legs(figure) }
+  for join in scene.report.joins { sketch.keep_in_sight(join.path) }
   for figure in reverse figures { sketch.names(scene.circuit, figure) }
   sketch.rulers()
   sketch.picture
@@ -163,6 +164,15 @@ fn Sketch.trace(edit self, path: [Hole], ink: Ink) {
 
     @paint_hole(path[i], Cell { mark: :hole, ink })
   }
+}
+
+// A name could cover the whole of a short trace, so a cell of copper near its middle is kept clear.
+fn Sketch.keep_in_sight(edit self, path: [Hole]) {
+  // A hole holds just one jumper's end, so no two steps in a row are jumpers.
+  middle = path.size / 2
+  step = if path[middle - 1].is_beside(path[middle]) { middle } else { middle + 1 }
+  (from, to) = (@window.point(path[step - 1]), @window.point(path[step]))
+  @reserved.add(Point { ..from, x: (from.x + to.x) / 2 })
 }
 
 fn Sketch.breaks(edit self, board: Board) {

@@ -47,7 +47,7 @@ test "the soldering side is mirrored, and its words read forward" {
 }
 
 test "the compact view names only each part's first leg" {
-  expect drawn(:top, :compact).lines()[1] == "  A ══●1X▒▒▒●━o━●Ao═o══ A"
+  expect drawn(:top, :compact).lines()[1] == "  A ══●1X▒U1●━o━●Ao═o══ A"
 }
 
 test "each leg of a chip has its own number beside it" {

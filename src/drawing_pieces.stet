@@ -95,17 +95,17 @@ fn Sketch.names(edit self, circuit: Circuit, figure: Figure) {
   @letter(component.name, :name, places)
 }
 
-// Writes a word at the first of these places where it hides no leg, cut or other word, if any.
+// Writes a word at the first of these places where it hides no leg, cut or reserved cell, if any.
 fn Sketch.letter(edit self, text: Str, ink: Ink, places: [Point]) {
   at = places.first_where(place => every i in 0..text.size {
     @is_spare(Point { ..place, x: place.x + i })
   }) else return
 
-  for i in 0..text.size { @lettered.add(Point { ..at, x: at.x + i }) }
+  for i in 0..text.size { @reserved.add(Point { ..at, x: at.x + i }) }
   @picture.write(Label { at, text, ink })
 }
 
 fn Sketch.is_spare(self, at: Point) -> Bool {
   cell = @picture.get(at) else return false
-  cell.mark is not :leg | :end | :cut | :query and not @lettered.has(at)
+  cell.mark is not :leg | :end | :cut | :query and not @reserved.has(at)
 }
