@@ -1,3 +1,4 @@
+import graph { UnionFind }
 import ./circuit
 import ./helpers { Addition, build, plain_groups, random_board, tangle }
 import ./layout
@@ -41,6 +42,31 @@ fn expect_right_gaps(parsed: Circuit, board: Board) {
 
 test "each net lacks one connection for each extra group that it's in" (additions: List<Addition>) {
   expect_right_gaps(circuit.parse(tangle), random_board(additions))
+}
+
+fn squared_distance(a: Hole, b: Hole) -> Int {
+  (a.column - b.column).pow(2) + (a.row - b.row).pow(2)
+}
+
+test "no shorter missing connection would do in place of one that's shown" (seed: u64) {
+  project = random_project(seed, 14, 8)
+  (placed, numbers) = (spots(project.circuit, project.board), plain_groups(project.board))
+  gaps = check(project.circuit, project.board).gaps
+  for gap in gaps {
+    // With its other connections made, the net is in two pieces.
+    legs = placed.filter(spot => spot.pin.net == gap.from.pin.net)
+    var pieces = UnionFind.new()
+    for other in gaps.filter(other => other != gap and other.from.pin.net == gap.from.pin.net) {
+      _ = pieces.union(numbers[other.from.at], numbers[other.to.at])
+    }
+
+    for a in legs {
+      for b in legs {
+        if pieces.find(numbers[a.at]) == pieces.find(numbers[b.at]) { continue }
+        expect squared_distance(a.at, b.at) >= squared_distance(gap.from.at, gap.to.at)
+      }
+    }
+  }
 }
 
 fn traces_of(pieces: Str) -> List<Text> {
