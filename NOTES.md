@@ -35,7 +35,8 @@
   leg comes first, reading from the top left. They may leave a connection missing that the short made.
 - A cut between two nets is suggested even if they're also joined somewhere that no cut can part.
 - The names of parts and legs are ASCII with no dot, and case matters. A part is listed before a net
-  uses it. A leg is in at most one net, and lines with the same net's name add to it.
+  uses it. A net's name has no dot either, so 3.3V is written 3V3. A leg is in at most one net, and
+  lines with the same net's name add to it.
 - In both files, a comment begins at a word that starts with `#`. So `CS#` is a name, and `#CS` isn't.
 - The circuit is read once, at the start. If the layout no longer suits it, the program names the line
   to mend or delete, and stops. Comments in a layout are lost when it's next saved.

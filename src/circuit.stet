@@ -138,7 +138,7 @@ fn Draft.read_legs(edit self, line: Line) {
 
 fn Draft.read_net(edit self, line: Line) {
   if line.words.size < 3 or line.words[1].has('.') {
-    fail line.mistake("write: net NAME PART.LEG...")
+    fail line.mistake("write: net NAME PART.LEG..., with no dot in the name")
   }
 
   next = @net_numbers.size

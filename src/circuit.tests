@@ -88,6 +88,7 @@ test "a mistake is reported with its line" {
     ("legs R1 2 1", "before a net uses them"),
     ("net X", "write: net"),
     ("net R1.1 R1.2", "write: net"),
+    ("net 3.3V R1.2", "no dot in the name"),
     ("net X R1", "as PART.LEG"),
     ("net X R2.1", "no part R2"),
     ("net X R1.3", "Its legs are 1 2"),
