@@ -8,6 +8,15 @@
 - **Are a resistor's legs interchangeable?** No. A net names one leg, so a resistor that's the other way
   round doesn't match until it's turned.
 - **What does "prints" mean?** Here it's a sheet of plain text. It isn't drawn to scale.
+- **Do the suggested cuts have to finish every board that cuts can finish?** Here they needn't. If two
+  nets can use one jumper, the first takes it, even if it has another route and the second doesn't. The
+  check then shows a missing connection. Trying the other choices could be slow on a crowded board.
+- **Does every missing connection need a visible line?** Here the dotted line goes under parts, wires,
+  traces and names, and the compact view has no room for one between neighboring strips. It's always
+  counted and printed, and `t` goes to it. Drawing it on top would hide some of the parts.
+- **Should comments in a layout survive a save?** They don't, since the program writes the whole file.
+- **Should the compact sheet keep names off the strips?** It has no other room, so with no colors the X
+  of a name such as TX can look like a cut. The sheet's list of cuts is exact.
 
 ## Rules that must always hold
 1. No hole holds two legs. The end of a jumper counts as a leg.
@@ -31,15 +40,16 @@
 - Spare jumpers and cuts don't stop a board from being finished.
 - While a piece is in hand, the problems shown are those of putting it down there, and the board isn't
   called finished. Saving and printing use the board as it was before the piece was picked up.
-- When a short runs through a jumper that two nets could use, the suggestions give it to the net whose
-  leg comes first, reading from the top left. They may leave a connection missing that the short made.
+- When a short runs through a jumper that two nets could use, the suggestions give it to the first leg,
+  reading from the top left, whose shortest way to the rest of its net runs through it. They may leave
+  a connection missing that the short made.
 - A cut between two nets is suggested even if they're also joined somewhere that no cut can part.
 - The names of parts and legs are ASCII with no dot, and case matters. A part is listed before a net
   uses it. A net's name has no dot either, so 3.3V is written 3V3. A leg is in at most one net, and
   lines with the same net's name add to it.
 - In both files, a comment begins at a word that starts with `#`. So `CS#` is a name, and `#CS` isn't.
 - The circuit is read once, at the start. If the layout no longer suits it, the program names the line
-  to mend or delete, and stops. Comments in a layout are lost when it's next saved.
+  to mend or delete, and stops.
 - If something else changes the layout during a run, it isn't overwritten. Once the run has changed the
   board, the screen says "Not saved" at the next command, and if it still can't be saved at the end,
   the layout is printed and the exit code is 1. A layout that was removed is written again.

@@ -65,13 +65,14 @@ A leg that's in no net has to be connected to no other leg.
   leg is connected to another net's, there's a join on that copper with the leg's net at one end.
 - Each missing connection is between two legs of one net that aren't connected. If a leg isn't
   connected to all of its net's placed legs, one of that net's missing connections ends on its copper.
-  That they're the fewest that would complete the net is only tested.
+  That they're the fewest and shortest that would complete the net is only tested.
 - A board is unfinished exactly when it has a join, a missing connection or a leg that isn't placed.
 
 **Suggested cuts**
 - Each is in an empty hole, on copper that joins two nets, so copper that's already right is never
   cut. Whichever of them are made, each has one net's leg connected on its left, and another's on its
-  right. That there are enough of them is only tested.
+  right. That there are enough of them is only tested. It isn't proved that they leave each net in one
+  piece, and where two nets can use the same jumper, they may not.
 - The editor's suggestions are always for its current board, and accepting them makes all of them and
   changes no other cut or piece.
 
@@ -84,8 +85,8 @@ A leg that's in no net has to be connected to no other leg.
   board, is only tested.
 - A refused command leaves the board and the hand as they were. After any command but undo has changed
   the board, undo brings back the one before.
-- If going to the next problem selects a join, the words describe that join and the cursor is on it.
-  Coloring it is only tested.
+- If going to the next problem selects a join, the message is about that join and the cursor is on it.
+  Its wording and its color are only tested.
 - The picture of the soldering side is the top's, mirrored cell for cell, with its words reading forward.
   The proof stops at the picture. That the screen and the sheet show it faithfully is only tested.
 - Files are changed only by saving the layout, after one has loaded, and by printing the sheet, after
@@ -98,10 +99,12 @@ Besides what's named above, and mostly on made-up circuits with parts of every s
 - Each shape's measurements, and that a layout reads back as it was written.
 - Drawing the top view. Tests read a scrolled screen by its rulers and compare each hole with the
   board, and compare the two sides in every cell and color.
-- That every problem is drawn, counted and printed, and that the sheet's lists rebuild the board.
-- That the suggested cuts part all the nets that cuts can part, and that jumpers stay with the nets
-  that need them.
+- That every problem is counted and printed, that some of each join's trace shows, and that the sheet's
+  lists rebuild the board. A dotted line is drawn only where there's room for it.
+- That the suggested cuts part all the nets that cuts can part, and that a net keeps the jumpers that it
+  needs if no other net can use them.
 - Which key does what, and redo.
-- Loading and saving, including an unreadable file, crashes, a full disk and two runs on one layout.
+- Loading and saving, including an unreadable file, crashes, a full disk, two runs on one layout, and
+  a layout that's replaced or removed during a run.
 
 Indexes and arithmetic that aren't proved safe are checked at run time.
