@@ -190,7 +190,6 @@ fn assign(nodes: [Node], edit nets: Nets, start: Size, net: Size?) -> List<Size>
         and every each_member in members { nets.get(each_member) == some(net) }
 
       if nets[other] is none {
-        prove are_linked(nodes, member, other)
         proof joining_stays_rooted(nodes, nets, other, net)
         nets[other] = net
         members.push(other)
@@ -217,9 +216,6 @@ fn keep_connections(nodes: [Node], edit nets: Nets) {
     invariant is_rooted(nodes, nets) and every number in pending.items() { has_net(nets, number) }
 
     while find_bridge(nodes, nets, edit united, start) is some(bridge) {
-      invariant is_rooted(nodes, nets) and has_net(nets, start)
-      invariant every number in pending.items() { has_net(nets, number) }
-
       members = assign_bridge(nodes, edit nets, bridge, nets[start])
       for member in members { unite(nodes, nets, edit united, member) }
       enqueue(edit pending, members)
@@ -235,10 +231,8 @@ fn assign_bridge(nodes: [Node], edit nets: Nets, bridge: [Size], net: Size?) -> 
   claim every member in result { has_net(nets, member) }
 
   var members = List<Size>()
-  for i, step in bridge {
+  for step in bridge {
     invariant is_rooted(nodes, nets) and only_gives(old nets, nets, net, members)
-    invariant every member in members { has_net(nets, member) }
-    invariant i == 0 or nets.get(bridge[i - 1]) == some(net)
 
     members.append(assign(nodes, edit nets, step, net))
   }

@@ -122,6 +122,8 @@ proof fn chain_is_kept(
     last = steps[steps.size - 2]
     chain_is_kept(later, board, nodes, nets, cuts, steps[..steps.size - 1], last)
     link_is_kept(later, board, nodes, nets, cuts, last, to)
+
+    // The last step is connected to both the first and this one.
     copper.reached_together(later, nodes[last].at, nodes[to].at, first)
   }
 }
