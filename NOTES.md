@@ -1,16 +1,6 @@
 # Notes
 
 ## Open questions about the spec
-- **May a leg that's in no net touch anything?** The groups have to match "exactly", so no. Each
-  such leg is a required group of its own, and has to be cut off even from other unused legs.
-- **Where can a strip be cut?** "No leg sits on a cut" suggests cuts at holes, as a drill makes
-  them, and that's the only kind. So two legs side by side on a strip can't be cut apart.
-- **Are a resistor's legs interchangeable?** No. A net names one leg, so a resistor that's the other way
-  round doesn't match until it's turned.
-- **What does "prints" mean?** Here it's a sheet of plain text. It isn't drawn to scale.
-- **Do the suggested cuts have to finish every board that cuts can finish?** Here they needn't. If two
-  nets can use one jumper, the first takes it, even if it has another route and the second doesn't. The
-  check then shows a missing connection. Trying the other choices could be slow on a crowded board.
 - **Does every missing connection need a visible line?** Here the dotted line goes under parts, wires,
   traces and names, and the compact view has no room for one between neighboring strips. It's always
   counted and printed, and `t` goes to it. Drawing it on top would hide some of the parts.
@@ -37,12 +27,15 @@
   lie under a part. Only the holes are checked for room.
 - A name is left out of the picture if it would hide a leg, a cut, another name or the middle of a join.
 - A leg can be stretched any distance.
+- A leg that's in no net touches no other leg, not even another unused one.
+- Cuts are made only at holes, so two legs side by side on a strip can't be cut apart.
+- A net names one leg of a resistor, so one that's the other way round doesn't match until it's turned.
 - Spare jumpers and cuts don't stop a board from being finished.
 - While a piece is in hand, the problems shown are those of putting it down there, and the board isn't
   called finished. Saving and printing use the board as it was before the piece was picked up.
 - When a short runs through a jumper that two nets could use, the suggestions give it to the first leg,
-  reading from the top left, whose shortest way to the rest of its net runs through it. They may leave
-  a connection missing that the short made.
+  reading from the top left, whose shortest way to the rest of its net runs through it. So they needn't
+  finish the board, even if other cuts would. The check then shows a missing connection.
 - A cut between two nets is suggested even if they're also joined somewhere that no cut can part.
 - The names of parts and legs are ASCII with no dot, and case matters. A part is listed before a net
   uses it. A net's name has no dot either, so 3.3V is written 3V3. A leg is in at most one net, and
@@ -53,5 +46,6 @@
 - If something else changes the layout during a run, it isn't overwritten. Once the run has changed the
   board, the screen says "Not saved" at the next command, and if it still can't be saved at the end,
   the layout is printed and the exit code is 1. A layout that was removed is written again.
+- The sheet is plain text, and isn't drawn to scale.
 - An unfinished board can be printed. Its sheet begins with NOT FINISHED and the problems.
 - Undo goes back to the start of the run.
