@@ -7,12 +7,13 @@ import server/scenarios {
 }
 
 const lamp = "board 6 4\npart D1 led red\npart J1 header2\nnet A D1.A J1.1\nnet K D1.K J1.2\n"
+const pair = "board 5 3\npart P header1\npart Q header1\nnet N P.1 Q.1\n"
 
 fn with_machine(scene: fn()) {
   scenarios.run(
     main,
     autostart: false,
-    files: [("lamp", lamp), ("bad", "board 6 4\npart R1 valve")],
+    files: [("lamp", lamp), ("pair", pair), ("bad", "board 6 4\npart R1 valve")],
     scene,
   )
 }
@@ -126,6 +127,57 @@ test "a crash or a fault during the saves leaves a layout that was on the screen
     // A panic undoes just its own key, so A2 may be cut without A1.
     expect found is "cut D6\n" | "cut A2\ncut D6\n" | "cut A1\ncut D6\n"
       | "cut A1\ncut A2\ncut D6\n"
+  })
+}
+
+const commented =
+  "place P A1 # red wire\n# fits the small box\nplace Q A3\ncut C1 # mounting hole\n"
+
+fn start_pair() -> HostProcess {
+  app = start_command("pair plan", has_terminal: true)
+  press(app, "", "Parts")
+  app
+}
+
+// Types the keys, and waits for the layout to have just these lines.
+fn expect_saved(app: HostProcess, keys: Str, lines: [Str]) {
+  app.type_text(keys)
+  expect becomes_true(5s, () => read_file("plan") == "{lines.join("\n")}\n")
+}
+
+test "a save keeps my comments, in this run and the next" with scenarios {
+  with_machine(() => {
+    write_file("plan", commented)
+    for keys in ["jxq", "jxxq"] {
+      app = start_pair()
+      app.type_text(keys)
+      expect app.wait_for_exit(5s) == 0
+      expect read_file("plan")
+        == "# fits the small box\nplace P A1 # red wire\nplace Q A3\ncut B1\ncut C1 # mounting hole\n"
+    }
+  })
+}
+
+test "a comment follows its part, and waits at the top while that's off the board" with scenarios {
+  (box, rest) = ("# fits the small box", "place Q A3\ncut C1 # mounting hole")
+  with_machine(() => {
+    write_file("plan", commented)
+    app = start_pair()
+    expect_saved(app, "\rl\r", [box, "place P A2 # red wire", rest])
+    expect_saved(app, "d", ["# red wire", box, rest])
+    expect_saved(app, "u", [box, "place P A2 # red wire", rest])
+  })
+}
+
+test "the printout after a failed save has my comments" with scenarios {
+  with_machine(() => {
+    write_file("plan", commented)
+    app = start_pair()
+    write_file("plan", "cut C5\n")
+    press(app, "jx", "Not saved")
+    app.type_text("q")
+    expect app.wait_for_exit(5s) == 1
+    for line in commented.lines() { expect app.terminal_output().count(line) == 1 }
   })
 }
 
