@@ -1,0 +1,112 @@
+// Loads made-up layouts that have comments, changes their boards, and reads what each save writes.
+import io
+import random { Rng }
+import system { FakeDisk }
+import ./board { Board }
+import ./files
+import ./hole { Hole }
+import ./layout
+import ./projects { random_project }
+
+with Fs, Disk, FileInfo, FileControl = FakeDisk.new()
+
+// There are few of these, so a file often has the same one twice.
+const remarks: List<Text> = [
+  "#", "# red wire", "#tight", "## CS# is # 2", "#  two\tgaps  ", "# 10 kΩ ±5%", "# cut A1",
+  "# \x1b[2J",
+]
+
+// A comment, and the words before it on its line, if there are any.
+data Remark { text: Text, after: Text }
+
+// Returns a layout with these lines in any order, and the comments that it was given.
+fn written_by_hand(edit rng: Rng, plain: Str) -> (Text, List<Remark>) {
+  var lines = plain.lines() + ["", "", ""], text = "", given = List<Remark>()
+
+  // Only a cut may be listed twice.
+  lines += lines.filter(line => line.starts_with("cut") and rng.chance(0.2))
+  rng.shuffle(edit lines)
+  if rng.chance(0.2) { text.add("\u{feff}") }
+  for line in lines {
+    text.add(line)
+    if rng.chance(0.7) {
+      remark = remarks[rng.below(remarks.size)]
+      if not line.is_empty() or rng.chance(0.5) { text.add([" ", "\t", "   "][rng.below(3)]) }
+      text.add(remark)
+      given.push(Remark { text: remark, after: line })
+    }
+
+    text.add(["\n", "\r\n"][rng.below(2)])
+  }
+
+  if rng.chance(0.5) { text = Text(text.trim_suffix("\n").trim_suffix("\r")) }
+  (text, given)
+}
+
+// Removes, moves or turns round some of the pieces, and mends or makes some cuts.
+fn changed(edit rng: Rng, board: Board) -> Board {
+  var next = copy board
+  for piece, holes in board.pieces {
+    match rng.below(5) {
+      0 => next.remove(piece)
+      1 => next.place(piece, holes.map(at => at.plus(Hole { column: 1, row: 0 }))) catch _ {}
+      2 => next.place(piece, holes.reversed()) catch _ {}
+      else => {}
+    }
+  }
+
+  for at in board.cuts {
+    if rng.chance(0.3) { next.mend(at) }
+  }
+
+  next.cut(Hole { column: rng.below(board.columns), row: rng.below(board.rows) }) catch _ {}
+  next
+}
+
+fn are_about_the_same(line: Str, other: Str) -> Bool {
+  (words, others) = (line.words().list(), other.words().list())
+  if line.starts_with("place") {
+    words.first_items(2) == others.first_items(2)
+  } else {
+    words.sorted() == others.sorted()
+  }
+}
+
+// A slow, plain model of where the comments go among a board's lines.
+fn with_remarks(plain: Str, given: [Remark]) -> Text {
+  var text = ""
+  for remark in given {
+    if not plain.lines().any(line => are_about_the_same(line, remark.after)) {
+      text.add("{remark.text}\n")
+    }
+  }
+
+  for line in plain.lines() {
+    own = given.filter(remark => are_about_the_same(line, remark.after))
+    if own.is_empty() { text.add("{line}\n") }
+    for remark in own { text.add("{line} {remark.text}\n") }
+  }
+
+  text
+}
+
+test "each save has every comment once, word for word and in its place" (seed: u64) {
+  project = random_project(seed, 8, 6)
+  circuit = project.circuit
+  var rng = random.new(seed)
+  (text, given) = written_by_hand(edit rng, layout.to_text(circuit, project.board))
+  io.save("plan", text)
+  var file = files.load_layout("plan", circuit)
+  loaded = copy file.saved.value
+
+  // Each board is made from the loaded one, so what one save lacks comes back in another.
+  for _ in 0..5 {
+    board = changed(edit rng, loaded)
+    if board == loaded { continue }
+    file.save("plan", circuit, Frozen.of(board))
+    saved = io.read_text("plan")
+    found = saved.lines().filter_map(line => Text(line[try line.find('#')..]))
+    expect found.sorted() == given.map(remark => remark.text).sorted()
+    expect saved == with_remarks(layout.to_text(circuit, board), given)
+  }
+}
