@@ -4,7 +4,6 @@
 - **Does every missing connection need a visible line?** Here the dotted line goes under parts, wires,
   traces and names, and the compact view has no room for one between neighboring strips. It's always
   counted and printed, and `t` goes to it. Drawing it on top would hide some of the parts.
-- **Should comments in a layout survive a save?** They don't, since the program writes the whole file.
 - **Should the compact sheet keep names off the strips?** It has no other room, so with no colors the X
   of a name such as TX can look like a cut. The sheet's list of cuts is exact.
 
@@ -17,6 +16,7 @@
 5. An accidental join is traced through copper and jumpers that really cause it.
 6. A suggested cut is always needed to part two nets, so copper that's already right is never cut.
 7. I never lose my layout: a refused move changes nothing, and a file that I can't load is left alone.
+8. A save never loses or repeats a comment of mine.
 
 ## Other rules
 - A board has 1 to 1,000 holes each way. Strips are lettered from the top and columns are numbered
@@ -41,6 +41,11 @@
   uses it. A net's name has no dot either, so 3.3V is written 3V3. A leg is in at most one net, and
   lines with the same net's name add to it.
 - In both files, a comment begins at a word that starts with `#`. So `CS#` is a name, and `#CS` isn't.
+- A jumper's comment stays with its two holes, whichever end comes first. A cut that was listed more
+  than once is saved once for each comment that it had.
+- A comment that was saved at the top is loaded by the next run as one with a line of its own.
+- The printout after a failed save has the comments too. There, any control character but a tab is
+  shown as U+FFFD, so that it can't wipe the printout off the terminal.
 - The circuit is read once, at the start. If the layout no longer suits it, the program names the line
   to mend or delete, and stops.
 - If something else changes the layout during a run, it isn't overwritten. Once the run has changed the

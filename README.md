@@ -51,6 +51,12 @@ file that `--sheet` names.
 
 A leg that's in no net has to be connected to no other leg.
 
+## Comments in a layout
+You can add notes to the layout file, as in `cut C1 # mounting hole`, and every save keeps them word for
+word. One that ends a line stays with that part wherever it moves, with a jumper between the same two
+holes, or with a cut in the same hole. While the board has no such thing, it goes at the top of the file,
+with the comments that had lines of their own, all in the order loaded. Blank lines aren't kept.
+
 ## What's proved
 **The board**
 - No hole holds two legs or jumper ends, and none sits on a cut or off the board. A piece that fits is
@@ -103,6 +109,7 @@ Besides what's named above, and mostly on made-up circuits with parts of every s
   lists rebuild the board. A dotted line is drawn only where there's room for it.
 - That the suggested cuts part all the nets that cuts can part, and that a net keeps the jumpers that it
   needs if no other net can use them.
+- That each save has every comment once, in its place, and that a failed save's printout has them too.
 - Which key does what, and redo.
 - Loading and saving, including an unreadable file, crashes, a full disk, two runs on one layout, and
   a layout that's replaced or removed during a run.

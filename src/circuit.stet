@@ -70,6 +70,7 @@ spec fn legs_before(parts: [Part], number: Int) -> Int {
 pub fn parse(text: Str) -> Circuit {
   var draft = Draft {}
   for line in lines.split(text) {
+    if line.words.is_empty() { continue }
     match line.words[0] {
       "board" => draft.read_board(line)
       "part" => draft.read_part(line)

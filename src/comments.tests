@@ -94,7 +94,7 @@ test "each save has every comment once, word for word and in its place" (seed: u
   project = random_project(seed, 8, 6)
   circuit = project.circuit
   var rng = random.new(seed)
-  (text, given) = written_by_hand(edit rng, layout.to_text(circuit, project.board))
+  (text, given) = written_by_hand(edit rng, layout.to_text(circuit, project.board, []))
   io.save("plan", text)
   var file = files.load_layout("plan", circuit)
   loaded = copy file.saved.value
@@ -107,6 +107,6 @@ test "each save has every comment once, word for word and in its place" (seed: u
     saved = io.read_text("plan")
     found = saved.lines().filter_map(line => Text(line[try line.find('#')..]))
     expect found.sorted() == given.map(remark => remark.text).sorted()
-    expect saved == with_remarks(layout.to_text(circuit, board), given)
+    expect saved == with_remarks(layout.to_text(circuit, board, []), given)
   }
 }

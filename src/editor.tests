@@ -113,8 +113,8 @@ test "whatever is typed, a refused command changes nothing and undo leads back" 
   }
 
   // Whatever can be made can be saved and loaded.
-  saved = layout.to_text(editor.circuit.value, editor.board.value)
-  expect contents(layout.parse(editor.circuit.value, saved)) == contents(editor.board.value)
+  saved = layout.to_text(editor.circuit.value, editor.board.value, [])
+  expect contents(layout.parse(editor.circuit.value, saved).board) == contents(editor.board.value)
 
   editor.run(:cancel)
   for _ in commands { editor.run(:undo) }
@@ -153,6 +153,6 @@ test "the problems are those of the board with the piece in hand, and undo retra
   }
 
   expect contents(
-    layout.parse(project.circuit, layout.to_text(project.circuit, editor.board.value))
+    layout.parse(project.circuit, layout.to_text(project.circuit, editor.board.value, [])).board
   ) == contents(editor.board.value)
 }

@@ -4,7 +4,7 @@ import io
 import system
 import ./board { Board }
 import ./circuit { Circuit }
-import ./layout
+import ./layout { Comment }
 import ./lines { Mistake }
 
 fn blame(path: Path, mistake: Mistake) -> error.Error {
@@ -18,15 +18,25 @@ pub fn load_circuit(path: Path) -> Circuit {
 
 // `saved` is the board that was last read or saved. `ours` has the texts that may be overwritten:
 // that board's, and then those of any failed saves since, which may have got through.
-pub type LayoutFile { pub readonly saved: Frozen<Board>, stage: Stage = :loaded, ours: List<Text> }
+pub type LayoutFile {
+  pub readonly saved: Frozen<Board>,
+  comments: Frozen<List<Comment>>,
+  stage: Stage = :loaded,
+  ours: List<Text>,
+}
 
 type Stage = loaded | written | in_doubt
 
 // A missing file is an empty board.
 pub fn load_layout(path: Path, circuit: Circuit) -> LayoutFile {
   text = io.read_text(path) catch io.Error { reason: :missing, .. } { "" }
-  board = layout.parse(circuit, text) catch e { fail blame(path, e) }
-  LayoutFile { saved: Frozen.of(board), ours: [text] }
+  loaded = layout.parse(circuit, text) catch e { fail blame(path, e) }
+  LayoutFile { saved: Frozen.of(loaded.board), comments: Frozen.of(loaded.comments), ours: [text] }
+}
+
+// Returns what a save of this board would write.
+pub fn LayoutFile.text_for(self, circuit: Circuit, board: Board) -> Text {
+  layout.to_text(circuit, board, @comments.value)
 }
 
 // Until this run has written the file, there's no work in it to lose. From then on, it's read back,
@@ -41,7 +51,7 @@ fn LayoutFile.is_up_to_date(self, path: Path, board: Board) -> Bool {
 
 pub fn LayoutFile.save(edit self, path: Path, circuit: Circuit, board: Frozen<Board>) {
   if @is_up_to_date(path, board.value) { return }
-  text = layout.to_text(circuit, board.value)
+  text = @text_for(circuit, board.value)
   @ours.push_unique(text)
   @stage = :in_doubt
   io.update(path, wait: 2s, contents => {
@@ -52,5 +62,5 @@ pub fn LayoutFile.save(edit self, path: Path, circuit: Circuit, board: Frozen<Bo
     copy text.bytes
   })
 
-  self = LayoutFile { saved: board, stage: :written, ours: [text] }
+  self = LayoutFile { ..self, saved: board, stage: :written, ours: [text] }
 }

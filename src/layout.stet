@@ -5,37 +5,80 @@ import ./circuit { Circuit }
 import ./hole { Hole }
 import ./lines { Line }
 
+// What a line is about. A jumper's number isn't saved, so it goes by its holes, in reading order.
+pub type Subject = part(Size) | jumper(List<Hole>) | cut(Hole)
+
+fn jumper_between(ends: [Hole]) -> Subject { :jumper(ends.sorted_by(at => at.reading_order())) }
+
+// One that had a line of its own has no subject.
+pub data Comment { text: Text, subject: Subject? }
+
+pub data Layout { board: Board, comments: List<Comment> }
+
 pub fn names(holes: [Hole]) -> Text { holes.map(at => at.text()).join(" ") }
 
-pub fn to_text(circuit: Circuit, board: Board) -> Text {
-  var text = ""
-  for number, part in circuit.parts {
-    if board.pieces.get(:part(number)) is some(holes) {
-      text.add("place {part.name} {names(holes)}\n")
+// A comment ends its subject's line, or goes at the top if there's no such line.
+pub fn to_text(circuit: Circuit, board: Board, comments: [Comment]) -> Text {
+  plain = plain_lines(circuit, board)
+  var text = "", endings = Map<Subject, List<Text>>()
+  for comment in comments {
+    if comment.subject is some(subject) and plain.has(subject) {
+      endings.get_or_insert(subject, []).push(comment.text)
+    } else {
+      text.add("{comment.text}\n")
     }
   }
 
-  for ends in board.jumpers() { text.add("jumper {names(ends)}\n") }
-  for at in board.sorted_cuts() { text.add("cut {at}\n") }
+  for subject, line in plain {
+    match endings.get(subject) {
+      // A cut can be listed more than once, with a comment each time.
+      some(own) => for ending in own { text.add("{line} {ending}\n") }
+      none => text.add("{line}\n")
+    }
+  }
+
   text
 }
 
-pub fn parse(circuit: Circuit, text: Str) -> Board {
-  var numbers = Map<Text, Size>()
-  for number, part in circuit.parts { numbers[part.name] = number }
-
-  var built = Board.new(circuit.columns, circuit.rows)
-  for line in lines.split(text) {
-    read_line(circuit, numbers, line, edit built) catch board.Refusal(reason) {
-      fail line.mistake(reason.text())
+// Returns the board's lines in the order that they're written.
+fn plain_lines(circuit: Circuit, board: Board) -> Map<Subject, Text> {
+  var plain = Map<Subject, Text>()
+  for number, part in circuit.parts {
+    if board.pieces.get(:part(number)) is some(holes) {
+      plain[:part(number)] = "place {part.name} {names(holes)}"
     }
   }
 
-  built
+  for ends in board.jumpers() { plain[jumper_between(ends)] = "jumper {names(ends)}" }
+  for at in board.sorted_cuts() { plain[:cut(at)] = "cut {at}" }
+  plain
 }
 
-fn read_line(circuit: Circuit, numbers: Map<Text, Size>, line: Line, edit board: Board) {
+pub fn parse(circuit: Circuit, text: Str) -> Layout {
+  var numbers = Map<Text, Size>()
+  for number, part in circuit.parts { numbers[part.name] = number }
+
+  var built = Board.new(circuit.columns, circuit.rows), comments = List<Comment>()
+  for line in lines.split(text) {
+    subject = read_line(circuit, numbers, line, edit built) catch board.Refusal(reason) {
+      fail line.mistake(reason.text())
+    }
+
+    if line.comment is some(comment) { comments.push(Comment { text: comment, subject }) }
+  }
+
+  Layout { board: built, comments }
+}
+
+// Returns what the line put on the board.
+fn read_line(
+  circuit: Circuit,
+  numbers: Map<Text, Size>,
+  line: Line,
+  edit board: Board,
+) -> Subject? {
   match line.words {
+    [] => none
     ["place", name, ..] => {
       number = numbers.get(name) else fail line.mistake("the circuit has no part {name}")
       piece = Piece.part(number)
@@ -47,10 +90,18 @@ fn read_line(circuit: Circuit, numbers: Map<Text, Size>, line: Line, edit board:
       }
 
       board.place(piece, holes)
+      Subject.part(number)
     }
-    ["jumper", from, to] =>
-      board.place(board.new_jumper(), [read_hole(line, from), read_hole(line, to)])
-    ["cut", at] => board.cut(read_hole(line, at))
+    ["jumper", from, to] => {
+      ends = [read_hole(line, from), read_hole(line, to)]
+      board.place(board.new_jumper(), ends)
+      jumper_between(ends)
+    }
+    ["cut", name] => {
+      at = read_hole(line, name)
+      board.cut(at)
+      Subject.cut(at)
+    }
     else => fail line.mistake("write: place PART HOLE..., jumper HOLE HOLE, or cut HOLE")
   }
 }

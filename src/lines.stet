@@ -1,6 +1,7 @@
 // Splits a file into lines of words. The circuit and the layout are both written this way.
 
-pub data Line { number: Size, words: List<Text> }
+// `comment` is just as it was written, from its # on. A line that has one may have no words.
+pub data Line { number: Size, words: List<Text>, comment: Text? = none }
 
 // What's wrong with a file, and on which line if one is to blame.
 pub data Mistake { line: Size?, message: Text }
@@ -13,27 +14,38 @@ pub Mistake is Shown {
 
 pub fn Line.mistake(self, take message: Text) -> Mistake { Mistake { line: @number, message } }
 
-// Leaves out blank lines and comments. A comment runs from a word that begins with # to the end of
-// the line, so a name such as CS# is kept whole.
+// A comment runs from a word that begins with # to the end of the line, so a name such as CS# is
+// kept whole.
+fn cut_comment(line: Str) -> (Str, Str?) {
+  for i, byte in line.bytes {
+    if byte == '#' and (i == 0 or line[i - 1].is_space()) { return (line[..i], line[i..]) }
+  }
+
+  (line, none)
+}
+
+// Leaves out blank lines.
 pub fn split(text: Str) -> List<Line> {
   var lines = List<Line>()
   for index, whole in text.trim_prefix("\u{feff}").lines() {
-    var words = whole.words().map(word => Text(word))
-    if words.find_where(word => word.starts_with("#")) is some(comment) { words.truncate(comment) }
-    line = Line { number: index + 1, words }
+    (before, comment) = cut_comment(whole)
+    line = Line { number: index + 1, words: before.words().map(word => Text(word)), comment }
     if line.words.any(word => word.chars.any(char => char.is_unsafe_to_print())) {
       fail line.mistake("it has a control character")
     }
 
-    if not line.words.is_empty() { lines.push(line) }
+    if not whole.is_blank() { lines.push(line) }
   }
 
   lines
 }
 
-test "comments, blank lines and a byte-order mark are left out" {
-  expect split("\u{feff}a\tb # c\r\n\n # d\ne")
-    == [Line { number: 1, words: ["a", "b"] }, Line { number: 4, words: ["e"] }]
+test "comments are set apart, and blank lines and a byte-order mark are left out" {
+  expect split("\u{feff}a\tb # c\r\n\n # d\ne") == [
+    Line { number: 1, words: ["a", "b"], comment: "# c" },
+    Line { number: 3, words: [], comment: "# d" },
+    Line { number: 4, words: ["e"] },
+  ]
 }
 
 expect split("a\nb \x1b[2J") fails Mistake { line: 2, .. }

@@ -4,13 +4,13 @@
 import cli
 import error
 import io
+import printf
 import screen_io { ScreenIo }
 import terminal
 import extra/term_ui as ui
 import ./drawing { Zoom }
 import ./editor { Editor }
 import ./files { LayoutFile }
-import ./layout
 import ./sheet
 import ./view
 
@@ -85,6 +85,14 @@ fn run_on_screen(edit state: State, paths: Paths) -> ui.Ending {
   ending
 }
 
+// A comment may hold any character, and a control character could wipe the printout off the
+// terminal. Tabs are harmless.
+fn print_layout(text: Str) {
+  for line in text.lines() {
+    Console.print(line.split('\t').map(piece => printf.replace_control_chars(piece)).join("\t"))
+  }
+}
+
 fn run(options: Options) -> u8 {
   paths = Paths {
     circuit: options.circuit.path(),
@@ -103,7 +111,7 @@ fn run(options: Options) -> u8 {
   var state = State { editor: Editor.new(circuit, file.saved.value, zoom), file }
   ending = run_on_screen(edit state, paths)
   state.save(paths.layout) catch e {
-    Console.print(layout.to_text(circuit, state.editor.board.value).trim_end())
+    print_layout(state.file.text_for(circuit, state.editor.board.value))
     fail error.other("can't save the layout, so it's printed above: {e}")
   }
 

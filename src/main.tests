@@ -181,6 +181,17 @@ test "the printout after a failed save has my comments" with scenarios {
   })
 }
 
+test "a comment can't wipe the printout off the terminal" with scenarios {
+  with_machine(() => {
+    write_file("plan", "cut C1 # 3\tmm Ø \x1b[2J\n")
+    app = start_pair()
+    write_file("plan", "cut C5\n")
+    app.type_text("xq")
+    expect app.wait_for_exit(5s) == 1
+    expect app.terminal_output().contains("cut C1 # 3\tmm Ø \u{fffd}[2J")
+  })
+}
+
 test "p and --print give the same sheet" with scenarios {
   with_machine(() => {
     app = start()

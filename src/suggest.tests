@@ -35,7 +35,7 @@ test "the suggestions finish the blinker" {
   uncut = layout.parse(
     parsed,
     blinker_layout.lines().filter(line => not line.starts_with("cut")).join("\n"),
-  )
+  ).board
   expect layout.names(cuts(parsed, uncut)) == "C8 D8 E8 F8"
   expect verdict.is_finished(parsed, with_cuts(uncut, cuts(parsed, uncut)))
 }

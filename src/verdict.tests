@@ -29,11 +29,11 @@ test "spare jumpers and cuts don't matter" {
 test "the sample blinker is finished, and needs every piece and cut that it has" {
   parsed = circuit.parse(blinker)
   lines = blinker_layout.lines()
-  expect is_finished(parsed, layout.parse(parsed, blinker_layout))
+  expect is_finished(parsed, layout.parse(parsed, blinker_layout).board)
   for left_out in lines {
     expect not is_finished(
       parsed,
-      layout.parse(parsed, lines.filter(line => line != left_out).join("\n")),
+      layout.parse(parsed, lines.filter(line => line != left_out).join("\n")).board,
     )
   }
 }
