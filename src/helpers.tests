@@ -10,6 +10,9 @@ pub fn holes(names: Str) -> List<Hole> { names.words().map(name => at(name)) }
 pub const blinker: Str = embed "../circuits/blinker.circuit"
 pub const blinker_layout: Str = embed "../circuits/blinker.layout"
 
+// Two parts of one leg each, which have to be connected.
+pub const pair = "board 5 3\npart P header1\npart Q header1\nnet N P.1 Q.1\n"
+
 // Builds a board from lines such as "R1 A1 E1", "jumper A2 C2" and "cut B3 B4".
 pub fn build(circuit: Circuit, text: Str) -> Board {
   var board = Board.new(circuit.columns, circuit.rows)

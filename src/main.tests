@@ -5,9 +5,9 @@ import server/scenarios {
   CommandResult, HostProcess, becomes_true, main_host, read_file, write_file, run_command,
   start_command,
 }
+import ./helpers { pair }
 
 const lamp = "board 6 4\npart D1 led red\npart J1 header2\nnet A D1.A J1.1\nnet K D1.K J1.2\n"
-const pair = "board 5 3\npart P header1\npart Q header1\nnet N P.1 Q.1\n"
 
 fn with_machine(scene: fn()) {
   scenarios.run(

@@ -1,5 +1,5 @@
 import ./circuit
-import ./helpers { Addition, build, contents, random_board, tangle }
+import ./helpers { Addition, build, contents, pair, random_board, tangle }
 import ./hole { Hole }
 import ./projects { random_project }
 
@@ -49,6 +49,37 @@ test "an unfinished sheet says so first, and why" {
     "  R1.1 (A) is joined to R1.2 (B) by A1-A3",
     "  A is missing from R1.1 at A1 to R2.1 at B1",
   ]
+}
+
+// Reads what the sheet has on each hole of one side.
+fn symbols(circuit: Circuit, board: Board, zoom: Zoom, side: Side) -> Map<Hole, Char> {
+  lines = to_text(circuit, board, zoom).lines()
+  title = lines.find(side.title) else panic("a side is missing")
+  var found = Map<Hole, Char>()
+  for row in 0..board.rows {
+    line = lines[title + 1 + (row + 1) * zoom.down].char_list()
+    for column in 0..board.columns {
+      from_left = if side is :top { column } else { board.columns - 1 - column }
+      found[Hole { column, row }] = line[6 + zoom.across * from_left]
+    }
+  }
+
+  found
+}
+
+fn holes_with(symbol: Char, shown: Map<Hole, Char>) -> Text {
+  layout.names(shown.keys().filter(at => shown[at] == symbol))
+}
+
+test "both ends of a missing connection are marked, even with no room for a dot" {
+  (parsed, zoom, side) = (circuit.parse(pair), each(Zoom.all), each(Side.all))
+  apart = build(parsed, "P A2\nQ B2")
+  expect holes_with('◎', symbols(parsed, apart, zoom, side)) == "A2 B2"
+  expect to_text(parsed, apart, zoom).contains("\n◎ is a leg at one end of a missing connection.\n")
+
+  joined = build(parsed, "P A2\nQ B2\njumper A4 B4")
+  expect holes_with('●', symbols(parsed, joined, zoom, side)) == "A2 B2"
+  expect not to_text(parsed, joined, zoom).contains("◎")
 }
 
 test "every leg and cut is in its hole on top, and in the mirrored one behind" (

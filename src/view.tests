@@ -84,6 +84,27 @@ test "missing connections are listed, and follow the part in hand" {
   expect not screen_after("n\rnlll").contains("missing")
 }
 
+test "the ends of a missing connection are marked until it's made" {
+  parsed = circuit.parse(helpers.pair)
+  var editor = Editor.new(parsed, helpers.build(parsed, "P A2\nQ A4\ncut A3"), :compact)
+  for (typed, symbol) in [("", '◎'), ("llx", '●'), ("u", '◎')] {
+    frame = frame_of(edit editor, typed)
+    pane = board_pane(frame)
+    for at in helpers.holes("A2 A4") {
+      (x, y) = pane.holes(:compact, is_flipped: false)[at]
+      expect pane.lines[y][x].symbol == symbol
+    }
+
+    expect frame.text().contains("Finished!") == (symbol == '●')
+  }
+}
+
+test "the help explains that mark, and still fits on the screen" {
+  screen = screen_after("?")
+  expect screen.contains("◎ leg at one end of a missing connection")
+  expect screen.contains("Press any key to go back.")
+}
+
 test "the board is finished once the last part is put down, until something spoils it" {
   expect screen_after("n\rnlll").contains("Not finished")
   expect screen_after("n\rnlll\r").contains("Finished!")
