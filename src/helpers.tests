@@ -2,6 +2,7 @@
 import ./board { Board, Piece }
 import ./circuit { Circuit }
 import ./hole { Hole }
+import ./report { Report }
 
 pub fn at(name: Str) -> Hole { hole.parse(name) else panic("not a hole") }
 
@@ -37,6 +38,16 @@ pub fn contents(board: Board) -> (Set<(Size?, List<Hole>)>, Set<Hole>) {
     (piece, holes) => (if piece is :part(number) { some(number) } else { none }, copy holes)
   )
   (Set.of(pieces), board.cuts)
+}
+
+// The symbol that's shown on a hole has to say just what's there.
+pub fn expect_true_symbol(symbol: Char, at: Hole, board: Board, checked: Report) {
+  piece = board.occupants.get(at)?.piece
+  is_loose = checked.gaps.any(gap => at == gap.from.at or at == gap.to.at)
+  expect (symbol == 'X') == board.cuts.has(at)
+  expect (symbol == '◎') == is_loose
+  expect (symbol == '●') == (piece is some(:part(_)) and not is_loose)
+  expect (symbol == '◆') == (piece is some(:jumper(_)))
 }
 
 // A small circuit with a net of three legs, two nets of two and an unused leg.

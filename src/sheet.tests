@@ -1,5 +1,5 @@
 import ./circuit
-import ./helpers { Addition, build, contents, pair, random_board, tangle }
+import ./helpers { Addition, build, contents, expect_true_symbol, pair, random_board, tangle }
 import ./hole { Hole }
 import ./projects { random_project }
 
@@ -86,22 +86,15 @@ test "every leg and cut is in its hole on top, and in the mirrored one behind" (
   additions: List<Addition>,
   zoom: Zoom,
 ) {
-  board = random_board(additions)
-  lines = to_text(circuit.parse(tangle), board, zoom).lines()
+  (parsed, board) = (circuit.parse(tangle), random_board(additions))
+  checked = report.check(parsed, board)
   for side in Side.all {
-    title = lines.find(side.title) else panic("a side is missing")
-    for row in 0..4 {
-      line = lines[title + 1 + (row + 1) * zoom.down].char_list()
-      for column in 0..7 {
-        at = Hole { column, row }
-        symbol = line[6 + zoom.across * (if side is :top { column } else { 6 - column })]
-        piece = board.occupants.get(at)?.piece
-        expect (symbol == 'X') == board.cuts.has(at)
-        expect (symbol == '●') == (piece is some(:part(_)))
-        expect (symbol == '◆') == (piece is some(:jumper(_)))
-      }
+    for at, symbol in symbols(parsed, board, zoom, side) {
+      expect_true_symbol(symbol, at, board, checked)
     }
   }
+
+  expect to_text(parsed, board, zoom).contains("◎ is") == not checked.gaps.is_empty()
 }
 
 // Returns the lines under a title, without their indentation.

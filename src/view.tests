@@ -1,4 +1,5 @@
 // A Session runs the view with no terminal.
+import random
 import ./board { Board }
 import ./circuit
 import ./drawing { Zoom }
@@ -160,11 +161,8 @@ fn expect_true_rulers(edit editor: Editor, size: (Int, Int)) {
   shown = pane.holes(editor.zoom, is_flipped: editor.side is :solder)
   expect shown.get(editor.cursor) == pane.cursor
   for at, (x, y) in shown {
-    (symbol, piece) = (pane.lines[y][x].symbol, editor.board.occupants.get(at)?.piece)
     expect editor.board.contains(at)
-    expect (symbol == 'X') == editor.board.cuts.has(at)
-    expect (symbol == '●') == (piece is some(:part(_)))
-    expect (symbol == '◆') == (piece is some(:jumper(_)))
+    helpers.expect_true_symbol(pane.lines[y][x].symbol, at, editor.board.value, editor.report.value)
   }
 }
 
@@ -191,6 +189,26 @@ test "the rulers of a scrolled board name its holes, from either side" (
   expect_true_rulers(edit editor, size)
   editor.run(:flip)
   expect_true_rulers(edit editor, size)
+}
+
+// A piece that's held over one of them doesn't fit, and is drawn on top.
+test "the ends of just the listed connections are marked, wherever a piece is held" (
+  seed: u64,
+  zoom: Zoom,
+  is_flipped: Bool,
+) {
+  project = random_project(seed, 8, 6)
+  var editor = Editor.new(project.circuit, project.board, zoom), rng = random.new(seed)
+  editor.go_to(rng.choice(project.board.occupants.keys()) else return)
+  editor.run(:grab)
+  if is_flipped { editor.run(:flip) }
+  for _ in 0..20 {
+    key = rng.choice("hjklhjklre".char_list()) else panic("no keys")
+    pane = board_pane(frame_of(edit editor, "{key}"))
+    marked = pane.holes(zoom, is_flipped)
+      .filter_map((at, (x, y)) => if pane.lines[y][x].symbol == '◎' { at } else { none })
+    expect Set.of(marked) == Set.of(editor.report.gaps.flat_map(gap => [gap.from.at, gap.to.at]))
+  }
 }
 
 test "the rulers can be read where their names grow longer, and at the far corner" {
