@@ -1,9 +1,6 @@
 # Notes
 
 ## Open questions about the spec
-- **Does every missing connection need a visible line?** Here the dotted line goes under parts, wires,
-  traces and names, and the compact view has no room for one between neighboring strips. It's always
-  counted and printed, and `t` goes to it. Drawing it on top would hide some of the parts.
 - **Should the compact sheet keep names off the strips?** It has no other room, so with no colors the X
   of a name such as TX can look like a cut. The sheet's list of cuts is exact.
 
@@ -17,6 +14,7 @@
 6. A suggested cut is always needed to part two nets, so copper that's already right is never cut.
 7. I never lose my layout: a refused move changes nothing, and a file that I can't load is left alone.
 8. A save never loses or repeats a comment of mine.
+9. Both ends of every missing connection are marked wherever they're in view.
 
 ## Other rules
 - A board has 1 to 1,000 holes each way. Strips are lettered from the top and columns are numbered
@@ -26,6 +24,9 @@
 - Jumpers are insulated, and may run at any angle. Parts and jumpers may cross, and a leg or a cut may
   lie under a part. Only the holes are checked for room.
 - A name is left out of the picture if it would hide a leg, a cut, another name or the middle of a join.
+- A dotted line goes under parts, wires, traces and names, so it may be wholly hidden.
+- A leg stays `◎` while another piece is held over it, and takes that piece's color.
+- Only a sheet that has a `◎` explains it.
 - A leg can be stretched any distance.
 - A leg that's in no net touches no other leg, not even another unused one.
 - Cuts are made only at holes, so two legs side by side on a strip can't be cut apart.

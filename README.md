@@ -2,7 +2,8 @@
 
 A full-screen terminal program for fitting parts, jumpers and cuts onto a stripboard. As you work, it
 checks the board against your circuit. Dotted lines show the connections that are still missing, and
-an accidental join is traced in red through its copper. It suggests cuts, and prints both sides.
+the leg at each end of one is drawn as `◎` in place of `●`. An accidental join is traced in red through
+its copper. It suggests cuts, and prints both sides.
 
 ## Running it
 `stet build` writes the program to tmp/main. It takes a circuit, and a file to keep the layout in,
@@ -106,7 +107,9 @@ Besides what's named above, and mostly on made-up circuits with parts of every s
 - Drawing the top view. Tests read a scrolled screen by its rulers and compare each hole with the
   board, and compare the two sides in every cell and color.
 - That every problem is counted and printed, that some of each join's trace shows, and that the sheet's
-  lists rebuild the board. A dotted line is drawn only where there's room for it.
+  lists rebuild the board.
+- That both ends of each missing connection are marked, and no other leg. The dotted line between them
+  is drawn only where there's room for it.
 - That the suggested cuts part all the nets that cuts can part, and that a net keeps the jumpers that it
   needs if no other net can use them.
 - That each save has every comment once, in its place, and that a failed save's printout has them too.

@@ -3,7 +3,7 @@
 import ./board { Board, Piece }
 import ./circuit { Circuit }
 import ./hole { Hole, Length, row_name }
-import ./picture { Cell, Ink, Label, Picture, Point, is_mirror, stroke }
+import ./picture { Cell, Ink, Label, Mark, Picture, Point, is_mirror, stroke }
 import ./report { Gap, Report }
 
 part drawing_pieces
@@ -114,7 +114,8 @@ fn top_view(scene: Scene, window: Window) -> Picture {
     sketch.paint_hole(at, Cell { mark: :query, ink: :suggested })
   }
 
-  for figure in figures { sketch.legs(figure) }
+  loose = Set.of(scene.report.gaps.flat_map(gap => [gap.from.at, gap.to.at]))
+  for figure in figures { sketch.legs(figure, loose) }
   for join in scene.report.joins { sketch.keep_in_sight(join.path) }
   for figure in reverse figures { sketch.names(scene.circuit, figure) }
   sketch.rulers()

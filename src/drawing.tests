@@ -24,11 +24,11 @@ test "parts are drawn with their names and their problems, and hide no cut" {
 
       A ══●1▒▒X▒▒▒▒▒▒4●━━━o━━━●A══o═══o══ A
           ▒▒▒▒▒U1▒▒▒▒▒▒        \u{2572}
-      B ══●2━━o━━━o━━3●═══o═══o══█o═══o══ B
+      B ══◎2━━o━━━o━━3●═══o═══o══█o═══o══ B
           ·                       █D1
       C ══o═══o═══o═══o═══o═══o═══o█══o══ C
           ·      R1                  \u{2572}
-      D ══●1────██X██────2●━━━o━━━o━━K●══ D
+      D ══◎1────██X██────2●━━━o━━━o━━K●══ D
     """
 }
 
@@ -38,11 +38,11 @@ test "the soldering side is mirrored, and its words read forward" {
 
       A ══o═══o══A●━━━o━━━●4▒▒▒▒▒▒X▒▒1●══ A
                  \u{2571}        ▒▒▒▒▒▒U1▒▒▒▒▒
-      B ══o═══o█══o═══o═══●3━━o━━━o━━2●══ B
+      B ══o═══o█══o═══o═══●3━━o━━━o━━2◎══ B
             D1█                       ·
       C ══o══█o═══o═══o═══o═══o═══o═══o══ C
            \u{2571}                  R1      ·
-      D ══●K━━o━━━o━━━●2────██X██────1●══ D
+      D ══●K━━o━━━o━━━●2────██X██────1◎══ D
     """
 }
 

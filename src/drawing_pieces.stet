@@ -62,9 +62,12 @@ fn Sketch.block(edit self, points: [Point], ink: Ink) {
   }
 }
 
-fn Sketch.legs(edit self, figure: Figure) {
-  cell = Cell { mark: if figure.piece is :part(_) { :leg } else { :end }, ink: figure.ink }
-  for at in figure.holes { @paint_hole(at, cell) }
+// `loose` has the ends of the missing connections. One stays marked while a piece is held over it.
+fn Sketch.legs(edit self, figure: Figure, loose: Set<Hole>) {
+  usual: Mark = if figure.piece is :part(_) { :leg } else { :end }
+  for at in figure.holes {
+    @paint_hole(at, Cell { mark: if loose.has(at) { :loose_leg } else { usual }, ink: figure.ink })
+  }
 }
 
 // Writes each leg's name beside it, toward the part's middle, and the part's name near that middle.
@@ -107,5 +110,5 @@ fn Sketch.letter(edit self, text: Str, ink: Ink, places: [Point]) {
 
 fn Sketch.is_spare(self, at: Point) -> Bool {
   cell = @picture.get(at) else return false
-  cell.mark is not :leg | :end | :cut | :query and not @reserved.has(at)
+  cell.mark is not :leg | :loose_leg | :end | :cut | :query and not @reserved.has(at)
 }

@@ -23,6 +23,7 @@ pub table Mark | symbol: Char {
   hole         | 'o'
   cut          | 'X'
   leg          | '●'
+  loose_leg    | '◎'
   end          | '◆'
   body         | '█'
   chip         | '▒'
@@ -46,8 +47,8 @@ pub fn Mark.mirrored(self) -> Mark {
   match self {
     :rising => :falling
     :falling => :rising
-    :blank | :copper | :hole | :cut | :leg | :end | :body | :chip | :level | :upright | :dot
-      | :short | :query => self
+    :blank | :copper | :hole | :cut | :leg | :loose_leg | :end | :body | :chip | :level | :upright
+      | :dot | :short | :query => self
   }
 }
 

@@ -26,6 +26,7 @@ pub fn to_text(circuit: Circuit, board: Board, zoom: Zoom) -> Text {
 
   text += "\nThe soldering side is the board turned over from left to right.\n"
   text += "X is a cut, ● a part's leg and ◆ a jumper's end.\n"
+  if not checked.gaps.is_empty() { text += "◎ is a leg at one end of a missing connection.\n" }
   text += section(
     "Cuts",
     board.sorted_cuts().chunks(cuts_per_line).map(holes => "  {layout.names(holes)}"),

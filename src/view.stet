@@ -59,6 +59,7 @@ fn help_dialog(edit editor: Editor) {
     for (key, action) in keys.help { ui.label("{key.pad_end(14)}{action}") }
     ui.label("")
     ui.label("● leg  ◆ jumper's end  X cut  ·· missing  ━━ joined")
+    ui.label("◎ leg at one end of a missing connection")
     ui.label("Press any key to go back.", style: Style { dim: true })
     ui.on_event(event => {
       :key(_, :plain) = event else return false

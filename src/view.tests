@@ -115,7 +115,7 @@ test "the board is finished once the last part is put down, until something spoi
 
 test "an accidental join is drawn along its copper" {
   screen = screen_after("n\rjlllln\r")
-  expect screen.contains("1 accidental join") and screen.contains("B ══●K━━o━━━o━━━o━━━●1══o")
+  expect screen.contains("1 accidental join") and screen.contains("B ══◎K━━o━━━o━━━o━━━◎1══o")
 }
 
 test "a leg's name doesn't hide the join to the leg beside it" {
@@ -135,7 +135,7 @@ test "t goes through the joins and then the missing connections" {
 
 test "s marks the suggested cuts, or says why there are none" {
   screen = screen_after("n\rjlllln\rs")
-  expect screen.contains("B ══●K━━o━━━?━━━o━━━●1") and screen.contains("1 cut suggested")
+  expect screen.contains("B ══◎K━━o━━━?━━━o━━━◎1") and screen.contains("1 cut suggested")
   expect screen_after("s").contains("no accidental join")
   expect screen_after("lnr\rs").contains("No cut can help")
 }
