@@ -82,6 +82,23 @@ test "both ends of a missing connection are marked, even with no room for a dot"
   expect not to_text(parsed, joined, zoom).contains("◎")
 }
 
+test "the X of a name doesn't pass for a cut" {
+  parsed = circuit.parse("board 7 3\npart J1 header2\nlegs J1 TX RX")
+  board = build(parsed, "J1 A2 B2\ncut A6")
+  expect holes_with('X', symbols(parsed, board, each(Zoom.all), each(Side.all))) == "A6"
+  for label in ["●TX", "●RX", "TX●", "RX●"] {
+    expect to_text(parsed, board, :large).contains(label)
+  }
+}
+
+test "a name that would put an X on a hole takes its next place" {
+  parsed = circuit.parse("board 4 1\npart X1 header1\nlegs X1 much_too_long")
+  expect to_text(parsed, build(parsed, "X1 A4"), :compact).contains("A ══o═o═o═●X1 A")
+
+  // From the right of its leg, this X would be on A2 from behind. There's no hole left of A1.
+  expect to_text(parsed, build(parsed, "X1 A1"), :compact).contains("A X1●═o═o═o══ A")
+}
+
 test "every leg and cut is in its hole on top, and in the mirrored one behind" (
   additions: List<Addition>,
   zoom: Zoom,
