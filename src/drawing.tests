@@ -1,6 +1,7 @@
+import random
 import ./circuit
 import ./helpers { build, plain_groups }
-import ./projects { random_project }
+import ./projects { random_project, renamed }
 import ./render
 import ./report
 import ./screens { glyphs }
@@ -102,5 +103,59 @@ test "some of each join shows in the finished frame, whatever the names" (seed: 
         lines[y][x].style == render.style(:fault)
       })
     }
+  }
+}
+
+// Returns the holes that show this symbol. A scrolled picture's edge may have some that aren't in
+// its window.
+fn holes_showing(symbol: Char, scene: Scene, window: Window, side: Side) -> List<Hole> {
+  image = draw(scene, window, side)
+  lines = glyphs(render.to_frame(image))
+  var found = List<Hole>()
+  for row in 0..scene.board.rows {
+    for column in 0..scene.board.columns {
+      point = window.point_from(side, Hole { column, row })
+      (x, y) = render.position(point)
+      if image.get(point) is not none and lines[y][x].symbol == symbol {
+        found.push(Hole { column, row })
+      }
+    }
+  }
+
+  found
+}
+
+test "an X on a hole is always a cut, whatever the names and the view" (seed: u64) {
+  project = random_project(seed, 14, 8)
+  var rng = random.new(seed)
+  named = renamed(project.circuit, () => {
+    List.filled_by(rng.between(1, 6), _ => ["X", "X", "T", "R"][rng.below(4)]).join("")
+  })
+
+  board = project.board
+  scene = Scene { circuit: named, board, report: report.check(named, board) }
+  (zoom, side) = (each(Zoom.all), each(Side.all))
+  center = Hole { column: rng.below(14), row: rng.below(8) }
+  for window in [whole(board, zoom), around(board, center, zoom, 28, 7)] {
+    expect holes_showing('X', scene, window, side).all(at => board.cuts.has(at))
+  }
+}
+
+test "a name with an X is drawn as any other is, unless that puts the X on a hole" {
+  (before, after, zoom) = (each(0..5), each(0..5), each(Zoom.all))
+  [with_x, with_z] = ["X", "Z"].map(letter => {
+    name = "{"x".repeat(before)}{letter}{"x".repeat(after)}"
+    circuit.parse("board 4 2\npart {name} header1\nlegs {name} {name}")
+  }) else panic("not two circuits")
+
+  for column in 0..4 {
+    var board = Board.new(4, 2)
+    board.place(:part(0), [Hole { column, row: 1 }])
+    (window, checked) = (whole(board, zoom), report.check(with_z, board))
+    other = Scene { circuit: with_z, board, report: checked }
+    labels = draw(Scene { circuit: with_x, board, report: checked }, window, :top).labels
+      .map(label => Label { ..label, text: label.text.replace("X", "Z") })
+    expect (labels == draw(other, window, :top).labels)
+      == Side.all.all(side => holes_showing('Z', other, window, side).is_empty())
   }
 }

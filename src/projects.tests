@@ -57,6 +57,25 @@ fn random_circuit(edit rng: Rng, part_count: Int) -> (Text, Map<Text, Text>) {
   (text, nets)
 }
 
+// Returns the same circuit with other names. `new_name` is asked until it gives one that's free.
+pub fn renamed(original: Circuit, new_name: fn() -> Text) -> Circuit {
+  var taken = Set<Text>(), text = "board {original.columns} {original.rows}\n"
+  while taken.size < original.pins.size + original.parts.size { taken.add(new_name()) }
+  names = taken.keys()
+  (leg_names, part_names) = (names[..original.pins.size], names[original.pins.size..])
+  for number, part in original.parts {
+    legs = leg_names[part.first_pin..part.first_pin + part.leg_names.size]
+    text.add("part {part_names[number]} {part.shape.name()}\n")
+    text.add("legs {part_names[number]} {legs.join(" ")}\n")
+  }
+
+  for i, pin in original.pins {
+    text.add("net N{pin.net} {part_names[pin.part]}.{leg_names[i]}\n")
+  }
+
+  circuit.parse(text)
+}
+
 fn random_hole(edit rng: Rng, board: Board) -> Hole {
   Hole { column: rng.below(board.columns), row: rng.below(board.rows) }
 }
