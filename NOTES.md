@@ -1,8 +1,7 @@
 # Notes
 
 ## Open questions about the spec
-- **Should the compact sheet keep names off the strips?** It has no other room, so with no colors the X
-  of a name such as TX can look like a cut. The sheet's list of cuts is exact.
+None.
 
 ## Rules that must always hold
 1. No hole holds two legs. The end of a jumper counts as a leg.
@@ -15,6 +14,7 @@
 7. I never lose my layout: a refused move changes nothing, and a file that I can't load is left alone.
 8. A save never loses or repeats a comment of mine.
 9. Both ends of every missing connection are marked wherever they're in view.
+10. An X on a hole is always a cut, from either side.
 
 ## Other rules
 - A board has 1 to 1,000 holes each way. Strips are lettered from the top and columns are numbered
@@ -23,7 +23,8 @@
   the board. It can be edited, and there the arrow keys follow the screen.
 - Jumpers are insulated, and may run at any angle. Parts and jumpers may cross, and a leg or a cut may
   lie under a part. Only the holes are checked for room.
-- A name is left out of the picture if it would hide a leg, a cut, another name or the middle of a join.
+- A name takes its next place, or is left out of the picture, if it would hide a leg, a cut, another name
+  or the middle of a join, or put a capital X on a hole on either side, even a hole under a part.
 - A dotted line goes under parts, wires, traces and names, so it may be wholly hidden.
 - A leg stays `◎` while another piece is held over it, and takes that piece's color.
 - Only a sheet that has a `◎` explains it.

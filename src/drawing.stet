@@ -66,6 +66,14 @@ fn Window.point(self, at: Hole) -> Point {
   }
 }
 
+// Which hole is at a point of the top view, if any. It may be off the board.
+fn Window.hole_at(self, point: Point) -> Hole? {
+  origin = @point(@first)
+  (x, y) = (point.x - origin.x, point.y - origin.y)
+  if x % @zoom.across != 0 or y % @zoom.down != 0 { return none }
+  @first.plus(Hole { column: x / @zoom.across, row: y / @zoom.down })
+}
+
 pub fn Window.point_from(self, side: Side, at: Hole) -> Point {
   point = @point(at)
   if side is :top { point } else { Point { x: @width() - 1 - point.x, y: point.y } }
@@ -96,12 +104,17 @@ pub fn draw(scene: Scene, window: Window, side: Side) -> Picture {
 }
 
 // A picture that's being drawn. `reserved` has the cells that no more labels may cover.
-type Sketch { picture: Picture, window: Window, reserved: Set<Point> = Set() }
+type Sketch { picture: Picture, window: Window, board: read Board, reserved: Set<Point> = Set() }
 
 fn top_view(scene: Scene, window: Window) -> Picture {
-  var sketch = Sketch { picture: Picture.new(window.width(), window.height()), window }
+  var sketch = Sketch {
+    picture: Picture.new(window.width(), window.height()),
+    window,
+    board: scene.board,
+  }
+
   sketch.strips(scene)
-  sketch.breaks(scene.board)
+  sketch.breaks()
   figures = scene.figures()
   for figure in figures { sketch.body(scene.circuit, figure) }
   for gap in scene.report.gaps { sketch.faint_line(gap) }
@@ -176,8 +189,8 @@ fn Sketch.keep_in_sight(edit self, path: [Hole]) {
   @reserved.add(Point { ..from, x: (from.x + to.x) / 2 })
 }
 
-fn Sketch.breaks(edit self, board: Board) {
-  for at in board.cuts {
+fn Sketch.breaks(edit self) {
+  for at in @board.cuts {
     point = @window.point(at)
     for step in [-1, 1] {
       @picture.paint(Point { x: point.x + step, y: point.y }, Cell {})

@@ -98,14 +98,25 @@ fn Sketch.names(edit self, circuit: Circuit, figure: Figure) {
   @letter(component.name, :name, places)
 }
 
-// Writes a word at the first of these places where it hides no leg, cut or reserved cell, if any.
+// Writes a word at the first of these places where it hides no leg, cut or reserved cell, and
+// can't be taken for a cut. If there's no such place, it's left out.
 fn Sketch.letter(edit self, text: Str, ink: Ink, places: [Point]) {
-  at = places.first_where(place => every i in 0..text.size {
-    @is_spare(Point { ..place, x: place.x + i })
-  }) else return
+  at = places.first_where(
+    place => not @passes_for_cut(text, place)
+      and every i in 0..text.size { @is_spare(Point { ..place, x: place.x + i }) }
+  ) else return
 
   for i in 0..text.size { @reserved.add(Point { ..at, x: at.x + i }) }
   @picture.write(Label { at, text, ink })
+}
+
+// A word reads forward on the soldering side too, so there its letters cover its cells in reverse.
+fn Sketch.passes_for_cut(self, text: Str, start: Point) -> Bool {
+  any i in 0..text.size {
+    [text[i], text[text.size - 1 - i]].any(letter => Char(letter) == Mark.cut.symbol)
+      and @window.hole_at(Point { ..start, x: start.x + i }) is some(at)
+      and @board.contains(at)
+  }
 }
 
 fn Sketch.is_spare(self, at: Point) -> Bool {
