@@ -202,6 +202,22 @@ test "p and --print give the same sheet" with scenarios {
   })
 }
 
+test "--print refuses a layout that doesn't exist, but prints an empty one" with scenarios {
+  with_machine(() => {
+    expect run_command("pair nonesuch.layout --print") == CommandResult {
+      exit_code: 1,
+      stderr: "stripboard: \"nonesuch.layout\": no such file or folder\n",
+    }
+
+    expect read_file("nonesuch.layout") is none
+
+    write_file("plan", "")
+    printed = run_command("pair plan --print")
+    expect printed.exit_code == 0 and printed.stdout.starts_with("NOT FINISHED.")
+    expect printed.stdout.contains("  P isn't placed\n  Q isn't placed\n")
+  })
+}
+
 test "--compact prints the holes closer together" with scenarios {
   with_machine(() => {
     expect run_command("lamp plan --print --compact").stdout.contains("A ══o═o═o═o═o═o══ A")
