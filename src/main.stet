@@ -94,6 +94,12 @@ fn print_layout(text: Str) {
 }
 
 fn run(options: Options) -> u8 {
+  // `--print` gives a sheet only after reading both of the files that it was given.
+  claim before io.write_stdout(_) {
+    io.read_text(options.circuit.path()) returned _
+      and io.read_text(options.layout.path()) returned _
+  }
+
   paths = Paths {
     circuit: options.circuit.path(),
     layout: options.layout.path(),
