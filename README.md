@@ -13,7 +13,8 @@ which is saved after every change.
     tmp/main circuits/blinker.circuit circuits/blinker.layout --print   # print a finished one
 
 `--compact` draws the holes closer together. The `p` key prints to stripboard-sheet.txt, or to the
-file that `--sheet` names.
+file that `--sheet` names. `--print` needs the layout to exist. If it doesn't, the program names it on
+standard error, prints no sheet and exits with 1.
 
 | Key | What it does |
 |-|-|
@@ -88,8 +89,8 @@ with the comments that had lines of their own, all in the order loaded. Blank li
   That a piece in hand is checked as if it were put down is only tested.
 - The Check panel says "Finished!" only if the hand is empty and the board is finished, and then it
   lists nothing else. The sheet begins "Finished." if its board is finished, and "NOT FINISHED." if not.
-  `p` prints the current board. That the words reach the terminal, and that `--print` uses the saved
-  board, is only tested.
+  `p` prints the current board, and `--print` writes its sheet only after reading both files. That the
+  words reach the terminal, and that `--print` uses the saved board, is only tested.
 - A refused command leaves the board and the hand as they were. After any command but undo has changed
   the board, undo brings back the one before.
 - If going to the next problem selects a join, the message is about that join and the cursor is on it.

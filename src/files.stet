@@ -27,9 +27,13 @@ pub type LayoutFile {
 
 type Stage = loaded | written | in_doubt
 
-// A missing file is an empty board.
-pub fn load_layout(path: Path, circuit: Circuit) -> LayoutFile {
-  text = io.read_text(path) catch io.Error { reason: :missing, .. } { "" }
+// A missing file is an empty board, unless it has to exist.
+pub fn load_layout(path: Path, circuit: Circuit, must_exist: Bool = false) -> LayoutFile {
+  text = io.read_text(path) catch e {
+    if must_exist or e.reason is not :missing { fail e }
+    ""
+  }
+
   loaded = layout.parse(circuit, text) catch e { fail blame(path, e) }
   LayoutFile { saved: Frozen.of(loaded.board), comments: Frozen.of(loaded.comments), ours: [text] }
 }

@@ -107,7 +107,7 @@ fn run(options: Options) -> u8 {
   }
 
   circuit = files.load_circuit(paths.circuit)
-  file = files.load_layout(paths.layout, circuit)
+  file = files.load_layout(paths.layout, circuit, must_exist: options.print)
   zoom: Zoom = if options.compact { :compact } else { :large }
   if options.print {
     io.write_stdout(sheet.to_text(circuit, file.saved.value, zoom))

@@ -220,6 +220,7 @@ test "--print refuses a layout that doesn't exist, but prints an empty one" with
 
 test "--compact prints the holes closer together" with scenarios {
   with_machine(() => {
+    write_file("plan", "")
     expect run_command("lamp plan --print --compact").stdout.contains("A ══o═o═o═o═o═o══ A")
   })
 }
