@@ -68,7 +68,10 @@ with the comments that had lines of their own, all in the order loaded. Blank li
 **The check**
 - It calls a board finished exactly when every leg of every part is on it, and any two legs are joined
   by copper and jumpers if and only if they're in the same net. Only a net that the circuit names can
-  have two legs. Reading the parts and the nets from the file's words is only tested.
+  have two legs.
+- Reading a `net` line puts every leg that it names in that net, however many, and takes none out of any
+  net. Splitting the file into lines and words, going through them all, and reading the parts are only
+  tested.
 - Each accidental join is an unbroken path of copper and jumpers between legs of different nets. If a
   leg is connected to another net's, there's a join on that copper with the leg's net at one end.
 - Each missing connection is between two legs of one net that aren't connected. If a leg isn't

@@ -137,7 +137,26 @@ fn Draft.read_legs(edit self, line: Line) {
   @parts[number].leg_names = copy names
 }
 
+// The leg that a word such as R1.2 names has been given this net.
+spec fn Draft.has_in_net(self, word: Str, net: Size) -> Bool {
+  word.cut('.') is (name, some(leg_name))
+    and @part_numbers.get(name) is some(number)
+    and @parts.get(number) is some(part)
+    and any leg, each_name in part.leg_names {
+      each_name == leg_name and @nets.get((number, leg)) == net
+    }
+}
+
 fn Draft.read_net(edit self, line: Line) {
+  // The net gets every leg that the line names, and no net loses one.
+  claim if succeeds {
+    @net_numbers.get(line.words[1]) is some(named)
+      and every word in line.words[2..] { @has_in_net(word, named) }
+  }
+
+  claim every leg, had in old @nets { @nets.get(leg) == had }
+  claim every name, had in old @net_numbers { @net_numbers.get(name) == had }
+
   if line.words.size < 3 or line.words[1].has('.') {
     fail line.mistake("write: net NAME PART.LEG..., with no dot in the name")
   }

@@ -44,6 +44,31 @@ test "two legs share a net exactly when the file says so" (seed: u64) {
   }
 }
 
+test "a net has every leg that its lines name, however many lines and however long" {
+  (net_count, per_line) = each((1, 1), (1, 13), (1, 2500), (3, 300), (1200, 2))
+  var text = "board 9 9\npart J header1000\npart U dip1000\n", legs = List<Text>()
+  text.add("legs J {List.filled_by(1000, i => "L{i}").join(" ")}\n")
+  legs += List.filled_by(1000, i => "J.L{i}") + List.filled_by(1000, i => "U.{i + 1}")
+  for i in 0..500 {
+    text.add("part P{i} header1\n")
+    legs.push("P{i}.1")
+  }
+
+  var nets = Map<Text, List<Text>>(), expected = List<Text>()
+  for i, leg in legs {
+    nets.get_or_insert("N{i % net_count}", []).push(leg)
+    expected.push("{leg}=N{i % net_count}")
+  }
+
+  for name, members in nets {
+    for some_legs in members.chunks(per_line) { text.add("net {name} {some_legs.join(" ")}\n") }
+  }
+
+  found = wiring(text).words().map(word => Text(word))
+  expect found.size == expected.size
+  for i, entry in found { expect entry == expected[i] }
+}
+
 // Any visible ASCII with no dot is a name, unless it begins a comment.
 fn random_name(edit rng: Rng) -> Text {
   loop {

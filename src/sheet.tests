@@ -138,6 +138,14 @@ test "someone who follows the sheet's lists builds the same board" (seed: u64) {
   expect contents(build(project.circuit, steps.join("\n"))) == contents(project.board)
 }
 
+test "the last leg of a long net has to be connected too" {
+  ground = List.filled_by(12, i => "J.{i + 1}").join(" ")
+  parsed = circuit.parse("board 12 2\npart J header12\npart P header1\nnet GND {ground} P.1")
+  sheet = to_text(parsed, build(parsed, "J A1 A2 A3 A4 A5 A6 A7 A8 A9 A10 A11 A12\nP B1"), :large)
+  expect sheet.starts_with("NOT FINISHED.")
+  expect listed(sheet, "Problems") == ["GND is missing from J.1 at A1 to P.1 at B1"]
+}
+
 test "the sheet lists every problem" (seed: u64) {
   project = random_project(seed, 14, 8)
   (parsed, board) = (project.circuit, project.board)
