@@ -25,6 +25,7 @@ None.
   lie under a part. Only the holes are checked for room.
 - A name takes its next place, or is left out of the picture, if it would hide a leg, a cut, another name
   or the middle of a join, or put a capital X on a hole on either side, even a hole under a part.
+- A leg's name touches that leg. Along a strip it may also touch the next leg, or that leg's name.
 - A dotted line goes under parts, wires, traces and names, so it may be wholly hidden.
 - A leg stays `◎` while another piece is held over it, and takes that piece's color.
 - Only a sheet that has a `◎` explains it.

@@ -114,7 +114,8 @@ Besides what's named above, and mostly on made-up circuits with parts of every s
   lists rebuild the board.
 - That both ends of each missing connection are marked, and no other leg. The dotted line between them
   is drawn only where there's room for it.
-- That no name puts an X on a hole, where it would look like a cut.
+- That the name beside a leg is that leg's own, and that no name puts an X on a hole, where it would look
+  like a cut.
 - That the suggested cuts part all the nets that cuts can part, and that a net keeps the jumpers that it
   needs if no other net can use them.
 - That each save has every comment once, in its place, and that a failed save's printout has them too.

@@ -99,6 +99,20 @@ test "a name that would put an X on a hole takes its next place" {
   expect to_text(parsed, build(parsed, "X1 A1"), :compact).contains("A X1●═o═o═o══ A")
 }
 
+test "a transistor's legs are named in their own order, on both sides" {
+  parsed = circuit.parse("board 5 3\npart Q1 transistor\nlegs Q1 E B C")
+  board = build(parsed, "Q1 A2 B2 C2")
+  lines = to_text(parsed, board, :large).lines()
+  for (strip, name) in [("A", "E"), ("B", "B"), ("C", "C")] {
+    [top, behind] =
+      lines.filter(line => line.starts_with("  {strip} ═")) else panic("not two sides")
+    expect top.contains("●{name}") and behind.contains("{name}●")
+  }
+
+  compact = to_text(parsed, board, :compact)
+  expect compact.contains("A ══o═●E") and compact.contains("E●═o══ A")
+}
+
 test "every leg and cut is in its hole on top, and in the mirrored one behind" (
   additions: List<Addition>,
   zoom: Zoom,

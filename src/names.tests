@@ -1,0 +1,105 @@
+// Reads the legs' names off the picture, as a person would before soldering.
+import random
+import ./board { Board }
+import ./circuit { Circuit }
+import ./drawing { Scene, Side, Zoom }
+import ./hole { Hole }
+import ./layout
+import ./picture { Label, Point }
+import ./projects { random_project, renamed }
+import ./render
+import ./report
+import ./shape
+
+fn touches(label: Label, leg: Point) -> Bool {
+  label.at.y == leg.y and (label.at.x == leg.x + 1 or label.at.x + label.text.size == leg.x)
+}
+
+// Returns, for each leg's hole, the legs' names that touch it. It goes by the labels, since two
+// names may meet with no space between them.
+fn names_beside(parsed: Circuit, board: Board, zoom: Zoom, side: Side) -> Map<Hole, List<Text>> {
+  window = drawing.whole(board, zoom)
+  scene = Scene { circuit: parsed, board, report: report.check(parsed, board) }
+  picture = drawing.draw(scene, window, side)
+  lines = render.to_frame(picture).text().lines().map(line => line.char_list())
+  names = picture.labels.filter(label => label.ink is :part)
+  for label in names {
+    (x, y) = render.position(label.at)
+    expect lines[y][x..x + label.text.size] == label.text.char_list()
+  }
+
+  Map.of(board.occupants.keys(), at => {
+    (
+      at,
+      names.filter(label => touches(label, window.point_from(side, at))).map(label => label.text),
+    )
+  })
+}
+
+fn numbers(count: Size) -> Text { List.filled_by(count, i => "{i + 1}").join(" ") }
+
+// Each shape's legs, as README.md names them.
+const shapes: List<(Text, Text)> = [
+  ("resistor", "1 2"),
+  ("inductor", "1 2"),
+  ("capacitor", "1 2"),
+  ("diode", "A K"),
+  ("led", "A K"),
+  ("electrolytic", "+ -"),
+  ("transistor", "1 2 3"),
+  ("header1", "1"),
+  ("header2", "1 2"),
+  ("header3", "1 2 3"),
+  ("header5", numbers(5)),
+  ("header13", numbers(13)),
+  ("dip2", "1 2"),
+  ("dip4", numbers(4)),
+  ("dip8", numbers(8)),
+  ("dip14", numbers(14)),
+  ("widedip6", numbers(6)),
+  ("widedip40", numbers(40)),
+]
+
+test "each leg of each shape has its own name beside it, whichever way it's turned" {
+  (kind, usual) = each(shapes)
+  var names = usual.words().map(name => Text(name)), legs_line = ""
+  if each(false, true) {
+    names = List.filled_by(names.size, i => hole.row_name(names.size - 1 - i).lower_ascii())
+    legs_line = "legs P {names.join(" ")}"
+  }
+
+  var offsets = (shape.parse(kind) else panic("not a shape")).footprint()
+  for _ in 0..each(0..4) { offsets = offsets.map(offset => offset.turned()) }
+
+  // There's a spare hole on every side, and the legs share a net so that no join displaces a name.
+  (columns, rows) = (offsets.map(at => at.column).sorted(), offsets.map(at => at.row).sorted())
+  holes = offsets.map(at => at.minus(Hole { column: columns[0] - 1, row: rows[0] - 1 }))
+  last = holes.size - 1
+  parsed = circuit.parse("""
+    board {columns[last] - columns[0] + 3} {rows[last] - rows[0] + 3}
+    part P {kind}
+    {legs_line}
+    net N {names.map(name => "P.{name}").join(" ")}
+    """)
+  board = layout.parse(parsed, "place P {layout.names(holes)}").board
+  for side in Side.all {
+    beside = names_beside(parsed, board, :large, side)
+    for leg, at in holes { expect beside[at] == [names[leg]] }
+    expect names_beside(parsed, board, :compact, side)[holes[0]] == [names[0]]
+  }
+}
+
+test "on a crowded board, a leg's name is beside that leg or left out" (seed: u64) {
+  project = random_project(seed, 14, 8)
+  var rng = random.new(seed)
+  (named, board) = (renamed(project.circuit, () => "{rng.below(200)}"), project.board)
+  (window, side) = (drawing.whole(board, each(Zoom.all)), each(Side.all))
+  scene = Scene { circuit: named, board, report: report.check(named, board) }
+  for label in drawing.draw(scene, window, side).labels {
+    if label.ink is not :part { continue }
+    owner = named.pins.first_where(pin => named.pin_name(pin).ends_with(".{label.text}"))
+      else panic("no leg has this name")
+    leg = window.point_from(side, board.pieces[:part(owner.part)][owner.leg])
+    expect touches(label, leg)
+  }
+}
