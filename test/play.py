@@ -77,14 +77,14 @@ def row_name(row):
 
 
 def largest_board():
-    """The largest board has a ladder of 10,000 resistors, with one cut left to make."""
+    """The largest board has a ladder of 10,000 commented resistors, with one cut left to make."""
     circuit, layout = ["board 1000 1000"], []
     for row in range(0, 1000, 2):
         upper, lower = row_name(row), row_name(row + 1)
         for column in range(1, 1000, 50):
             name = f"R{row}_{column}"
             circuit += [f"part {name} resistor", f"net GND {name}.2"]
-            layout.append(f"place {name} {upper}{column} {lower}{column}")
+            layout.append(f"place {name} {upper}{column} {lower}{column} # about {name}")
             if (row, column) != (0, 1):
                 layout.append(f"cut {upper}{column + 25}")
         if row > 0:
@@ -93,6 +93,8 @@ def largest_board():
     write("large.circuit", circuit)
     write("large.layout", layout)
     finish("large.circuit", "large.layout", "safLJ")
+    placed = [line for line in layout if line.startswith("place")]
+    assert [line for line in read("large.layout").splitlines() if "#" in line] == placed
     assert printed("large.circuit", "large.layout").startswith("Finished.")
 
 
