@@ -10,11 +10,15 @@ None.
    required ones exactly.
 4. The soldering view is an exact mirror of the top.
 5. An accidental join is traced through copper and jumpers that really cause it.
-6. A suggested cut is always needed to part two nets, so copper that's already right is never cut.
+6. A suggested or planned cut is always needed to part two nets, so copper that's already right is never
+   cut.
 7. I never lose my layout: a refused move changes nothing, and a file that I can't load is left alone.
 8. A save never loses or repeats a comment of mine.
 9. Both ends of every missing connection are marked wherever they're in view.
 10. An X on a hole is always a cut, from either side.
+11. Accepting a plan never joins two nets, and never moves or removes anything of mine.
+12. I get exactly the plan that was shown, and one undo takes it all back.
+13. A plan that says it would finish the board does.
 
 ## Other rules
 - A board has 1 to 1,000 holes each way. Strips are lettered from the top and columns are numbered
@@ -23,8 +27,8 @@ None.
   the board. It can be edited, and there the arrow keys follow the screen.
 - Jumpers are insulated, and may run at any angle. Parts and jumpers may cross, and a leg or a cut may
   lie under a part. Only the holes are checked for room.
-- A name takes its next place, or is left out of the picture, if it would hide a leg, a cut, another name
-  or the middle of a join, or put a capital X on a hole on either side, even a hole under a part.
+- A name takes its next place, or is left out of the picture, if it would hide a leg, a cut, a `◇`, another
+  name or the middle of a join, or put a capital X on a hole on either side, even a hole under a part.
 - A leg's name touches that leg. Along a strip it may also touch the next leg, or that leg's name.
 - A dotted line goes under parts, wires, traces and names, so it may be wholly hidden.
 - A leg stays `◎` while another piece is held over it, and takes that piece's color.
@@ -57,3 +61,32 @@ None.
 - The sheet is plain text, and isn't drawn to scale.
 - An unfinished board can be printed. Its sheet begins with NOT FINISHED and the problems.
 - Undo goes back to the start of the run.
+
+### The plan that `c` shows
+- An **island** is a connected group of holes that has parts' legs, all of one net. A group with an
+  accidental join gets no jumper, and nor does one that has only jumpers' ends.
+- A hole is **under** a chip if it's within the rectangle of its legs. It's under another part, or a
+  jumper, if it's exactly on the straight line between two successive legs or ends.
+- An **open** hole has no leg, jumper's end or cut, and is under no part. It may be under a jumper.
+- The board's **reach** is the most missing connections that could be made together, each by one jumper
+  between open holes of two islands of its net.
+- A **clear** jumper stays in one column. No hole along it, ends included, has a leg or another jumper's
+  end, or is under a part or another jumper. It may pass over a cut.
+- The plan starts from the cuts that `s` would suggest. In reading order, each slides along its strip,
+  passing no leg or jumper's end, to the empty hole that gives the greatest reach. Ties go to the hole
+  nearest where it was, and then to the left one. The cuts that haven't slid yet count as made.
+- Then links are added one at a time, over all nets, until none is possible. Each counts what's already
+  planned as being on the board. A link joins open holes of two islands of one net, and mustn't lower the
+  reach by more than one. It's of the first kind that's possible: one clear jumper; two clear jumpers
+  that end in different holes of one **spare** stretch of copper, which has no leg or jumper's end on it;
+  any one jumper.
+- Within a kind the shortest is taken, measuring straight and adding a pair's lengths. A tie goes to the
+  link whose ends, listed in the top view's reading order, come first. A pair lists all four of its ends.
+- A planned jumper has the color of a `?`. Its line goes over parts, wires and traces, and under names. It
+  hides no leg, end, cut, `?` or `◇`, nor the middle of a join.
+- The cursor goes to the plan's first hole in reading order. The problems that the hint counts are the
+  accidental joins, missing connections and unplaced parts that would be left.
+- Moving, `t`, `f`, `z`, `p` and the help keep the plan on show. Any other command drops it, even one that's
+  then refused. `c` replaces what `s` showed, and is refused with a piece in hand.
+- An empty plan says "There's nothing to wire" if there's no join or missing connection, and otherwise
+  "There's no room for a cut or a jumper that would help".
