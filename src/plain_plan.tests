@@ -1,5 +1,9 @@
 // A slow, plain model of the plan, written from the rules in NOTES.md. It tries every possibility,
 // and shares no code with the planner.
+import ./board { Board }
+import ./circuit { Circuit }
+import ./helpers { plain_groups }
+import ./hole { Hole }
 
 // Returns the most links that can be made among islands with these numbers of open holes, by making
 // them in every order.
@@ -20,3 +24,71 @@ pub fn most_links(open: [Int]) -> Int {
     (states, count) = (next, count + 1)
   }
 }
+
+// In reading order.
+pub fn all_holes(board: Board) -> List<Hole> {
+  List.filled_by(
+    board.rows * board.columns,
+    i => Hole { column: i % board.columns, row: i / board.columns },
+  )
+}
+
+fn is_within(at: Hole, legs: [Hole]) -> Bool {
+  legs.any(leg => leg.row <= at.row)
+    and legs.any(leg => leg.row >= at.row)
+    and legs.any(leg => leg.column <= at.column)
+    and legs.any(leg => leg.column >= at.column)
+}
+
+fn is_on_line(at: Hole, legs: [Hole]) -> Bool {
+  any i in 1..legs.size {
+    (a, b) = (legs[i - 1].minus(at), legs[i].minus(at))
+    a.row * b.column == a.column * b.row and is_within(at, legs[i - 1..i + 1])
+  }
+}
+
+fn is_bare(circuit: Circuit, board: Board, at: Hole) -> Bool {
+  not board.occupants.has(at) and board.pieces.all((piece, legs) => {
+    :part(number) = piece else return true
+    is_chip = circuit.parts[number].shape.name().contains("dip")
+    not (if is_chip { is_within(at, legs) } else { is_on_line(at, legs) })
+  })
+}
+
+// `nets` has the net of each group that's an island, and `spare` the holes of the spare stretches.
+pub data Facts {
+  groups: Map<Hole, Int>,
+  nets: Map<Int, Size>,
+  spare: Set<Hole>,
+  open: List<Hole>,
+  clear: Set<Hole>,
+}
+
+pub fn facts_of(circuit: Circuit, board: Board) -> Facts {
+  groups = plain_groups(board)
+  var legs = Map<Int, Set<Size>>()
+  for at, leg in board.occupants {
+    edit found = legs.get_or_insert(groups[at], Set())
+    if leg.piece is :part(number) { found.add(circuit.pin_at(number, leg.index).net) }
+  }
+
+  var nets = Map<Int, Size>()
+  for group, found in legs {
+    if found.keys() is [net] { nets[group] = net }
+  }
+
+  holes = all_holes(board)
+  bare = holes.filter(at => is_bare(circuit, board, at))
+  jumpers = board.jumpers()
+  Facts {
+    groups,
+    nets,
+    spare: Set.of(holes.filter(at => not board.cuts.has(at) and not legs.has(groups[at]))),
+    open: bare.filter(at => not board.cuts.has(at)),
+    clear: Set.of(bare.filter(at => not jumpers.any(ends => is_on_line(at, ends)))),
+  }
+}
+
+pub fn Facts.net_at(self, at: Hole) -> Size? { @nets.get(@groups[at]) }
+
+pub fn Facts.open_in(self, group: Int) -> Int { @open.count(at => @groups[at] == group) }
