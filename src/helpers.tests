@@ -32,6 +32,17 @@ pub fn build(circuit: Circuit, text: Str) -> Board {
   board
 }
 
+// Reads a case as the tickets write it, with a slash between lines. Each of P to T that it names is
+// a header1.
+pub fn example(circuit_lines: Str, pieces: Str) -> (Circuit, Board) {
+  named = ["P", "Q", "R", "S", "T"].filter(
+    name => circuit_lines.contains(" {name}.") or pieces.contains("{name} ")
+  )
+  headers = named.map(name => "part {name} header1\n").join("")
+  parsed = circuit.parse(headers + circuit_lines.replace(" / ", "\n"))
+  (parsed, build(parsed, pieces.replace(" / ", "\n")))
+}
+
 // Leaves out the jumpers' numbers, which mean nothing.
 pub fn contents(board: Board) -> (Set<(Size?, List<Hole>)>, Set<Hole>) {
   pieces = board.pieces.map(

@@ -4,6 +4,7 @@ import ./board { Board }
 import ./circuit { Circuit }
 import ./helpers { plain_groups }
 import ./hole { Hole }
+import ./suggest
 
 // Returns the most links that can be made among islands with these numbers of open holes, by making
 // them in every order.
@@ -92,3 +93,30 @@ pub fn facts_of(circuit: Circuit, board: Board) -> Facts {
 pub fn Facts.net_at(self, at: Hole) -> Size? { @nets.get(@groups[at]) }
 
 pub fn Facts.open_in(self, group: Int) -> Int { @open.count(at => @groups[at] == group) }
+
+fn Facts.reach(self) -> Int {
+  islands = @nets.keys().group_by(group => @nets[group])
+  islands.values().sum(groups => most_links(groups.map(group => @open_in(group))))
+}
+
+pub fn with_cuts(board: Board, holes: [Hole]) -> Board {
+  var next = copy board
+  for at in holes { next.cut(at) }
+  next
+}
+
+pub fn plain_cuts(circuit: Circuit, board: Board) -> List<Hole> {
+  var cuts = suggest.cuts(circuit, board)
+  for i, start in copy cuts {
+    within_reach = all_holes(board).filter(at => {
+      at.row == start.row and not board.occupants.any((leg, _) => is_within(leg, [start, at]))
+    })
+
+    cuts[i] = within_reach.min_by(at => {
+      reach = facts_of(circuit, with_cuts(board, cuts[..i] + [at] + cuts[i + 1..])).reach()
+      (-reach, (at.column - start.column).abs(), at.column)
+    }) else panic("the cut has no hole")
+  }
+
+  cuts
+}

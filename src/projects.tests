@@ -41,6 +41,34 @@ pub fn random_project(seed: u64, columns: Length, rows: Length) -> Project {
   Project { circuit: parsed, board, nets }
 }
 
+// Has small parts in a few nets, and hardly any jumpers, so that there's a lot to wire and often
+// little room for it.
+pub fn unwired_project(seed: u64, columns: Length, rows: Length) -> (Circuit, Board) {
+  var rng = random.new(seed), text = "board {columns} {rows}\n"
+  (room, net_count) = (columns * rows, rng.between(1, 4))
+  for number in 0..rng.between(2, 2 + room / 6) {
+    word = if rng.chance(0.8) { "header1" } else { ["resistor", "transistor", "dip4"][rng.below(3)] }
+    text.add("part P{number} {word}\n")
+    for leg_name in (shape.parse(word) else panic("not a shape")).leg_names() {
+      if rng.chance(0.9) { text.add("net N{rng.below(net_count)} P{number}.{leg_name}\n") }
+    }
+  }
+
+  parsed = circuit.parse(text)
+  var board = Board.new(columns, rows)
+  for number, part in parsed.parts {
+    board.place(:part(number), random_legs(edit rng, board, part.shape)) catch _ {}
+  }
+
+  for _ in 0..rng.below(3) {
+    ends = [random_hole(edit rng, board), random_hole(edit rng, board)]
+    board.place(board.new_jumper(), ends) catch _ {}
+  }
+
+  for _ in 0..rng.between(0, room / 2) { board.cut(random_hole(edit rng, board)) catch _ {} }
+  (parsed, board)
+}
+
 fn random_circuit(edit rng: Rng, part_count: Int) -> (Text, Map<Text, Text>) {
   var text = "", nets = Map<Text, Text>()
   net_count = rng.between(1, 2 + part_count)

@@ -1,0 +1,62 @@
+// Slides the suggested cuts along their strips, to leave room for jumpers.
+import ./board { Board }
+import ./circuit { Circuit }
+import ./hole { Hole }
+import ./reach { Islands }
+import ./suggest
+import ./survey { Survey }
+
+// Returns empty holes to cut, in reading order.
+pub fn cuts(circuit: Circuit, board: Board) -> List<Hole> {
+  suggested = suggest.cuts(circuit, board)
+  if suggested.is_empty() { return [] }
+  var parted = copy board
+  for at in suggested {
+    parted.cut(at) catch _ { panic("a suggested cut is in an empty hole") }
+  }
+
+  // Sliding a cut changes how much room two islands have, but not which legs are connected.
+  found = Survey.new(circuit, parted)
+  var islands = copy found.islands, slid = List<Hole>()
+  for start in suggested {
+    stop = best_stop(board, found, islands, start)
+    for (island, holes) in stop.changes(found, start) { islands.grow(island, holes) }
+    slid.push(stop.at)
+  }
+
+  slid
+}
+
+// A hole that a cut can slide to, and the open holes that this adds on its left and on its right.
+data Stop { at: Hole, left: Int = 0, right: Int = 0 }
+
+fn Stop.changes(self, found: Survey, start: Hole) -> List<(Size, Int)> {
+  [(-1, @left), (1, @right)].filter_map(((step, holes)) => {
+    :island(island) =
+      found.site(Hole { ..start, column: start.column + step }).owner else return none
+    (island, holes)
+  })
+}
+
+fn best_stop(board: Board, found: Survey, islands: Islands, start: Hole) -> Stop {
+  all = [Stop { at: start }] + stops(board, found, start, -1) + stops(board, found, start, 1)
+  all.min_by(stop => {
+    // The two sides are never of one net, so their gains add up.
+    gain = stop.changes(found, start).sum(((island, holes)) => islands.gain(island, holes))
+    (-gain, (stop.at.column - start.column).abs(), stop.at.column)
+  }) else panic("a cut can stay where it is")
+}
+
+// Returns the stops on one side. The copper ahead loses a hole at each, and that behind gains one.
+fn stops(board: Board, found: Survey, start: Hole, step: Int) -> List<Stop> {
+  var passed = List<Stop>(), at = start, behind = 0, ahead = 0
+  loop {
+    next = Hole { ..at, column: at.column + step }
+    if not board.has_copper(next) or board.occupants.has(next) { return passed }
+    if found.site(at).is_bare { behind += 1 }
+    if found.site(next).is_bare { ahead -= 1 }
+    at = next
+    (left, right) = if step < 0 { (ahead, behind) } else { (behind, ahead) }
+    passed.push(Stop { at, left, right })
+  }
+}
