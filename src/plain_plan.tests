@@ -120,3 +120,61 @@ pub fn plain_cuts(circuit: Circuit, board: Board) -> List<Hole> {
 
   cuts
 }
+
+// A link is a list of jumpers, each with its ends in reading order.
+type Wires = List<List<Hole>>
+
+fn with_jumpers(board: Board, wires: Wires) -> Board {
+  var next = copy board
+  for ends in wires { next.place(next.new_jumper(), ends) }
+  next
+}
+
+fn Facts.is_clear(self, ends: [Hole]) -> Bool {
+  ends[0].column == ends[1].column
+    and @groups.all((at, _) => not is_within(at, ends) or @clear.has(at))
+}
+
+fn Facts.are_islands_of_one_net(self, a: Hole, b: Hole) -> Bool {
+  @net_at(a) is not none and @net_at(a) == @net_at(b) and @groups[a] != @groups[b]
+}
+
+// Returns every link of each kind, whatever it would do to the reach.
+fn Facts.links(self) -> List<List<Wires>> {
+  var singles = List<Wires>()
+  for j, to in @open {
+    for from in @open[..j] {
+      if @are_islands_of_one_net(from, to) { singles.push([[from, to]]) }
+    }
+  }
+
+  [singles.filter(wires => @is_clear(wires[0])), singles]
+}
+
+fn length(ends: [Hole]) -> F64 {
+  span = ends[1].minus(ends[0])
+  F64(span.column * span.column + span.row * span.row).sqrt()
+}
+
+fn next_link(circuit: Circuit, board: Board) -> Wires? {
+  facts = facts_of(circuit, board)
+  for kind in facts.links() {
+    in_order = kind.sorted_by(wires => {
+      ends = wires.flat_map(jumper => jumper.map(at => (at.row, at.column)))
+      (wires.map(jumper => length(jumper)).sum(), ends.sorted())
+    })
+
+    for wires in in_order {
+      if facts_of(circuit, with_jumpers(board, wires)).reach() >= facts.reach() - 1 { return wires }
+    }
+  }
+
+  none
+}
+
+// Returns each jumper's ends, in the reading order of its first.
+pub fn plain_jumpers(circuit: Circuit, board: Board) -> List<List<Hole>> {
+  var wires = Wires()
+  while next_link(circuit, with_jumpers(board, wires)) is some(link) { wires.append(link) }
+  wires.sorted_by(ends => (ends[0].row, ends[0].column))
+}

@@ -7,6 +7,14 @@ import ./hole { Hole }
 import ./reach { Islands }
 import ./verdict
 
+// `from` comes before `to` in reading order.
+pub data Jumper { from: Hole, to: Hole }
+
+pub fn Jumper.squared_length(self) -> Int {
+  span = @to.minus(@from)
+  span.column * span.column + span.row * span.row
+}
+
 // Whose copper a hole is on. A cut is nobody's, and so is a group with an accidental join, or with
 // only jumpers' ends.
 pub type Owner = island(Size) | spare(Size) | nobody
@@ -46,6 +54,33 @@ pub fn Survey.new(circuit: Circuit, board: Board) -> Survey {
 }
 
 pub fn Survey.site(self, at: Hole) -> Site { @sites[at.row][at.column] }
+
+fn Survey.island_at(self, at: Hole) -> Size {
+  :island(number) = @site(at).owner else panic("the hole is in an island")
+  number
+}
+
+pub fn Survey.is_clear(self, jumper: Jumper) -> Bool {
+  jumper.from.column == jumper.to.column
+    and every row in jumper.from.row..=jumper.to.row { @site(Hole { ..jumper.from, row }).is_clear }
+}
+
+// Asks `Islands.may_link` about two open holes of one net.
+pub fn Survey.may_link(self, a: Hole, b: Hole, spare_holes: Size) -> Bool {
+  @islands.may_link(@island_at(a), @island_at(b), spare_holes)
+}
+
+// Counts a link's jumpers as being on the board. After this, only an open hole's owner is known.
+pub fn Survey.link(edit self, jumpers: [Jumper]) {
+  (kept, merged) = (@island_at(jumpers[0].from), @island_at(jumpers[0].to))
+  for jumper in jumpers { @lay_jumper(jumper.from, jumper.to) }
+  @islands.link(kept, merged, 0)
+
+  net = @islands.all[kept].net
+  open = @open_holes[net].filter(at => @site(at).is_bare)
+  @give(open.filter(at => @site(at).owner == :island(merged)), :island(kept))
+  @open_holes[net] = open
+}
 
 fn Survey.cover(edit self, at: Hole) {
   @sites[at.row][at.column] = Site { ..@site(at), is_bare: false, is_clear: false }

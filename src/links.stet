@@ -1,0 +1,118 @@
+// Chooses the jumpers that link each net's islands. NOTES.md has the rules.
+import ./board { Board }
+import ./circuit { Circuit }
+import ./hole { Hole }
+import ./survey { Jumper, Survey }
+
+// In order of preference.
+type Kind = clear | any_angle
+
+data Link { net: Size, kind: Kind, jumpers: List<Jumper> }
+
+// Of two links, the one with the lower rank is taken.
+fn Link.rank(self) -> (Int, Int, List<(Int, Int)>) {
+  ends = @jumpers.flat_map(jumper => [jumper.from.reading_order(), jumper.to.reading_order()])
+  (Int(@kind), @jumpers[0].squared_length(), ends.sorted())
+}
+
+fn is_better(a: Link, b: Link) -> Bool { a.rank() < b.rank() }
+
+// Orders single jumpers as `Link.rank` does, without making a list.
+fn beats(jumper: Jumper, best: Jumper?) -> Bool {
+  other = best else return true
+  (jumper.squared_length(), jumper.from.reading_order(), jumper.to.reading_order())
+    < (other.squared_length(), other.from.reading_order(), other.to.reading_order())
+}
+
+// Returns the jumpers in the order that they're chosen.
+pub fn jumpers(circuit: Circuit, board: Board) -> List<Jumper> {
+  var found = Survey.new(circuit, board), chosen = List<Jumper>()
+
+  // Each net waits with its best link. Another net's link can get in the way of that one, but can't
+  // allow a better one, so the first in the queue is the best of all if it's still possible.
+  var waiting = Heap.of(found.open_holes.keys().filter_map(net => best_link(found, net)), is_better)
+  while waiting.pop(is_better) is some(link) {
+    if link.is_still_possible(found) {
+      found.link(link.jumpers)
+      chosen.extend(link.jumpers)
+    }
+
+    if best_link(found, link.net) is some(next) { waiting.push(next, is_better) }
+  }
+
+  chosen
+}
+
+fn Link.is_still_possible(self, found: Survey) -> Bool {
+  match @kind {
+    :clear => found.is_clear(@jumpers[0])
+    :any_angle => true
+  }
+}
+
+fn best_link(found: Survey, net: Size) -> Link? {
+  if found.islands.reach(net) == 0 { return none }
+  holes = found.open_holes[net]
+  if best_clear(found, holes) is some(jumper) {
+    return Link { net, kind: :clear, jumpers: [jumper] }
+  }
+
+  Link { net, kind: :any_angle, jumpers: [try best_at_any_angle(found, holes)] }
+}
+
+// A jumper that passes another of the net's open holes is never the best, since one from that hole
+// to one of its ends would do as well and be shorter. So each hole is only tried with the one
+// above.
+fn best_clear(found: Survey, holes: [Hole]) -> Jumper? {
+  var best: Jumper? = none, above = Map<Int, Hole>()
+  for to in holes {
+    if above.get(to.column) is some(from) {
+      jumper = Jumper { from, to }
+      if beats(jumper, best) and found.may_link(from, to, 0) and found.is_clear(jumper) {
+        best = jumper
+      }
+    }
+
+    above[to.column] = to
+  }
+
+  best
+}
+
+// Open holes that are side by side on a strip, and so in one island.
+data Run { first: Hole, last: Hole }
+
+fn runs_of(holes: [Hole]) -> List<Run> {
+  var runs = List<Run>()
+  for at in holes {
+    if runs.last() is some(run) and run.last.is_beside(at) {
+      runs[runs.size - 1].last = at
+    } else {
+      runs.push(Run { first: at, last: at })
+    }
+  }
+
+  runs
+}
+
+fn Run.nearest(self, to: Hole) -> Hole {
+  Hole { ..@first, column: to.column.clamp(@first.column, @last.column) }
+}
+
+fn best_at_any_angle(found: Survey, holes: [Hole]) -> Jumper? {
+  runs = runs_of(holes)
+  var best: Jumper? = none
+  for i, run in runs {
+    for later in runs[i + 1..] {
+      rows = later.first.row - run.first.row
+      if best is some(shortest) and rows * rows > shortest.squared_length() { break }
+
+      // If the runs have columns in common, this is in the leftmost.
+      from = run.nearest(later.first)
+      jumper = Jumper { from, to: later.nearest(from) }
+      if beats(jumper, best) and found.may_link(jumper.from, jumper.to, 0) { best = jumper }
+    }
+  }
+
+  best
+}

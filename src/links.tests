@@ -1,0 +1,45 @@
+import ./helpers { example }
+import ./plain_plan { plain_jumpers }
+import ./projects { random_project, unwired_project }
+
+fn chosen(circuit_lines: Str, pieces: Str) -> Text {
+  (parsed, board) = example(circuit_lines, pieces)
+  jumpers(parsed, board).map(jumper => "{jumper.from}-{jumper.to}").join(" ")
+}
+
+test "of two jumpers that are as short, the first in reading order is taken" {
+  expect chosen("board 5 3 / net N P.1 Q.1", "P A2 / Q C2") == "A1-C1"
+}
+
+test "the shortest jumper is passed over if it would leave no way to another island" {
+  expect chosen("board 4 4 / net N P.1 Q.1 R.1", "P A1 / Q B1 / R D1 / cut A3 B3") == "B2-D2 A2-D3"
+}
+
+test "a jumper keeps clear of one that's already planned" {
+  expect chosen("board 4 4 / net N P.1 R.1 / net M Q.1 S.1", "P A1 / Q B1 / R C1 / S D1")
+    == "A2-C2 B3-D3"
+}
+
+test "a jumper doesn't end under a part" {
+  expect chosen("board 5 5 / part R1 resistor / net N P.1 Q.1", "R1 A2 E2 / P B1 / Q D1") == "B3-D3"
+}
+
+test "a group with an accidental join gets no jumper" {
+  expect chosen("board 4 4 / net N P.1 R.1 S.1", "P A1 / Q A2 / R B1 / S C1") == "B2-C2"
+}
+
+fn expect_plain_jumpers(parsed: Circuit, board: Board) {
+  ends: List<List<Hole>> = jumpers(parsed, board).map(jumper => [jumper.from, jumper.to])
+  expect ends.sorted_by(holes => holes[0].reading_order()) == plain_jumpers(parsed, board)
+}
+
+test "the jumpers are the plain model's" (seed: u64) {
+  (columns, rows) = each((7, 6), (4, 9))
+  (parsed, board) = unwired_project(seed, columns, rows)
+  expect_plain_jumpers(parsed, board)
+}
+
+test "the jumpers are the plain model's among parts of every shape, and other jumpers" (seed: u64) {
+  project = random_project(seed, 10, 7)
+  expect_plain_jumpers(project.circuit, project.board)
+}
