@@ -5,14 +5,22 @@ import ./hole { Hole }
 import ./survey { Jumper, Survey }
 
 // In order of preference.
-type Kind = clear | any_angle
+type Kind = clear | pair | any_angle
 
 data Link { net: Size, kind: Kind, jumpers: List<Jumper> }
+
+// Grows with the length. A single jumper's is squared, to keep it whole.
+fn Link.cost(self) -> Int {
+  match @kind {
+    :clear | :any_angle => @jumpers[0].squared_length()
+    :pair => @jumpers[0].height() + @jumpers[1].height()
+  }
+}
 
 // Of two links, the one with the lower rank is taken.
 fn Link.rank(self) -> (Int, Int, List<(Int, Int)>) {
   ends = @jumpers.flat_map(jumper => [jumper.from.reading_order(), jumper.to.reading_order()])
-  (Int(@kind), @jumpers[0].squared_length(), ends.sorted())
+  (Int(@kind), @cost(), ends.sorted())
 }
 
 fn is_better(a: Link, b: Link) -> Bool { a.rank() < b.rank() }
@@ -46,6 +54,7 @@ pub fn jumpers(circuit: Circuit, board: Board) -> List<Jumper> {
 fn Link.is_still_possible(self, found: Survey) -> Bool {
   match @kind {
     :clear => found.is_clear(@jumpers[0])
+    :pair => @jumpers.all(jumper => found.is_clear(jumper) and found.spare_at(jumper) is not none)
     :any_angle => true
   }
 }
@@ -57,6 +66,7 @@ fn best_link(found: Survey, net: Size) -> Link? {
     return Link { net, kind: :clear, jumpers: [jumper] }
   }
 
+  if best_pair(found, net) is some(link) { return link }
   Link { net, kind: :any_angle, jumpers: [try best_at_any_angle(found, holes)] }
 }
 
@@ -77,6 +87,70 @@ fn best_clear(found: Survey, holes: [Hole]) -> Jumper? {
   }
 
   best
+}
+
+// A clear jumper from an island's hole, `start`, to a spare stretch.
+data Half { start: Hole, jumper: Jumper }
+
+fn best_pair(found: Survey, net: Size) -> Link? {
+  var best: Link? = none
+  for spare, by_island in best_halves(found, net) {
+    halves = by_island.values()
+    for i, a in halves {
+      for b in halves[i + 1..] {
+        is_longer = best is some(other) and a.jumper.height() + b.jumper.height() > other.cost()
+        if is_longer or a.start.column == b.start.column { continue }
+        if not found.may_link(a.start, b.start, found.spares[spare].size - 2) { continue }
+        link = Link { net, kind: :pair, jumpers: [a.jumper, b.jumper] }
+        if best is some(other) and not is_better(link, other) { continue }
+        best = link
+      }
+    }
+  }
+
+  best
+}
+
+// Returns the best half to each spare stretch from each island. That's enough for a net that has no
+// single clear link: if two of its islands can reach one hole, the jumper between them would use up
+// both, so neither has a second half to offer.
+fn best_halves(found: Survey, net: Size) -> Map<Size, Map<Size, Half>> {
+  var best = Map<Size, Map<Size, Half>>()
+  for start in found.open_holes[net] {
+    island = found.island_at(start)
+    for step in [-1, 1] {
+      each_landing(found, net, start, step, (spare, end) => {
+        jumper = if step < 0 {
+          Jumper { from: end, to: start }
+        } else {
+          Jumper { from: start, to: end }
+        }
+
+        edit by_island = best.get_or_insert(spare, Map())
+        if beats(jumper, by_island.get(island)?.jumper) {
+          by_island[island] = Half { start, jumper }
+        }
+      })
+    }
+  }
+
+  best
+}
+
+// Visits each hole of a spare stretch that a clear jumper can reach, up or down a column. It stops
+// at the net's next open hole, which is a better start for all that lie beyond it.
+fn each_landing(found: Survey, net: Size, start: Hole, step: Int, visit: fn(Size, Hole)) {
+  if not found.site(start).is_clear { return }
+  var at = Hole { ..start, row: start.row + step }
+  while 0 <= at.row < found.rows() and found.site(at).is_clear {
+    match found.site(at).owner {
+      :island(number) => if found.islands.all[number].net == net { return }
+      :spare(number) => visit(number, at)
+      :nobody => {}
+    }
+
+    at.row += step
+  }
 }
 
 // Open holes that are side by side on a strip, and so in one island.

@@ -28,6 +28,24 @@ test "a group with an accidental join gets no jumper" {
   expect chosen("board 4 4 / net N P.1 R.1 S.1", "P A1 / Q A2 / R B1 / S C1") == "B2-C2"
 }
 
+test "two clear jumpers and a spare strip are better than one that slants" {
+  pieces = "U A2 B2 B5 A5 / cut A3 B3"
+  expect chosen("board 6 3 / part U dip4 / net M U.2 U.4", pieces) == "A6-C6 B1-C1"
+  expect chosen("board 6 2 / part U dip4 / net M U.2 U.4", pieces) == "A6-B1"
+}
+
+test "a spare stretch goes to one net, which can then link more islands to it" {
+  legs = "P A1 / Q A4 / R A7 / S A10 / T A13 / cut A3 A6 A9 A12"
+  expect chosen("board 14 2 / net N P.1 R.1 T.1 / net M Q.1 S.1", legs)
+    == "A2-B2 A8-B8 A14-B14 A5-A11"
+}
+
+test "a pair's jumpers don't share a hole of the spare stretch" {
+  // A2-C2 would leave no way to R, but a pair through B2 would bring the rest of strip B.
+  legs = "P A1 / Q C1 / R A7 / cut A3 A4 B4 C3"
+  expect chosen("board 7 3 / net N P.1 Q.1 R.1", legs) == "A2-A5 A6-C2"
+}
+
 fn expect_plain_jumpers(parsed: Circuit, board: Board) {
   ends: List<List<Hole>> = jumpers(parsed, board).map(jumper => [jumper.from, jumper.to])
   expect ends.sorted_by(holes => holes[0].reading_order()) == plain_jumpers(parsed, board)

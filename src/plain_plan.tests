@@ -139,16 +139,30 @@ fn Facts.are_islands_of_one_net(self, a: Hole, b: Hole) -> Bool {
   @net_at(a) is not none and @net_at(a) == @net_at(b) and @groups[a] != @groups[b]
 }
 
+fn in_order(holes: [Hole]) -> List<Hole> { holes.sorted_by(at => (at.row, at.column)) }
+
 // Returns every link of each kind, whatever it would do to the reach.
 fn Facts.links(self) -> List<List<Wires>> {
-  var singles = List<Wires>()
+  var singles = List<Wires>(), halves = List<(Hole, Hole)>()
   for j, to in @open {
     for from in @open[..j] {
       if @are_islands_of_one_net(from, to) { singles.push([[from, to]]) }
+      if @spare.has(from) != @spare.has(to) and @is_clear([from, to]) {
+        halves.push(if @spare.has(to) { (from, to) } else { (to, from) })
+      }
     }
   }
 
-  [singles.filter(wires => @is_clear(wires[0])), singles]
+  var pairs = List<Wires>()
+  for j, (start, end) in halves {
+    for (other_start, other_end) in halves[..j] {
+      if @are_islands_of_one_net(start, other_start) and @groups[end] == @groups[other_end] and end != other_end {
+        pairs.push([in_order([start, end]), in_order([other_start, other_end])])
+      }
+    }
+  }
+
+  [singles.filter(wires => @is_clear(wires[0])), pairs, singles]
 }
 
 fn length(ends: [Hole]) -> F64 {
@@ -159,12 +173,12 @@ fn length(ends: [Hole]) -> F64 {
 fn next_link(circuit: Circuit, board: Board) -> Wires? {
   facts = facts_of(circuit, board)
   for kind in facts.links() {
-    in_order = kind.sorted_by(wires => {
+    ranked = kind.sorted_by(wires => {
       ends = wires.flat_map(jumper => jumper.map(at => (at.row, at.column)))
       (wires.map(jumper => length(jumper)).sum(), ends.sorted())
     })
 
-    for wires in in_order {
+    for wires in ranked {
       if facts_of(circuit, with_jumpers(board, wires)).reach() >= facts.reach() - 1 { return wires }
     }
   }

@@ -10,6 +10,8 @@ import ./verdict
 // `from` comes before `to` in reading order.
 pub data Jumper { from: Hole, to: Hole }
 
+pub fn Jumper.height(self) -> Int { @to.row - @from.row }
+
 pub fn Jumper.squared_length(self) -> Int {
   span = @to.minus(@from)
   span.column * span.column + span.row * span.row
@@ -53,9 +55,11 @@ pub fn Survey.new(circuit: Circuit, board: Board) -> Survey {
   survey
 }
 
+pub fn Survey.rows(self) -> Size { @sites.size }
+
 pub fn Survey.site(self, at: Hole) -> Site { @sites[at.row][at.column] }
 
-fn Survey.island_at(self, at: Hole) -> Size {
+pub fn Survey.island_at(self, at: Hole) -> Size {
   :island(number) = @site(at).owner else panic("the hole is in an island")
   number
 }
@@ -70,15 +74,30 @@ pub fn Survey.may_link(self, a: Hole, b: Hole, spare_holes: Size) -> Bool {
   @islands.may_link(@island_at(a), @island_at(b), spare_holes)
 }
 
+// Returns the spare stretch that a jumper would end on, if any.
+pub fn Survey.spare_at(self, jumper: Jumper) -> Size? {
+  for at in [jumper.from, jumper.to] {
+    if @site(at).owner is :spare(number) { return number }
+  }
+
+  none
+}
+
 // Counts a link's jumpers as being on the board. After this, only an open hole's owner is known.
 pub fn Survey.link(edit self, jumpers: [Jumper]) {
-  (kept, merged) = (@island_at(jumpers[0].from), @island_at(jumpers[0].to))
+  ends = jumpers.flat_map(jumper => [jumper.from, jumper.to])
+  [kept, merged] = ends.filter(at => @site(at).owner is :island(_)).map(at => @island_at(at))
+    else panic("a link joins two islands")
+
+  var gained = List<Hole>()
+  if @spare_at(jumpers[0]) is some(spare) { gained = @spares[spare].filter(at => not ends.has(at)) }
   for jumper in jumpers { @lay_jumper(jumper.from, jumper.to) }
-  @islands.link(kept, merged, 0)
+  @islands.link(kept, merged, gained.size)
 
   net = @islands.all[kept].net
-  open = @open_holes[net].filter(at => @site(at).is_bare)
-  @give(open.filter(at => @site(at).owner == :island(merged)), :island(kept))
+  var open = @open_holes[net].filter(at => @site(at).is_bare)
+  @give(gained + open.filter(at => @site(at).owner == :island(merged)), :island(kept))
+  if not gained.is_empty() { open = (open + gained).sorted_by(at => at.reading_order()) }
   @open_holes[net] = open
 }
 
