@@ -158,6 +158,13 @@ pub fn Board.cut(edit self, at: Hole) {
   @cuts.add(at)
 }
 
+// Returns a copy with these holes cut too. They have to be empty holes of the board.
+pub fn Board.with_cuts(self, holes: [Hole]) -> Board {
+  var next = copy self
+  for at in holes { next.cut(at) catch _ { panic("only an empty hole can be cut") } }
+  next
+}
+
 pub fn Board.mend(edit self, at: Hole) {
   claim not @cuts.has(at)
   claim every other: Hole { other == at or @cuts.has(other) == (old @cuts).has(other) }

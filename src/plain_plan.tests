@@ -122,9 +122,9 @@ pub fn plain_cuts(circuit: Circuit, board: Board) -> List<Hole> {
 }
 
 // A link is a list of jumpers, each with its ends in reading order.
-type Wires = List<List<Hole>>
+pub type Wires = List<List<Hole>>
 
-fn with_jumpers(board: Board, wires: Wires) -> Board {
+pub fn with_jumpers(board: Board, wires: Wires) -> Board {
   var next = copy board
   for ends in wires { next.place(next.new_jumper(), ends) }
   next

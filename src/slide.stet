@@ -10,13 +10,9 @@ import ./survey { Survey }
 pub fn cuts(circuit: Circuit, board: Board) -> List<Hole> {
   suggested = suggest.cuts(circuit, board)
   if suggested.is_empty() { return [] }
-  var parted = copy board
-  for at in suggested {
-    parted.cut(at) catch _ { panic("a suggested cut is in an empty hole") }
-  }
 
   // Sliding a cut changes how much room two islands have, but not which legs are connected.
-  found = Survey.new(circuit, parted)
+  found = Survey.new(circuit, board.with_cuts(suggested))
   var islands = copy found.islands, slid = List<Hole>()
   for start in suggested {
     stop = best_stop(board, found, islands, start)
