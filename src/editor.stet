@@ -4,6 +4,7 @@ import ./board { Board, Leg, Piece }
 import ./circuit { Circuit }
 import ./drawing { Held, Side, Zoom }
 import ./hole { Hole }
+import ./plan { Plan }
 import ./report { Report }
 import ./suggest
 import ./verdict
@@ -31,7 +32,8 @@ pub type Command =
   | delete
   | cut
   | suggest_cuts
-  | accept_cuts
+  | plan_wiring
+  | accept  // takes the plan or the suggested cuts, whichever is on show
   | next_problem
   | undo
   | redo
@@ -49,6 +51,8 @@ table Objection   | message: Str {
   no_joins        | "There's no accidental join to cut"
   no_room_to_cut  | "No cut can help: the legs are side by side, or a jumper leads straight to them"
   no_suggestions  | "Press s first, to see the suggested cuts"
+  nothing_to_wire | "There's nothing to wire"
+  no_room_to_wire | "There's no room for a cut or a jumper that would help"
   nothing_to_undo | "There's nothing to undo"
   nothing_to_redo | "There's nothing to redo"
 }
@@ -67,6 +71,8 @@ pub type Editor {
   pub readonly hand: Hand? = none,
   // The suggested cuts that are on show.
   pub readonly suggestions: List<Hole> = [],
+  // The plan of cuts and jumpers that's on show, in place of those.
+  pub readonly plan: Frozen<Plan>? = none,
   // The problem that was last visited, counting the joins and then the gaps.
   problem: Size? = none,
   // What the last command had to say.
@@ -80,6 +86,11 @@ pub type Editor {
   claim @hand is not none or @report.is_finished == verdict.matches(@circuit.value, @board.value)
   claim @suggestions.is_empty()
     or (@hand is none and @suggestions == suggest.cuts(@circuit.value, @board.value))
+  claim if @plan is some(shown) {
+    @hand is none
+      and @suggestions.is_empty()
+      and identical(shown.value, plan.make(@circuit.value, @board.value))
+  }
 
 pub fn Editor.new(take circuit: Circuit, take board: Board, zoom: Zoom) -> Editor {
   claim identical(result.circuit.value, circuit) and identical(result.board.value, board)
@@ -111,9 +122,11 @@ pub fn Editor.run(edit self, command: Command) {
   claim if not Editor.apply returned _ { identical(@board, old @board) and @hand == old @hand }
 
   // All the cuts that were on show are made, and no others.
-  claim if command is :accept_cuts {
+  claim if command is :accept and (old @plan) is none {
     has_more_cuts(@board.value, (old @board).value, old @suggestions)
   }
+
+  claim if command is :accept and (old @plan) is some(shown) { @board.value == shown.wired }
 
   // No board is lost: the one that a command changes is the next that undo brings back.
   claim command is :undo or can_undo_to(self, old self)
@@ -132,8 +145,10 @@ pub fn Editor.run(edit self, command: Command) {
     }
   }
 
-  only_looks = command is :step(_) | :leap(_) | :flip | :zoom | :suggest_cuts | :next_problem
-  if only_looks { return }
+  only_looks = command is :step(_) | :leap(_) | :flip | :zoom | :next_problem
+  if only_looks or command is :plan_wiring { return }
+  @plan = none
+  if command is :suggest_cuts { return }
   @problem = none
   @suggestions = if is_choosing { suggest.cuts(@circuit.value, @board.value) } else { [] }
 }
@@ -167,6 +182,7 @@ fn Editor.update(edit self, take board: Frozen<Board>, take hand: Hand?) {
   @hand = hand
   @problem = none
   @suggestions = []
+  @plan = none
 }
 
 fn Editor.hold(edit self, take hand: Hand?) { @update(@board, hand) }
@@ -188,7 +204,8 @@ fn Editor.apply(edit self, command: Command) {
     :delete => @delete()
     :cut => @toggle_cut()
     :suggest_cuts => @suggest_cuts()
-    :accept_cuts => @accept_cuts()
+    :plan_wiring => @plan_wiring()
+    :accept => if @plan is some(shown) { @commit(shown.wired) } else { @accept_cuts() }
     :next_problem => @visit_next_problem()
     :undo => @undo()
     :redo => @redo()
@@ -247,8 +264,17 @@ fn Editor.toggle_cut(edit self) {
 fn Editor.suggest_cuts(edit self) {
   @check_hand_is_empty()
   if @report.joins.is_empty() { fail Objection.no_joins }
-  @suggestions = suggest.cuts(@circuit.value, @board.value)
-  @cursor = @suggestions.first() else fail Objection.no_room_to_cut
+  found = suggest.cuts(@circuit.value, @board.value)
+  @cursor = found.first() else fail Objection.no_room_to_cut
+  (@suggestions, @plan) = (found, none)
+}
+
+fn Editor.plan_wiring(edit self) {
+  @check_hand_is_empty()
+  if @report.joins.is_empty() and @report.gaps.is_empty() { fail Objection.nothing_to_wire }
+  found = plan.make(@circuit.value, @board.value)
+  @cursor = found.first_hole() else fail Objection.no_room_to_wire
+  (@suggestions, @plan) = ([], Frozen.of(found))
 }
 
 fn Editor.accept_cuts(edit self) {

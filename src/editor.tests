@@ -1,6 +1,6 @@
 import random
 import ./circuit
-import ./helpers { build, contents }
+import ./helpers { at, build, contents, example }
 import ./keys
 import ./layout
 import ./projects { random_project }
@@ -88,10 +88,74 @@ test "a makes all the cuts under a 40-pin chip" {
   expect editor.is_finished()
 }
 
+fn example_editor(circuit_lines: Str, pieces: Str) -> Editor {
+  (parsed, board) = example(circuit_lines, pieces)
+  Editor.new(parsed, board, :large)
+}
+
+// Returns the lines that a save would have, apart from the parts'.
+fn Editor.wiring(self) -> Text {
+  saved = layout.to_text(@circuit.value, @board.value, [])
+  saved.lines().filter(line => not line.starts_with("place")).join(" / ")
+}
+
+test "c changes nothing until a accepts its plan, and then there's nothing to wire" {
+  var editor = example_editor("board 5 3 / net N P.1 Q.1", "P A2 / Q C2")
+  editor.press("jlc")
+  expect editor.cursor == at("A1") and editor.wiring() == "" and not editor.is_finished()
+  editor.press("a")
+  expect editor.wiring() == "jumper A1 C1" and editor.is_finished() and editor.plan is none
+  editor.press("c")
+  expect editor.notice == "There's nothing to wire"
+}
+
+test "looking around keeps the plan, and any other command drops it and acts as usual" {
+  var editor = example_editor("board 4 3 / net N P.1 R.1", "P A1 / Q A4 / R C1")
+  editor.press("c{each("", "h", "l")}")
+  var without = Editor { ..editor, plan: none }
+  key = each("hjklHJKLtfzc nrew!dxsuU".char_list())
+  editor.press("{key}")
+  without.press("{key}")
+  expect (editor.plan is not none) == "hjklHJKLtfzc".char_list().has(key)
+  expect Editor { ..editor, plan: none } == Editor { ..without, plan: none }
+}
+
+test "a plan that's been dropped can't be accepted" {
+  (typed, expected) = each(("c!a", ""), ("cxa", "cut A1"), ("csa", ""), ("cua", ""))
+  var editor = example_editor("board 5 3 / net N P.1 Q.1", "P A2 / Q C2")
+  editor.press(typed)
+  expect editor.wiring() == expected
+}
+
+test "c and s replace each other, and one undo takes back a whole plan" {
+  var editor = example_editor("board 4 3 / net N P.1 R.1", "P A1 / Q A4 / R C1")
+  both = "jumper A2 C2 / cut A3"
+  for (typed, expected) in [("csa", "cut A2"), ("usca", both), ("u", ""), ("U", both)] {
+    editor.press(typed)
+    expect editor.wiring() == expected
+  }
+}
+
+test "c says when there's no room to help, or a part to put down first" {
+  var editor =
+    example_editor("board 4 4 / part T header1 / net N P.1 R.1 S.1", "P A1 / Q A2 / R B1 / S C1")
+  editor.press("cac")
+  expect editor.wiring() == "jumper B2 C2" and editor.plan is none
+  expect editor.notice == "There's no room for a cut or a jumper that would help"
+  editor.press("nc")
+  expect editor.notice == "Put this down first, with Enter or Esc"
+}
+
+test "a part that isn't placed is nothing to wire" {
+  var editor = example_editor("board 5 3 / net N P.1 Q.1", "P A2")
+  editor.press("c")
+  expect editor.notice == "There's nothing to wire"
+}
+
 test "other changes wait until the hand is empty" {
   var editor = editor_with("R1 A1 E1")
   editor.press(" l")
-  editor.press(each("x", "u", "U", "n", "w", "s"))
+  editor.press(each("x", "u", "U", "n", "w", "s", "c"))
   expect editor.notice == Objection.hand_is_full.message
 }
 
@@ -129,7 +193,7 @@ test "the problems are those of the board with the piece in hand, and undo retra
   var editor = Editor.new(project.circuit, project.board, :large), rng = random.new(seed)
   var history: List<Board> = [project.board], position = 0
   for _ in 0..60 {
-    key = rng.choice("hjklhjklHJKL    nrew!dxxsatuuUf".char_list()) else panic("no keys")
+    key = rng.choice("hjklhjklHJKL    nrew!dxxscatuuUf".char_list()) else panic("no keys")
     editor.press("{key}")
     if key == 'u' and editor.hand is none {
       position = max(position - 1, 0)
@@ -150,6 +214,7 @@ test "the problems are those of the board with the piece in hand, and undo retra
     expect editor.report.value == report.check(project.circuit, expected)
     expect editor.suggestions.is_empty()
       or editor.suggestions == suggest.cuts(project.circuit, expected)
+    if editor.plan is some(shown) { expect shown.value == plan.make(project.circuit, expected) }
   }
 
   expect contents(
