@@ -161,7 +161,10 @@ pub fn Board.cut(edit self, at: Hole) {
 // Returns a copy with these holes cut too. They have to be empty holes of the board.
 pub fn Board.with_cuts(self, holes: [Hole]) -> Board {
   var next = copy self
-  for at in holes { next.cut(at) catch _ { panic("only an empty hole can be cut") } }
+  for at in holes {
+    next.cut(at) catch _ { panic("only an empty hole can be cut") }
+  }
+
   next
 }
 

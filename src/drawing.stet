@@ -5,6 +5,7 @@ import ./circuit { Circuit }
 import ./hole { Hole, Length, row_name }
 import ./picture { Cell, Ink, Label, Mark, Picture, Point, is_mirror, stroke }
 import ./report { Gap, Report }
+import ./survey { Jumper }
 
 part drawing_pieces
 
@@ -83,6 +84,7 @@ pub fn Window.point_from(self, side: Side, at: Hole) -> Point {
 pub data Held { piece: Piece, holes: List<Hole> }
 
 // The copper that's connected to `probe` is lit up, and `traced` picks out one of the joins.
+// `suggestions` and `planned` are the cuts and the jumpers that aren't on the board yet.
 pub data Scene {
   circuit: read Circuit,
   board: read Board,
@@ -91,6 +93,7 @@ pub data Scene {
   probe: Hole? = none,
   traced: Size? = none,
   suggestions: [Hole] = [],
+  planned: [Jumper] = [],
 }
 
 pub fn draw(scene: Scene, window: Window, side: Side) -> Picture {
@@ -130,6 +133,7 @@ fn top_view(scene: Scene, window: Window) -> Picture {
   loose = Set.of(scene.report.gaps.flat_map(gap => [gap.from.at, gap.to.at]))
   for figure in figures { sketch.legs(figure, loose) }
   for join in scene.report.joins { sketch.keep_in_sight(join.path) }
+  for jumper in scene.planned { sketch.planned_jumper(jumper) }
   for figure in reverse figures { sketch.names(scene.circuit, figure) }
   sketch.rulers()
   sketch.picture

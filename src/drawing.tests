@@ -1,7 +1,8 @@
 import random
 import ./circuit
 import ./helpers { build, plain_groups }
-import ./projects { random_project, renamed }
+import ./plan
+import ./projects { random_project, renamed, unwired_project }
 import ./render
 import ./report
 import ./screens { glyphs }
@@ -88,13 +89,18 @@ test "every problem is drawn, and only the probed copper is lit" (seed: u64) {
   }
 }
 
-test "some of each join shows in the finished frame, whatever the names" (seed: u64) {
+test "some of each join shows in the finished frame, whatever the names and the plan" (seed: u64) {
   project = random_project(seed, 14, 8)
   (board, checked) = (project.board, report.check(project.circuit, project.board))
   (window, side) = (whole(board, each(Zoom.all)), each(Side.all))
-  frame =
-    render.to_frame(draw(Scene { circuit: project.circuit, board, report: checked }, window, side))
-  lines = glyphs(frame)
+  planned: List<Jumper> = if each(false, true) {
+    plan.make(project.circuit, board).jumpers
+  } else {
+    []
+  }
+
+  scene = Scene { circuit: project.circuit, board, report: checked, planned }
+  lines = glyphs(render.to_frame(draw(scene, window, side)))
   for join in checked.joins {
     points = join.path.map(at => window.point_from(side, at))
     expect any i in 1..points.size {
@@ -104,6 +110,33 @@ test "some of each join shows in the finished frame, whatever the names" (seed: 
       })
     }
   }
+}
+
+test "a planned jumper's line is whole, but for what it mustn't hide, and there's no other" (
+  seed: u64,
+) {
+  (parsed, board) = unwired_project(seed, 14, 8)
+  (found, checked) = (plan.make(parsed, board), report.check(parsed, board))
+  window = whole(board, each(Zoom.all))
+  scene = Scene { circuit: parsed, board, report: checked, suggestions: found.cuts }
+  without = draw(scene, window, :top)
+  top = draw(Scene { ..scene, planned: found.jumpers }, window, :top)
+  ends = found.jumpers.map(jumper => (window.point(jumper.from), window.point(jumper.to)))
+  cells = Set.of(ends.flat_map(((from, to)) => stroke(from, to).map(cell => cell.0) + [from, to]))
+  var breaks = 0
+  for y, row in top.rows {
+    for x, cell in row {
+      below = without.rows[y][x]
+      if not cells.has(Point { x, y }) or below.mark is :leg | :loose_leg | :end | :cut | :query {
+        expect cell == below
+      } else if cell.ink is not :suggested {
+        expect cell.ink is :fault
+        breaks += 1
+      }
+    }
+  }
+
+  expect breaks <= checked.joins.size
 }
 
 // Returns the holes that show this symbol. A scrolled picture's edge may have some that aren't in

@@ -70,6 +70,17 @@ fn Sketch.legs(edit self, figure: Figure, loose: Set<Hole>) {
   }
 }
 
+// Goes over the traces, since it may run along the very copper that the plan's cuts will part.
+fn Sketch.planned_jumper(edit self, jumper: Jumper) {
+  for (at, mark) in stroke(@window.point(jumper.from), @window.point(jumper.to)) {
+    if @is_spare(at) { @picture.paint(at, Cell { mark, ink: :suggested }) }
+  }
+
+  for at in [jumper.from, jumper.to] {
+    @paint_hole(at, Cell { mark: :planned_end, ink: :suggested })
+  }
+}
+
 // Writes each leg's name beside it, toward the part's middle, and the part's name near that middle.
 fn Sketch.names(edit self, circuit: Circuit, figure: Figure) {
   :part(number) = figure.piece else return
@@ -121,5 +132,5 @@ fn Sketch.passes_for_cut(self, text: Str, start: Point) -> Bool {
 
 fn Sketch.is_spare(self, at: Point) -> Bool {
   cell = @picture.get(at) else return false
-  cell.mark is not :leg | :loose_leg | :end | :cut | :query and not @reserved.has(at)
+  cell.mark is not :leg | :loose_leg | :end | :planned_end | :cut | :query and not @reserved.has(at)
 }

@@ -20,7 +20,7 @@ pub table command(key: Key) -> Command? {
   :char('d') or :delete or :backspace => :delete
   :char('x')                          => :cut
   :char('s')                          => :suggest_cuts
-  :char('c') => :plan_wiring
+  :char('c')                          => :plan_wiring
   :char('a')                          => :accept
   :char('t')                          => :next_problem
   :char('u')                          => :undo

@@ -25,6 +25,7 @@ pub table Mark | symbol: Char {
   leg          | '●'
   loose_leg    | '◎'
   end          | '◆'
+  planned_end  | '◇'
   body         | '█'
   chip         | '▒'
   level        | '─'
@@ -48,7 +49,7 @@ pub fn Mark.mirrored(self) -> Mark {
     :rising => :falling
     :falling => :rising
     :blank | :copper | :hole | :cut | :leg | :loose_leg | :end | :body | :chip | :level | :upright
-      | :dot | :short | :query => self
+      | :dot | :short | :query | :planned_end => self
   }
 }
 

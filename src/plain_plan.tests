@@ -28,10 +28,10 @@ pub fn most_links(open: [Int]) -> Int {
 
 // In reading order.
 pub fn all_holes(board: Board) -> List<Hole> {
-  List.filled_by(
-    board.rows * board.columns,
-    i => Hole { column: i % board.columns, row: i / board.columns },
-  )
+  List.filled_by(board.rows * board.columns, i => Hole {
+    column: i % board.columns,
+    row: i / board.columns,
+  })
 }
 
 fn is_within(at: Hole, legs: [Hole]) -> Bool {
@@ -156,7 +156,9 @@ fn Facts.links(self) -> List<List<Wires>> {
   var pairs = List<Wires>()
   for j, (start, end) in halves {
     for (other_start, other_end) in halves[..j] {
-      if @are_islands_of_one_net(start, other_start) and @groups[end] == @groups[other_end] and end != other_end {
+      if @are_islands_of_one_net(start, other_start)
+          and @groups[end] == @groups[other_end]
+          and end != other_end {
         pairs.push([in_order([start, end]), in_order([other_start, other_end])])
       }
     }

@@ -47,10 +47,17 @@ pub fn unwired_project(seed: u64, columns: Length, rows: Length) -> (Circuit, Bo
   var rng = random.new(seed), text = "board {columns} {rows}\n"
   (room, net_count) = (columns * rows, rng.between(1, 4))
   for number in 0..rng.between(2, 2 + room / 6) {
-    word = if rng.chance(0.8) { "header1" } else { ["resistor", "transistor", "dip4"][rng.below(3)] }
+    word = if rng.chance(0.8) {
+      "header1"
+    } else {
+      ["resistor", "transistor", "dip4"][rng.below(3)]
+    }
+
     text.add("part P{number} {word}\n")
     for leg_name in (shape.parse(word) else panic("not a shape")).leg_names() {
-      if rng.chance(0.9) { text.add("net N{rng.below(net_count)} P{number}.{leg_name}\n") }
+      if rng.chance(0.9) {
+        text.add("net N{rng.below(net_count)} P{number}.{leg_name}\n")
+      }
     }
   }
 
@@ -65,7 +72,10 @@ pub fn unwired_project(seed: u64, columns: Length, rows: Length) -> (Circuit, Bo
     board.place(board.new_jumper(), ends) catch _ {}
   }
 
-  for _ in 0..rng.between(0, room / 2) { board.cut(random_hole(edit rng, board)) catch _ {} }
+  for _ in 0..rng.between(0, room / 2) {
+    board.cut(random_hole(edit rng, board)) catch _ {}
+  }
+
   (parsed, board)
 }
 

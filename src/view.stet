@@ -78,7 +78,8 @@ fn draw_board(editor: Editor, edit frame: Frame) {
     held: editor.hand?.held,
     probe: editor.cursor,
     traced: editor.traced_join(),
-    suggestions: editor.suggestions,
+    suggestions: if editor.plan is some(shown) { shown.cuts } else { editor.suggestions },
+    planned: if editor.plan is some(shown) { shown.jumpers } else { [] },
   }
 
   picture = drawing.draw(scene, window, editor.side)

@@ -5,8 +5,8 @@ import ./circuit
 import ./drawing { Zoom }
 import ./helpers
 import ./picture
-import ./projects { random_project }
-import ./screens { Glyph, board_pane, frame_of, words }
+import ./projects { random_project, unwired_project }
+import ./screens { Glyph, Pane, board_pane, frame_of, words }
 import ./suggest
 
 const lamp = "board 8 5\npart D1 led red\npart J1 header2\nnet A D1.A J1.1\nnet K D1.K J1.2\n"
@@ -243,6 +243,7 @@ table Doing  | keys: Str {
   nothing    | ""
   tracing    | "t"
   suggesting | "s"
+  planning   | "c"
   holding    | "nr"
   jumping    | "wlljjj"
 }
@@ -328,6 +329,56 @@ test "a makes every cut that s marks, and nothing else, in one step" (seed: u64)
   expect editor.board.pieces == project.board.pieces
   _ = frame_of(edit editor, "u")
   expect editor.board.value == project.board
+}
+
+fn example_screen(circuit_lines: Str, pieces: Str, typed: Str) -> Text {
+  (parsed, board) = helpers.example(circuit_lines, pieces)
+  var editor = Editor.new(parsed, board, :large)
+  frame_of(edit editor, typed).text()
+}
+
+test "a planned jumper is drawn between two ◇, and its legs are still loose" {
+  screen = example_screen("board 5 3 / net N P.1 Q.1", "P A2 / Q C2", "c")
+  expect screen.contains("A ══◇═══◎1══o") and screen.contains("C ══◇═══◎1══o")
+  expect screen.contains("B ══│═══o") and screen.contains("\nA1  empty")
+  expect screen.contains("Not finished") and screen.contains("1 missing")
+}
+
+test "a planned jumper shows along a strip that's traced, and so does the trace" {
+  screen = example_screen("board 9 1 / net N P.1 R.1", "P A1 / Q A5 / R A9", "c")
+  expect screen.contains("A ══●1━━◇─━─?───────●1──────?─━─◇━━━●1═ A")
+}
+
+// Reads the holes that show this symbol, in reading order.
+fn marked_holes(pane: Pane, editor: Editor, symbol: Char) -> List<Hole> {
+  pane.holes(editor.zoom, is_flipped: editor.side is :solder)
+    .filter_map((at, (x, y)) => if pane.lines[y][x].symbol == symbol { at } else { none })
+    .sorted_by(at => at.reading_order())
+}
+
+test "a makes just the cuts and jumpers that c marks, in one step, and the plan hides nothing" (
+  seed: u64,
+  zoom: Zoom,
+  is_flipped: Bool,
+) {
+  (parsed, board) = unwired_project(seed, 10, 8)
+  var editor = Editor.new(parsed, board, zoom)
+  pane = board_pane(frame_of(edit editor, if is_flipped { "fc" } else { "c" }))
+  (cuts, ends) = (marked_holes(pane, editor, '?'), marked_holes(pane, editor, '◇'))
+  if (cuts + ends).min_by(at => at.reading_order()) is some(first) { expect editor.cursor == first }
+  for at, (x, y) in pane.holes(zoom, is_flipped) {
+    glyph = pane.lines[y][x]
+    helpers.expect_true_symbol(glyph.symbol, at, board, editor.report.value)
+    if glyph.symbol is '?' | '◇' { expect glyph.style == render.style(:suggested) }
+  }
+
+  _ = frame_of(edit editor, "a")
+  expect editor.board.cuts == board.cuts.union(Set.of(cuts))
+  expect board.pieces.all((piece, legs) => editor.board.pieces.get(piece) == legs)
+  added = editor.board.jumpers().filter(jumper => not board.occupants.has(jumper[0]))
+  expect added.flat_map(jumper => jumper).sorted_by(at => at.reading_order()) == ends
+  _ = frame_of(edit editor, "u")
+  expect editor.board.value == board
 }
 
 test "the screen counts the problems, and names the leg under the cursor" (seed: u64) {
