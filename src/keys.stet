@@ -41,6 +41,7 @@ pub const help: List<(Text, Text)> = [
   ("w", "start a jumper, or finish it"),
   ("x", "cut the strip here, or mend the cut"),
   ("s, a", "suggest cuts, accept them all"),
+  ("c, a", "plan cuts and jumpers, accept them all"),
   ("t", "trace the next join or missing connection"),
   ("u, U", "undo, redo"),
   ("f, z", "flip the board, zoom"),

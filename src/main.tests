@@ -5,7 +5,7 @@ import server/scenarios {
   CommandResult, HostProcess, becomes_true, main_host, read_file, write_file, run_command,
   start_command,
 }
-import ./helpers { pair }
+import ./helpers { blinker, blinker_layout, pair }
 
 const lamp = "board 6 4\npart D1 led red\npart J1 header2\nnet A D1.A J1.1\nnet K D1.K J1.2\n"
 
@@ -199,6 +199,37 @@ test "p and --print give the same sheet" with scenarios {
     printed = run_command("lamp plan --print")
     expect printed.exit_code == 0 and printed.stdout.starts_with("Finished.")
     expect read_file("stripboard-sheet.txt") == printed.stdout
+  })
+}
+
+test "a plan is neither saved nor printed until it's accepted" with scenarios {
+  placed = "place P A2\nplace Q C2\n"
+  with_machine(() => {
+    write_file("plan", placed)
+    app = start_pair()
+    press(app, "c", "0 cuts and 1 jumper would finish the board")
+    press(app, "fzjp", "Printed both sides")
+    expect screen(app).count("◇") == 2 and read_file("plan") == placed
+    printed = read_file("stripboard-sheet.txt") else panic("there's no sheet")
+    expect printed.starts_with("NOT FINISHED.") and not printed.contains("◇")
+
+    press(app, "a", "Finished!")
+    expect_saved(app, "", [placed.trim_end(), "jumper A1 C1"])
+    press(app, "c", "There's nothing to wire")
+    expect_saved(app, "u", [placed.trim_end()])
+  })
+}
+
+test "c and a finish the blinker from its parts alone" with scenarios {
+  with_machine(() => {
+    write_file("blinker", blinker)
+    write_file("plan", blinker_layout.lines().filter(line => line.starts_with("place")).join("\n"))
+    app = start_command("blinker plan", has_terminal: true)
+    press(app, "", "Parts")
+    press(app, "c", "4 cuts and 6 jumpers would finish the board")
+    app.type_text("aq")
+    expect app.wait_for_exit(5s) == 0
+    expect run_command("blinker plan --print").stdout.starts_with("Finished.")
   })
 }
 

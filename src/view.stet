@@ -60,6 +60,7 @@ fn help_dialog(edit editor: Editor) {
     ui.label("")
     ui.label("● leg  ◆ jumper's end  X cut  ·· missing  ━━ joined")
     ui.label("◎ leg at one end of a missing connection")
+    ui.label("◇ planned jumper's end  ? suggested or planned cut")
     ui.label("Press any key to go back.", style: Style { dim: true })
     ui.on_event(event => {
       :key(_, :plain) = event else return false
@@ -110,6 +111,12 @@ fn describe_leg(circuit: Circuit, leg: Leg) -> Text {
 }
 
 fn hints(editor: Editor) -> Text {
+  if editor.plan is some(shown) {
+    cuts = shown.cuts.size.with_noun("cut", "cuts")
+    jumpers = shown.jumpers.size.with_noun("jumper", "jumpers")
+    return "{cuts} and {jumpers} would {wording.outcome(shown.outcome)}  a accept all  Esc dismiss"
+  }
+
   if not editor.suggestions.is_empty() {
     return "{editor.suggestions.size.with_noun("cut", "cuts")} suggested at ?  a accept all  x cut here  Esc dismiss"
   }

@@ -349,6 +349,40 @@ test "a planned jumper shows along a strip that's traced, and so does the trace"
   expect screen.contains("A ══●1━━◇─━─?───────●1──────?─━─◇━━━●1═ A")
 }
 
+test "the hint counts the plan's cuts and jumpers, and the problems that they'd leave" {
+  (circuit_lines, pieces, expected) = each(
+    ("board 5 3 / net N P.1 Q.1", "P A2 / Q C2", "0 cuts and 1 jumper would finish the board"),
+    (
+      "board 4 3 / net N P.1 R.1",
+      "P A1 / Q A4 / R C1",
+      "1 cut and 1 jumper would finish the board",
+    ),
+    (
+      "board 6 3 / part U dip4 / net M U.2 U.4",
+      "U A2 B2 B5 A5",
+      "2 cuts and 2 jumpers would finish the board",
+    ),
+    ("board 3 1 / part R1 resistor", "P A1 / Q A3", "1 cut and 0 jumpers would leave 1 problem"),
+    (
+      "board 4 4 / part T header1 / net N P.1 R.1 S.1",
+      "P A1 / Q A2 / R B1 / S C1",
+      "0 cuts and 1 jumper would leave 3 problems",
+    ),
+  )
+  expect example_screen(circuit_lines, pieces, "c").lines()[23].trim_end()
+    == "{expected}  a accept all  Esc dismiss"
+}
+
+test "the help explains c and ◇ within 80 by 24, and leaves the plan on show" {
+  (nets, pieces) = ("board 5 3 / net N P.1 Q.1", "P A2 / Q C2")
+  help = example_screen(nets, pieces, "c?")
+  expect help.contains("c, a          plan cuts and jumpers, accept them all")
+  expect help.contains("◇ planned jumper's end") and help.contains("arrows, hjkl")
+  last = help.lines().find_where(line => line.contains("Press any key")) else panic("it's cut off")
+  expect help.lines()[last + 1].contains("╰{"─".repeat(60)}╯")
+  expect example_screen(nets, pieces, "c?x") == example_screen(nets, pieces, "c")
+}
+
 // Reads the holes that show this symbol, in reading order.
 fn marked_holes(pane: Pane, editor: Editor, symbol: Char) -> List<Hole> {
   pane.holes(editor.zoom, is_flipped: editor.side is :solder)

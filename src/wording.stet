@@ -2,6 +2,7 @@
 import ./circuit { Circuit, Pin }
 import ./hole { Hole }
 import ./joins { Join }
+import ./plan { Outcome }
 import ./report { Gap }
 
 pub fn pin(circuit: Circuit, of: Pin) -> Text {
@@ -15,6 +16,16 @@ pub fn gap(circuit: Circuit, missing: Gap) -> Text {
 
 pub fn join(circuit: Circuit, found: Join) -> Text {
   "{pin(circuit, found.from.pin)} is joined to {pin(circuit, found.to.pin)} by {route(found.path)}"
+}
+
+// Says what a plan would do.
+pub fn outcome(of: Outcome) -> Text {
+  claim (result == "finish the board") == (of is :finished)
+
+  match of {
+    :finished => "finish the board"
+    :problems(count) => "leave {count.with_noun("problem", "problems")}"
+  }
 }
 
 // Names each stretch of copper on a path. Any other step is a jumper.
