@@ -3,6 +3,7 @@
 import fcntl
 import os
 import pty
+import random
 import select
 import struct
 import subprocess
@@ -23,7 +24,10 @@ def read(name):
 
 
 def finish(circuit, layout, keys):
-    """Types the keys, waits for the screen to call the board finished, and quits."""
+    """Types the keys, waits for the screen to call the board finished, and quits.
+
+    Returns the seconds from the first key to that verdict.
+    """
     ours, theirs = pty.openpty()
     fcntl.ioctl(theirs, termios.TIOCSWINSZ, struct.pack("4H", 24, 80, 0, 0))
     child = subprocess.Popen(
@@ -31,7 +35,7 @@ def finish(circuit, layout, keys):
         env={**os.environ, "TERM": "xterm-256color"})
     os.close(theirs)
     steps = [(b"Parts", keys), (b"Finished!", "q")]
-    drawn, deadline = b"", time.monotonic() + 120
+    drawn, typed_at, deadline = b"", [], time.monotonic() + 120
     try:
         while True:
             ready, _, _ = select.select([ours], [], [], max(deadline - time.monotonic(), 0))
@@ -44,11 +48,13 @@ def finish(circuit, layout, keys):
                 break
             drawn += output
             if steps and steps[0][0] in drawn:
+                typed_at.append(time.monotonic())
                 os.write(ours, steps.pop(0)[1].encode())
         assert not steps and child.wait(30) == 0, drawn[-500:]
     finally:
         child.kill()
     assert b"panic" not in drawn, drawn[-500:]
+    return typed_at[1] - typed_at[0]
 
 
 def printed(circuit, layout):
@@ -98,5 +104,30 @@ def largest_board():
     assert printed("large.circuit", "large.layout").startswith("Finished.")
 
 
+def wire_up(columns, rows, count, net_count):
+    """Scatters resistors over a board, and returns the seconds that c and a take to finish it."""
+    rng = random.Random(net_count)
+    places = [(row, column) for row in range(0, rows - 1, 2) for column in range(2, columns, 6)]
+    circuit, layout = [f"board {columns} {rows}"], []
+    for number, (row, column) in enumerate(rng.sample(places, count)):
+        circuit.append(f"part R{number} resistor")
+        circuit += [f"net N{rng.randrange(net_count)} R{number}.{leg}" for leg in (1, 2)]
+        layout.append(f"place R{number} {row_name(row)}{column} {row_name(row + 1)}{column}")
+    write("bare.circuit", circuit)
+    write("bare.layout", layout)
+    seconds = finish("bare.circuit", "bare.layout", "ca")
+    assert read("bare.layout").splitlines()[:count] == layout
+    assert printed("bare.circuit", "bare.layout").startswith("Finished.")
+    return seconds
+
+
+def plan_in_under_a_second():
+    for net_count in (2, 10, 80):
+        seconds = wire_up(64, 39, 150, net_count)
+        assert seconds < 1, f"{net_count} nets took {seconds} s"
+
+
 lamp_from_start_to_finish()
+plan_in_under_a_second()
 largest_board()
+wire_up(1000, 1000, 10_000, 3000)
