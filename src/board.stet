@@ -160,6 +160,9 @@ pub fn Board.cut(edit self, at: Hole) {
 
 // Returns a copy with these holes cut too. They have to be empty holes of the board.
 pub fn Board.with_cuts(self, holes: [Hole]) -> Board {
+  claim identical(result.pieces, @pieces)
+  claim every at: Hole { result.cuts.has(at) == (@cuts.has(at) or holes.has(at)) }
+
   var next = copy self
   for at in holes {
     next.cut(at) catch _ { panic("only an empty hole can be cut") }

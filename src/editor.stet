@@ -89,7 +89,8 @@ pub type Editor {
   claim if @plan is some(shown) {
     @hand is none
       and @suggestions.is_empty()
-      and identical(shown.value, plan.make(@circuit.value, @board.value))
+      and shown.wired != @board.value
+      and plan.is_sound(@circuit.value, @board.value, shown.value)
   }
 
 pub fn Editor.new(take circuit: Circuit, take board: Board, zoom: Zoom) -> Editor {
@@ -126,7 +127,15 @@ pub fn Editor.run(edit self, command: Command) {
     has_more_cuts(@board.value, (old @board).value, old @suggestions)
   }
 
-  claim if command is :accept and (old @plan) is some(shown) { @board.value == shown.wired }
+  // So is all of a plan, which harms nothing, and finishes the board exactly when it said it would.
+  claim if command is :accept and (old @plan) is some(shown) {
+    plan.carries_out(@board.value, (old @board).value, shown.value)
+      and plan.joins_no_nets(@circuit.value, (old @board).value, @board.value)
+      and (shown.outcome is :finished) == verdict.matches(@circuit.value, @board.value)
+  }
+
+  // Making a plan leaves the board alone.
+  claim if command is :plan_wiring { identical(@board, old @board) }
 
   // No board is lost: the one that a command changes is the next that undo brings back.
   claim command is :undo or can_undo_to(self, old self)
@@ -190,6 +199,10 @@ fn Editor.hold(edit self, take hand: Hand?) { @update(@board, hand) }
 fn Editor.apply(edit self, command: Command) {
   claim if fails { identical(self, old self) }
   claim if command is :cut and (old @hand) is none { @hand is none }
+  claim if command is :accept and (old @plan) is some(shown) {
+    identical(@board.value, shown.wired)
+  }
+
   claim command is :undo or can_undo_to(self, old self)
 
   match command {
