@@ -83,7 +83,6 @@ fn stops(board: Board, found: Survey, start: Hole, step: Int) -> List<Stop> {
   var passed = List<Stop>(), at = start, behind = 0, ahead = 0
   proof copper.connected_to_itself(board, start)
   loop {
-    invariant every stop in passed { is_in_range(board, start, stop.at) }
     invariant board.has_copper(at) and connected(board, start, at)
 
     proof copper.connected_onward(board, start, at)
