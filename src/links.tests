@@ -4,6 +4,7 @@ import ./projects { random_project, unwired_project }
 
 fn chosen(circuit_lines: Str, pieces: Str) -> Text {
   (parsed, board) = example(circuit_lines, pieces)
+  expect_plain_jumpers(parsed, board)
   jumpers(parsed, board).map(jumper => "{jumper.from}-{jumper.to}").join(" ")
 }
 
@@ -44,6 +45,24 @@ test "a pair's jumpers don't share a hole of the spare stretch" {
   // A2-C2 would leave no way to R, but a pair through B2 would bring the rest of strip B.
   legs = "P A1 / Q C1 / R A7 / cut A3 A4 B4 C3"
   expect chosen("board 7 3 / net N P.1 Q.1 R.1", legs) == "A2-A5 A6-C2"
+}
+
+test "a pair that fills its spare stretch may not use up two islands that another needs" {
+  legs = "P A1 / Q C4 / R A8 / cut A3 A4 A5 B1 B4 C2 C5"
+  expect chosen("board 8 3 / net N P.1 Q.1 R.1", legs) == "A6-C3 A2-A7"
+}
+
+test "a tie between pairs goes by all four ends, in reading order" {
+  expect chosen("board 6 3 / net N P.1 Q.1", "P B1 / Q B6 / cut A2 B4") == "A3-B3 A5-B5"
+
+  // A2-B2 and B3-E3 are as short, but A5 comes before B2.
+  expect chosen("board 6 5 / net N P.1 Q.1 R.1", "P A1 / Q A6 / R E4 / cut A3 A4 B4 E2 E5")
+    == "A2-C2 A5-C5 C3-E3"
+}
+
+test "a tie between jumpers that aren't clear goes by their ends, whichever way they run" {
+  expect chosen("board 6 3 / net N P.1 Q.1 R.1", "P A1 / Q A6 / R C1 / S B2 / cut A4 C3")
+    == "A2-C2 A3-A5"
 }
 
 fn expect_plain_jumpers(parsed: Circuit, board: Board) {

@@ -29,6 +29,12 @@ test "of two holes that are as good and as near, a cut takes the left one" {
   expect layout.names(cuts(parsed, board)) == "A2"
 }
 
+test "a cut counts the room that an earlier one has made" {
+  // T has one open hole, so once P has one too, there's nothing for R to gain.
+  expect slid("board 4 3 / net N P.1 R.1 T.1", "P A1 / Q A4 / R B1 / S B4 / T C1 / cut C3")
+    == "A3 B2"
+}
+
 test "the cuts slide as the plain model's do" (seed: u64) {
   (parsed, board) = unwired_project(seed, 8, 4)
   expect cuts(parsed, board) == plain_cuts(parsed, board)
