@@ -3,7 +3,7 @@
 A full-screen terminal program for fitting parts, jumpers and cuts onto a stripboard. As you work, it
 checks the board against your circuit. Dotted lines show the connections that are still missing, and
 the leg at each end of one is drawn as `◎` in place of `●`. An accidental join is traced in red through
-its copper. It suggests cuts, and prints both sides.
+its copper. It suggests cuts, plans cuts and jumpers together, and prints both sides.
 
 ## Running it
 `stet build` writes the program to tmp/main. It takes a circuit, and a file to keep the layout in,
@@ -26,10 +26,24 @@ standard error, prints no sheet and exits with 1.
 | `w` | start a jumper, or finish it |
 | `x`, `d` | cut or mend the strip, take a part or a jumper off |
 | `s`, `a` | suggest cuts, accept them all |
+| `c`, `a` | plan cuts and jumpers, accept them all |
 | `t` | go to the next accidental join or missing connection |
 | `u`, `U` | undo, redo |
 | `f`, `z`, `p` | flip to the soldering side, zoom, print |
 | `?`, `q` | help, quit |
+
+## Wiring up the parts
+Place the parts, and press `c`. The plan's cuts are shown as `?`, and its jumpers as lines with `◇` at each
+end. The hint line says whether they would finish the board, or how many problems they would leave.
+Nothing changes until `a` accepts the whole plan, and one `u` takes it back. You can look around, flip,
+zoom and print meanwhile, but any other command drops the plan.
+
+It prefers short jumpers that run straight across the strips, clear of everything else, and may use an
+empty stretch of copper to get two of those in place of one that slants. It chooses one link at a time,
+so it can miss a way to finish that you'd find by hand. NOTES.md has its exact rules.
+
+On 64 by 39 holes with 150 parts, `c` takes a few hundredths of a second. On 1,000 by 1,000 with 10,000
+parts it takes about six seconds, or a minute and a half if they're all in five nets.
 
 ## Writing a circuit
 
@@ -87,6 +101,17 @@ with the comments that had lines of their own, all in the order loaded. Blank li
 - The editor's suggestions are always for its current board, and accepting them makes all of them and
   changes no other cut or piece.
 
+**The plan of cuts and jumpers**
+- Making a plan leaves the board as it was. Accepting it adds all of its cuts and jumpers and nothing
+  else, and moves or removes nothing. That the screen shows just those is only tested.
+- Accepting a plan connects no two legs of different nets that weren't connected before. This rule is
+  checked each time a plan is made, by a check that's proved. That the search always passes it is only
+  tested.
+- A plan's verdict is that it finishes the board exactly when the board is finished once it's accepted.
+  That the hint line gives that verdict, and its count of problems, is only tested.
+- Each planned cut is in an empty hole, on copper that joins two nets. That it's still needed once the
+  rest of the plan is made is only tested.
+
 **The editor, the screen and the sheet**
 - The editor's check is never out of date, and with an empty hand its verdict is the current board's.
   That a piece in hand is checked as if it were put down is only tested.
@@ -118,6 +143,9 @@ Besides what's named above, and mostly on made-up circuits with parts of every s
   like a cut.
 - That the suggested cuts part all the nets that cuts can part, and that a net keeps the jumpers that it
   needs if no other net can use them.
+- Which cuts and jumpers a plan has. Tests compare them with a slow model that tries every possibility.
+- That a plan hides no leg, end or cut, that no name hides a `◇`, and which commands drop a plan. That the
+  check, the saved layout and the sheet ignore it is tested through the screen and the files.
 - That each save has every comment once, in its place, and that a failed save's printout has them too.
 - Which key does what, and redo.
 - Loading and saving, including an unreadable file, crashes, a full disk, two runs on one layout, and
