@@ -1,7 +1,8 @@
 # Notes
 
 ## Open questions about the spec
-None.
+- What should `<` do when it pushes a cut onto a cut that stays? The ticket doesn't say, and no rule forbids
+  it, so the two become one cut. That connects nothing new, and `u` brings both back.
 
 ## Rules that must always hold
 1. No hole holds two legs. The end of a jumper counts as a leg.
@@ -19,6 +20,8 @@ None.
 11. Accepting a plan never joins two nets, and never moves or removes anything of mine.
 12. I get exactly the plan that was shown, and one undo takes it all back.
 13. A plan that says it would finish the board does.
+14. A push moves all that it should or nothing, and one undo takes it all back.
+15. `>` never changes which legs are connected.
 
 ## Other rules
 - A board has 1 to 1,000 holes each way. Strips are lettered from the top and columns are numbered
@@ -61,6 +64,17 @@ None.
 - The sheet is plain text, and isn't drawn to scale.
 - An unfinished board can be printed. Its sheet begins with NOT FINISHED and the problems.
 - Undo goes back to the start of the run.
+
+### Pushing with `>` and `<`
+- Both keys take every leg, jumper's end and cut in the cursor's column or to its right, and move it one hole.
+  Left and right are the screen's. The cursor moves the same way, unless it's at that edge.
+- Any part that stretches, like a jumper, gets longer or shorter if only some of its legs are taken.
+- A push is refused if it would take only some legs of a chip or a header, move anything off the board, put
+  two legs in a hole, or bring a leg and a cut together. The message names that part, or else the first thing
+  that's stuck, in the top view's reading order. Neither the board nor the cursor changes.
+- With nothing to take, both say "There's nothing to push". With a piece in hand they're refused.
+- Comments go by the usual rule. So that of a pushed cut or jumper stays with the old holes: it goes to the
+  top of the file, unless another cut or jumper is pushed into just those holes.
 
 ### The plan that `c` shows
 - An **island** is a connected group of holes that has parts' legs, all of one net. A group with an
