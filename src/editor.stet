@@ -5,6 +5,7 @@ import ./circuit { Circuit }
 import ./drawing { Held, Side, Zoom }
 import ./hole { Hole }
 import ./plan { Plan }
+import ./push { Push, Step }
 import ./report { Report }
 import ./suggest
 import ./verdict
@@ -13,11 +14,16 @@ import ./wording
 part editor_hand
 
 // As seen on the screen.
-pub table Direction | right_by: Int | down_by: Int {
-  left              | -1            | 0
-  right             | 1             | 0
-  up                | 0             | -1
-  down              | 0             | 1
+pub table Direction | right_by: Step | down_by: Int {
+  left              | -1             | 0
+  right             | 1              | 0
+  up                | 0              | -1
+  down              | 0              | 1
+}
+
+pub table Way | direction: Direction {
+  left        | :left
+  right       | :right
 }
 
 pub type Command =
@@ -31,6 +37,7 @@ pub type Command =
   | cancel
   | delete
   | cut
+  | push(Way)
   | suggest_cuts
   | plan_wiring
   | accept  // takes the plan or the suggested cuts, whichever is on show
@@ -150,6 +157,7 @@ pub fn Editor.run(edit self, command: Command) {
   @apply(command) catch e {
     @notice = match e {
       board.Refusal(refusal) => refusal.text()
+      push.Refusal(refusal) => refusal.text()
       Objection(objection) => objection.message
     }
   }
@@ -216,6 +224,7 @@ fn Editor.apply(edit self, command: Command) {
     :cancel => @hold(none)
     :delete => @delete()
     :cut => @toggle_cut()
+    :push(way) => @push_sideways(way)
     :suggest_cuts => @suggest_cuts()
     :plan_wiring => @plan_wiring()
     :accept => if @plan is some(shown) { @commit(shown.wired) } else { @accept_cuts() }
@@ -227,11 +236,15 @@ fn Editor.apply(edit self, command: Command) {
   }
 }
 
+// Returns what a step in this direction adds to a hole's column.
+fn Editor.column_step(self, direction: Direction) -> Step {
+  if @side is :top { direction.right_by } else { -direction.right_by }
+}
+
 // The cursor stops at the board's edge.
 fn Editor.move(edit self, direction: Direction, distance: Int) {
-  right_by = if @side is :top { direction.right_by } else { -direction.right_by }
   target = Hole {
-    column: (@cursor.column + right_by * distance).clamp(0, @board.columns - 1),
+    column: (@cursor.column + @column_step(direction) * distance).clamp(0, @board.columns - 1),
     row: (@cursor.row + direction.down_by * distance).clamp(0, @board.rows - 1),
   }
 
@@ -272,6 +285,21 @@ fn Editor.toggle_cut(edit self) {
   var next = copy @board.value
   if next.cuts.has(@cursor) { next.mend(@cursor) } else { next.cut(@cursor) }
   @commit(next)
+}
+
+// Either way, a push takes the columns from the cursor to the right edge of the screen's board.
+fn Editor.push_at_cursor(self, way: Way) -> Push {
+  step = @column_step(way.direction)
+  match @side {
+    :top => Push { first: @cursor.column, last: @board.columns - 1, step }
+    :solder => Push { first: 0, last: @cursor.column, step }
+  }
+}
+
+fn Editor.push_sideways(edit self, way: Way) {
+  @check_hand_is_empty()
+  @commit(@push_at_cursor(way).apply(@circuit.value, @board.value))
+  @move(way.direction, 1)
 }
 
 fn Editor.suggest_cuts(edit self) {

@@ -113,7 +113,7 @@ test "looking around keeps the plan, and any other command drops it and acts as 
   var editor = example_editor("board 4 3 / net N P.1 R.1", "P A1 / Q A4 / R C1")
   editor.press("c{each("", "h", "l")}")
   var without = Editor { ..editor, plan: none }
-  key = each("hjklHJKLtfzc nrew!dxsuU".char_list())
+  key = each("hjklHJKLtfzc nrew!dxsuU<>".char_list())
   editor.press("{key}")
   without.press("{key}")
   expect (editor.plan is not none) == "hjklHJKLtfzc".char_list().has(key)
@@ -152,10 +152,107 @@ test "a part that isn't placed is nothing to wire" {
   expect editor.notice == "There's nothing to wire"
 }
 
+// Returns the lines that a save would have.
+fn Editor.saved(self) -> Text {
+  layout.to_text(@circuit.value, @board.value, []).lines().join(" / ")
+}
+
+test "> makes the room that c needs" {
+  var editor = example_editor("board 6 3 / net N P.1 R.1", "P A1 / Q A3 / R C1 / cut A2")
+  editor.press("c")
+  expect editor.notice == Objection.no_room_to_wire.message
+  editor.press("l>")
+  expect editor.saved() == "place P A1 / place Q A4 / place R C1 / cut A3"
+  expect editor.cursor == at("A3")
+  editor.press("c")
+  expect editor.plan?.outcome == some(:finished)
+  editor.press("a")
+  expect editor.wiring() == "jumper A2 C2 / cut A3"
+}
+
+fn two_resistors() -> Editor {
+  example_editor(
+    "board 6 5 / part R1 resistor / part R2 resistor",
+    "R1 A1 A4 / R2 B4 E4 / jumper C2 D5",
+  )
+}
+
+test "< takes up what > made, and each push is one undo" {
+  var editor = two_resistors()
+  (first, pushed) = (editor.saved(), "place R1 A1 A5 / place R2 B5 E5 / jumper C2 D6")
+  for (typed, expected, cursor) in [
+    ("ll>", pushed[..], "A4"),
+    ("<", first[..], "A3"),
+    ("u", pushed[..], "A3"),
+    ("u", first[..], "A3"),
+  ] {
+    editor.press(typed)
+    expect editor.saved() == expected and editor.cursor == at(cursor)
+  }
+}
+
+// Types a key that's refused, which changes nothing but the notice.
+fn Editor.expect_refusal(self, key: Str, notice: Str) {
+  var after = copy self
+  after.press(key)
+  expect after == Editor { ..self, notice }
+}
+
+test "a push that would take an end or a cut off the board is refused" {
+  var editor = two_resistors()
+  editor.press("ll>")
+  editor.expect_refusal(">", "The jumper's end at D6 would leave the board")
+  example_editor("board 6 3", "P A2 / cut B6")
+    .expect_refusal(">", "The cut at B6 would leave the board")
+}
+
+test "a header and a chip are pushed whole, and the cursor stops at the edge" {
+  var editor =
+    example_editor("board 8 2 / part J header3 / part U dip4", "J A1 A2 A3 / U A4 B4 B7 A7")
+  editor.expect_refusal("<", "The leg at A1 would leave the board")
+  editor.press(">")
+  expect editor.saved() == "place J A2 A3 A4 / place U A5 B5 B8 A8"
+  editor.press("h<")
+  expect editor.saved() == "place J A1 A2 A3 / place U A4 B4 B7 A7" and editor.cursor == at("A1")
+  editor.press("llll")
+  editor.expect_refusal(
+    each(">", "<"),
+    "Only some of U's legs would move, and it can't be stretched",
+  )
+}
+
+test "a push follows the screen on the soldering side" {
+  var editor = example_editor("board 6 3", "P A2 / Q B5")
+  editor.press("llf>")
+  expect editor.saved() == "place P A1 / place Q B5" and editor.cursor == at("A2")
+  editor.press("<")
+  expect editor.saved() == "place P A2 / place Q B5" and editor.cursor == at("A3")
+}
+
+test "a push needs something to push and an empty hand, and it drops a plan" {
+  var editor = example_editor("board 5 3 / net N P.1 Q.1", "P A2 / Q C2")
+  editor.press("ll")
+  for key in [">", "<"] { editor.expect_refusal(key, "There's nothing to push") }
+  editor.press("><u")
+  expect editor.notice == "There's nothing to undo"
+  editor.press("h ")
+  editor.expect_refusal(">", "Put this down first, with Enter or Esc")
+  editor.press("!c>")
+  expect editor.saved() == "place P A3 / place Q C3" and editor.plan is none
+  editor.press("a")
+  expect editor.saved() == "place P A3 / place Q C3"
+}
+
+test "a push drops the suggested cuts" {
+  var editor = example_editor("board 6 1", "P A1 / Q A5")
+  editor.press("s{each(">", "<")}")
+  expect editor.notice.is_empty() and editor.suggestions.is_empty()
+}
+
 test "other changes wait until the hand is empty" {
   var editor = editor_with("R1 A1 E1")
   editor.press(" l")
-  editor.press(each("x", "u", "U", "n", "w", "s", "c"))
+  editor.press(each("x", "u", "U", "n", "w", "s", "c", ">", "<"))
   expect editor.notice == Objection.hand_is_full.message
 }
 
@@ -193,7 +290,7 @@ test "the problems are those of the board with the piece in hand, and undo retra
   var editor = Editor.new(project.circuit, project.board, :large), rng = random.new(seed)
   var history: List<Board> = [project.board], position = 0
   for _ in 0..60 {
-    key = rng.choice("hjklhjklHJKL    nrew!dxxscatuuUf".char_list()) else panic("no keys")
+    key = rng.choice("hjklhjklHJKL    nrew!dxxscatuuUf<>".char_list()) else panic("no keys")
     editor.press("{key}")
     if key == 'u' and editor.hand is none {
       position = max(position - 1, 0)

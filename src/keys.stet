@@ -19,6 +19,8 @@ pub table command(key: Key) -> Command? {
   :escape                             => :cancel
   :char('d') or :delete or :backspace => :delete
   :char('x')                          => :cut
+  :char('>')                          => :push(:right)
+  :char('<')                          => :push(:left)
   :char('s')                          => :suggest_cuts
   :char('c')                          => :plan_wiring
   :char('a')                          => :accept
@@ -40,6 +42,7 @@ pub const help: List<(Text, Text)> = [
   ("d, Delete", "take a part or a jumper off the board"),
   ("w", "start a jumper, or finish it"),
   ("x", "cut the strip here, or mend the cut"),
+  (">, <", "push right or left, from this column on"),
   ("s, a", "suggest cuts, accept them all"),
   ("c, a", "plan cuts and jumpers, accept them all"),
   ("t", "trace the next join or missing connection"),

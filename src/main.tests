@@ -169,6 +169,18 @@ test "a comment follows its part, and waits at the top while that's off the boar
   })
 }
 
+test "a push is saved at once, and a comment follows a part but not a cut" with scenarios {
+  with_machine(() => {
+    write_file("one", "board 6 3\npart P header1\n")
+    write_file("plan", "place P A2 # input\ncut B3 # spare\n")
+    app = start_command("one plan", has_terminal: true)
+    press(app, "", "Parts")
+    expect_saved(app, ">", ["# spare", "place P A3 # input", "cut B4"])
+    expect_saved(app, "u", ["place P A2 # input", "cut B3 # spare"])
+    expect_saved(app, "<", ["# spare", "place P A1 # input", "cut B2"])
+  })
+}
+
 test "the printout after a failed save has my comments" with scenarios {
   with_machine(() => {
     write_file("plan", commented)

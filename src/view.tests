@@ -383,6 +383,17 @@ test "the help explains c and ◇ within 80 by 24, and leaves the plan on show" 
   expect example_screen(nets, pieces, "c?x") == example_screen(nets, pieces, "c")
 }
 
+test "the help explains > and <, and its whole border is within 80 by 24" {
+  help = screen_after("?")
+  expect help.contains("│ >, <          push right or left, from this column on")
+  expect help.contains("Keys") and help.contains("╰{"─".repeat(60)}╯")
+}
+
+test "a push takes the plan off the screen" {
+  screen = example_screen("board 5 3 / net N P.1 Q.1", "P A2 / Q C2", "c>")
+  expect screen.contains("A ══o═══o═══◎1") and not screen.contains("◇")
+}
+
 // Reads the holes that show this symbol, in reading order.
 fn marked_holes(pane: Pane, editor: Editor, symbol: Char) -> List<Hole> {
   pane.holes(editor.zoom, is_flipped: editor.side is :solder)
