@@ -123,6 +123,16 @@ spec fn can_undo_to(after: Editor, before: Editor) -> Bool {
   }
 }
 
+spec fn can_push(editor: Editor, way: Way) -> Bool {
+  editor.hand is none
+    and push.can_be_made(editor.circuit.value, editor.board.value, editor.push_at_cursor(way))
+}
+
+spec fn has_pushed(after: Editor, before: Editor, way: Way) -> Bool {
+  after.hand is none
+    and push.is_pushed(after.board.value, before.board.value, before.push_at_cursor(way))
+}
+
 pub fn Editor.run(edit self, command: Command) {
   claim identical(@circuit, old @circuit)
 
@@ -143,6 +153,15 @@ pub fn Editor.run(edit self, command: Command) {
 
   // Making a plan leaves the board alone.
   claim if command is :plan_wiring { identical(@board, old @board) }
+
+  // A push moves all that it should, or it can't be made and not even the cursor moves.
+  claim if command is :push(way) {
+    if can_push(old self, way) {
+      has_pushed(self, old self, way)
+    } else {
+      identical(@board, old @board) and @cursor == old @cursor
+    }
+  }
 
   // No board is lost: the one that a command changes is the next that undo brings back.
   claim command is :undo or can_undo_to(self, old self)
@@ -209,6 +228,10 @@ fn Editor.apply(edit self, command: Command) {
   claim if command is :cut and (old @hand) is none { @hand is none }
   claim if command is :accept and (old @plan) is some(shown) {
     identical(@board.value, shown.wired)
+  }
+
+  claim if command is :push(way) {
+    succeeds == can_push(old self, way) and (fails or has_pushed(self, old self, way))
   }
 
   claim command is :undo or can_undo_to(self, old self)
@@ -297,6 +320,10 @@ fn Editor.push_at_cursor(self, way: Way) -> Push {
 }
 
 fn Editor.push_sideways(edit self, way: Way) {
+  claim succeeds == can_push(old self, way)
+  claim if succeeds { has_pushed(self, old self, way) } else { identical(self, old self) }
+  claim can_undo_to(self, old self)
+
   @check_hand_is_empty()
   @commit(@push_at_cursor(way).apply(@circuit.value, @board.value))
   @move(way.direction, 1)
