@@ -163,6 +163,15 @@ pub fn Editor.run(edit self, command: Command) {
     }
   }
 
+  // It never changes which legs are connected.
+  claim if command is :push(way) and can_push(old self, way) {
+    push.connects_the_same((old @board).value, @board.value)
+  } by {
+    if command is :push(way) and can_push(old self, way) {
+      push.connections_are_kept((old @board).value, @board.value, (old self).push_at_cursor(way))
+    }
+  }
+
   // No board is lost: the one that a command changes is the next that undo brings back.
   claim command is :undo or can_undo_to(self, old self)
 

@@ -1,7 +1,10 @@
 // Pushes all that's in some of the columns one hole along the strips.
 import ./board { Board, Leg, fits }
 import ./circuit { Circuit }
+import ./copper { connected, leads, shares_jumper }
 import ./hole { Hole }
+
+part proofs/push
 
 pub type Step = Int where -1 <= it <= 1
 
@@ -62,6 +65,23 @@ pub spec fn is_pushed(after: Board, before: Board, push: Push) -> Bool {
     and every piece, holes in before.pieces {
       after.pieces.get(piece) is some(moved) and go_to(push, holes, moved)
     }
+}
+
+// Where the leg or the jumper's end that was in this hole is afterward.
+spec fn follow(before: Board, after: Board, at: Hole) -> Hole {
+  leg = before.occupants.get(at) else return at
+  holes = after.pieces.get(leg.piece) else return at
+  holes.get(leg.index) else at
+}
+
+// Any two legs or jumper's ends are connected afterward exactly when they were before.
+pub spec fn connects_the_same(before: Board, after: Board) -> Bool {
+  every a, _ in before.occupants {
+    every b, _ in before.occupants {
+      connected(before, a, b)
+        == connected(after, follow(before, after, a), follow(before, after, b))
+    }
+  }
 }
 
 spec fn is_used(board: Board, at: Hole) -> Bool { board.occupants.has(at) or board.cuts.has(at) }
