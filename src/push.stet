@@ -168,7 +168,6 @@ fn Push.refusal(self, circuit: Circuit, board: Board) -> Refusal? {
 
   taken = @taken_holes(board)
   if taken.is_empty() { return :nothing }
-  prove taken.has(taken[0])
   if @split_part(circuit, board) is some(name) { return :rigid(name) }
   stuck = try @first_stuck(board, taken)
   to = @target(stuck)

@@ -37,6 +37,7 @@ proof fn stretch_connects(board: Board, a: Hole, b: Hole) {
   require board.occupants.has(a), board.occupants.has(b), on_one_stretch(board, a, b)
   claim connected(board, a, b)
 
+  // Either hole may be the left one.
   if a.column <= b.column {
     copper.strip_connects(board, a, b)
   } else {
@@ -49,7 +50,6 @@ proof fn stretch_still_connects(before: Board, after: Board, a: Hole, b: Hole) {
   require on_one_stretch(before, a, b)
   claim connected(after, follow(before, after, a), follow(before, after, b))
 
-  leg_is_followed(before, after, a)
   leg_is_followed(before, after, b)
   stretch_connects(after, follow(before, after, a), follow(before, after, b))
 }
@@ -58,9 +58,6 @@ proof fn jumper_still_connects(before: Board, after: Board, a: Hole, b: Hole) {
   require has_every_leg(after, before), shares_jumper(before, a, b)
   claim before.occupants.has(a) and before.occupants.has(b)
   claim shares_jumper(after, follow(before, after, a), follow(before, after, b))
-
-  leg_is_followed(before, after, a)
-  leg_is_followed(before, after, b)
 }
 
 // A path may end in an empty hole, so this is about any leg on the stretch where it ends.
@@ -85,6 +82,8 @@ proof fn path_still_connects(
       path_still_connects(before, after, path[..path.size - 1], from, last, last)
       start = follow(before, after, from)
       copper.connected_onward(after, start, follow(before, after, last))
+
+      // From the jumper's far end, the copper leads on to the leg.
       stretch_still_connects(before, after, end, to)
       copper.reached_together(after, follow(before, after, end), follow(before, after, to), start)
     } else {
@@ -127,7 +126,6 @@ proof fn stretches_are_kept(before: Board, after: Board, push: Push) {
   require is_pushed(after, before, push)
   claim keeps_stretches(before, after) and keeps_stretches(after, before)
 
-  prove has_every_leg(after, before) and has_every_leg(before, after)
   prove every a, _ in before.occupants {
     every b, _ in before.occupants {
       on_one_stretch(before, a, b)
@@ -145,6 +143,8 @@ proof fn stretches_are_kept(before: Board, after: Board, push: Push) {
   } by {
     leg_is_followed(after, before, a)
     leg_is_followed(after, before, b)
+
+    // The same fact is read backward, from the holes that these legs came from.
     order_is_kept(before, after, push, follow(after, before, a), follow(after, before, b))
   }
 }
@@ -163,6 +163,8 @@ pub proof fn connections_are_kept(before: Board, after: Board, push: Push) {
     leg_is_followed(before, after, a)
     leg_is_followed(before, after, b)
     still_connected(before, after, a, b)
+
+    // With the boards swapped, that shows that nothing new is connected.
     still_connected(after, before, follow(before, after, a), follow(before, after, b))
   }
 }
