@@ -4,6 +4,7 @@ import fcntl
 import os
 import pty
 import random
+import re
 import select
 import struct
 import subprocess
@@ -104,6 +105,19 @@ def largest_board():
     assert printed("large.circuit", "large.layout").startswith("Finished.")
 
 
+def push_the_largest_board():
+    """Pushes all but the first column of the finished ladder to the left, and back again."""
+    def pushed_left(hole):
+        return hole[0] if hole[2] == "1" else f"{hole[1]}{int(hole[2]) - 1}"
+
+    before = read("large.layout")
+    finish("large.circuit", "large.layout", "L<")
+    assert read("large.layout") == re.sub(r"(?<= )([A-Z]+)(\d+)\b", pushed_left, before)
+    assert printed("large.circuit", "large.layout").startswith("Finished.")
+    finish("large.circuit", "large.layout", "L>")
+    assert read("large.layout") == before
+
+
 def wire_up(columns, rows, count, net_count):
     """Scatters resistors over a board, and returns the seconds that c and a take to finish it."""
     rng = random.Random(net_count)
@@ -130,4 +144,5 @@ def plan_in_under_a_second():
 lamp_from_start_to_finish()
 plan_in_under_a_second()
 largest_board()
+push_the_largest_board()
 wire_up(1000, 1000, 10_000, 3000)
