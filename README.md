@@ -25,6 +25,7 @@ standard error, prints no sheet and exits with 1.
 | `e` | stretch the leg under the cursor, or go back to moving them all |
 | `w` | start a jumper, or finish it |
 | `x`, `d` | cut or mend the strip, take a part or a jumper off |
+| `>`, `<` | push all that's in this column or to its right one hole right, or left |
 | `s`, `a` | suggest cuts, accept them all |
 | `c`, `a` | plan cuts and jumpers, accept them all |
 | `t` | go to the next accidental join or missing connection |
@@ -44,6 +45,16 @@ so it can miss a way to finish that you'd find by hand. NOTES.md has its exact r
 
 On 64 by 39 holes with 150 parts, `c` takes a few hundredths of a second. On 1,000 by 1,000 with 10,000
 parts it takes about six seconds, or a minute and a half if they're all in five nets.
+
+## Making room
+When `c` finds no room, one more column is often enough. `>` pushes every leg, jumper's end and cut in the
+cursor's column, or to the right of it, one hole to the right. `<` pushes the same things one hole to the
+left, to take up slack. The cursor goes with them, left and right are the screen's, and one `u` takes a push back.
+
+A jumper, or a part that stretches, gets longer or shorter if it has an end on each side. A push is refused,
+and says why, if it would stretch or squeeze a chip or a header, take anything off the board, put two legs in
+a hole, or bring a leg and a cut together. A cut that's pushed onto another becomes one with it. A part's
+comment follows it, but that of a cut or a jumper stays with the old holes, as when you move one by hand.
 
 ## Writing a circuit
 
@@ -112,6 +123,15 @@ with the comments that had lines of their own, all in the order loaded. Blank li
 - Each planned cut is in an empty hole, on copper that joins two nets. That it's still needed once the
   rest of the plan is made is only tested.
 
+**Pushing**
+- A push moves every leg, jumper's end and cut in the columns that it takes by its one step, and adds, removes
+  and moves nothing else. Or it's refused, and the board and the cursor stay as they were. That the columns and
+  the direction are the ones on the screen, and that the cursor follows, is only tested.
+- It's refused only if the hand is full, there's nothing to push, something would leave the board, a leg would
+  share a hole with a leg or a cut, or just some legs of a chip or a header would move. Then it always is. The
+  reason that it gives is only tested.
+- Neither `>` nor `<` ever changes which legs are connected.
+
 **The editor, the screen and the sheet**
 - The editor's check is never out of date, and with an empty hand its verdict is the current board's.
   That a piece in hand is checked as if it were put down is only tested.
@@ -146,6 +166,8 @@ Besides what's named above, and mostly on made-up circuits with parts of every s
 - Which cuts and jumpers a plan has. Tests compare them with a slow model that tries every possibility.
 - That a plan hides no leg, end or cut, that no name hides a `◇`, and which commands drop a plan. That the
   check, the saved layout and the sheet ignore it is tested through the screen and the files.
+- That a pushed layout loads again, and that a push drops a plan or suggested cuts. Tests also compare pushes
+  from every column, on both sides, with a slow model.
 - That each save has every comment once, in its place, and that a failed save's printout has them too.
 - Which key does what, and redo.
 - Loading and saving, including an unreadable file, crashes, a full disk, two runs on one layout, and
