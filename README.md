@@ -85,70 +85,68 @@ holes, or with a cut in the same hole. While the board has no such thing, it goe
 with the comments that had lines of their own, all in the order loaded. Blank lines aren't kept.
 
 ## What's proved
+The proofs are about the circuit and the board as the program holds them. Unless a rule says otherwise,
+it's only tested that your files are read rightly, that each key gives the right command, and that the
+screen and the sheet show the answer faithfully. A proof doesn't rule out a panic, or a search that never ends.
+
 **The board**
-- No hole holds two legs or jumper ends, and none sits on a cut or off the board. A piece that fits is
-  always accepted, and a placement or a cut that's refused leaves the board as it was.
+- No hole holds two legs or jumper ends, and none sits on a cut or off the board. A piece whose holes are
+  free is always accepted, even if it's under another part. A refused placement or cut changes nothing.
 - Placing, removing, cutting and mending each leave all the other pieces and cuts alone.
 
 **The check**
-- It calls a board finished exactly when every leg of every part is on it, and any two legs are joined
-  by copper and jumpers if and only if they're in the same net. Only a net that the circuit names can
-  have two legs.
-- Reading a `net` line puts every leg that it names in that net, however many, and takes none out of any
-  net. Splitting the file into lines and words, going through them all, and reading the parts are only
-  tested.
-- Each accidental join is an unbroken path of copper and jumpers between legs of different nets. If a
-  leg is connected to another net's, there's a join on that copper with the leg's net at one end.
-- Each missing connection is between two legs of one net that aren't connected. If a leg isn't
-  connected to all of its net's placed legs, one of that net's missing connections ends on its copper.
-  That they're the fewest and shortest that would complete the net is only tested.
+- It calls a board finished exactly when every leg of every part is on it, each net's legs are all
+  connected by copper and jumpers, and no leg is connected to one outside its net. A leg that's in no net
+  has to be connected to no other.
+- Each leg that a `net` line names goes into that net, and no later `net` line takes it out. That the net
+  gets no other legs is only tested. Names have to match exactly: a no-break space or another invisible
+  character in a net's name makes it a different net, with no warning.
+- Each accidental join that's reported is an unbroken path of copper and jumpers between legs of different
+  nets. Wherever nets are joined, each of them is in at least one such report.
+- Each missing connection that's reported is between two legs of one net that aren't connected. If a net's
+  placed legs are in separate groups, a missing connection ends on each group. That they're the fewest
+  and shortest that would complete the net is only tested.
 - A board is unfinished exactly when it has a join, a missing connection or a leg that isn't placed.
 
 **Suggested cuts**
-- Each is in an empty hole, on copper that joins two nets, so copper that's already right is never
-  cut. Whichever of them are made, each has one net's leg connected on its left, and another's on its
-  right. That there are enough of them is only tested. It isn't proved that they leave each net in one
-  piece, and where two nets can use the same jumper, they may not.
-- The editor's suggestions are always for its current board, and accepting them makes all of them and
-  changes no other cut or piece.
+- Each is in an empty hole, on copper that joins two nets, so copper that's already right is never cut.
+  It has one net on its left and another on its right, whichever of the other suggestions you take.
+- The suggestions are always for the current board. Accepting them makes them all, and changes nothing else.
+- It isn't proved that they put the board right. That there are enough of them is only tested. Two nets
+  stay joined if they also meet where no cut can go, and a net may be cut in two if another can use its jumper.
 
 **The plan of cuts and jumpers**
 - Making a plan leaves the board as it was. Accepting it adds all of its cuts and jumpers and nothing
-  else, and moves or removes nothing. That the screen shows just those is only tested.
+  else, and moves or removes nothing.
 - Accepting a plan connects no two legs of different nets that weren't connected before. This rule is
-  checked each time a plan is made, by a check that's proved. That the search always passes it is only
-  tested.
-- A plan's verdict is that it finishes the board exactly when the board is finished once it's accepted.
-  That the hint line gives that verdict, and its count of problems, is only tested.
+  checked each time a plan is made, by a check that's proved. That every plan passes it is only tested.
+- A plan says that it would finish the board exactly when it would. Its count of problems is only tested.
 - Each planned cut is in an empty hole, on copper that joins two nets. That it's still needed once the
-  rest of the plan is made is only tested.
+  rest of the plan is made is only tested. The limits of suggested cuts apply here too.
 
 **Pushing**
-- A push moves every leg, jumper's end and cut in the columns that it takes by its one step, and adds, removes
-  and moves nothing else. Or it's refused, and the board and the cursor stay as they were. That the columns and
-  the direction are the ones on the screen, and that the cursor follows, is only tested.
-- It's refused only if the hand is full, there's nothing to push, something would leave the board, a leg would
-  share a hole with a leg or a cut, or just some legs of a chip or a header would move. Then it always is. The
-  reason that it gives is only tested.
+- A push moves every leg, jumper's end and cut in its columns by the same step, and changes nothing else on
+  the board. That the step is one hole, that the columns and the direction are the screen's, and that the
+  cursor follows are only tested.
+- A push is refused in just these cases: your hand is full, there's nothing to push, something would leave the
+  board, a leg would share a hole with a leg or a cut, or only some legs of a chip or a header would move.
+  The board and the cursor then stay as they were. The reason that it gives is only tested.
 - Neither `>` nor `<` ever changes which legs are connected.
 
 **The editor, the screen and the sheet**
-- The editor's check is never out of date, and with an empty hand its verdict is the current board's.
-  That a piece in hand is checked as if it were put down is only tested.
+- The check is never out of date, and with an empty hand its verdict is the current board's. That a piece
+  in hand is checked as if it were put down is only tested.
 - The Check panel says "Finished!" only if the hand is empty and the board is finished, and then it
-  lists nothing else. The sheet begins "Finished." if its board is finished, and "NOT FINISHED." if not.
-  `p` prints the current board, and `--print` writes its sheet only after reading both files. That the
-  words reach the terminal, and that `--print` uses the saved board, is only tested.
-- A refused command leaves the board and the hand as they were. After any command but undo has changed
-  the board, undo brings back the one before.
-- If going to the next problem selects a join, the message is about that join and the cursor is on it.
-  Its wording and its color are only tested.
+  lists nothing else.
+- The sheet begins "Finished." if its board is finished, and "NOT FINISHED." if not. `p` prints the current
+  board. `--print` gives no sheet unless it could read both files.
+- A refused command leaves the board and the hand as they were.
+- After a change, one undo brings back the board as it was before. Undoing further back is only tested.
+- When `t` goes to a join, the message is about that join and the cursor is on it.
 - The picture of the soldering side is the top's, mirrored cell for cell, with its words reading forward.
-  The proof stops at the picture. That the screen and the sheet show it faithfully is only tested.
-- Files are changed only by saving the layout, after one has loaded, and by printing the sheet, after
-  a check that it won't land on the circuit or the layout.
-
-A proof covers the calls that return. It doesn't rule out a panic, or a search that never ends.
+- Files are changed only by saving the layout, after one has loaded, and by printing the sheet.
+- Before `p` prints, it checks that the sheet's file isn't the circuit or the layout. That check misses a
+  link to a layout that doesn't exist yet.
 
 ## What's only tested
 Besides what's named above, and mostly on made-up circuits with parts of every shape:
