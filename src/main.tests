@@ -55,6 +55,34 @@ test "it says why it can't start" with scenarios {
   })
 }
 
+const two_parts = "board 5 2\npart P header1\npart Q header1\n"
+
+// Runs --print on files that have these texts.
+fn print_texts(circuit: Str, layout: Str) -> CommandResult {
+  write_file("circuit", circuit)
+  write_file("plan", layout)
+  run_command("circuit plan --print")
+}
+
+test "a net's name that isn't ASCII is refused, with its line and the character" with scenarios {
+  (name, code) = each(("GND\u{a0}", "U+00A0"), ("GND\u{200b}", "U+200B"), ("µC", "U+00B5"))
+  with_machine(() => {
+    printed = print_texts("{two_parts}net GND P.1\nnet {name} Q.1", "place P A1\nplace Q B1")
+    expect printed.exit_code == 1 and printed.stdout == ""
+    expect printed.stderr.contains("line 5") and printed.stderr.contains(code)
+  })
+}
+
+test "a value or a comment needn't be ASCII" with scenarios {
+  with_machine(() => {
+    printed = print_texts(
+      "board 5 2\npart P header1 4.7µF\npart Q header1\nnet GND P.1 # to\u{a0}Q\nnet GND Q.1",
+      "place P A1 # 5\u{a0}mm\nplace Q B1",
+    )
+    expect printed.stdout.starts_with("NOT FINISHED.") and printed.stdout.contains("4.7µF")
+  })
+}
+
 test "each change is saved at once, and the next run carries on from it" with scenarios {
   with_machine(() => {
     first = start()
