@@ -99,6 +99,33 @@ test "every name that's allowed is read whole, in the circuit and in the layout"
   }
 }
 
+// The character is tried all through a net's name, and before others that aren't ASCII.
+fn expect_only_visible_in_net_name(char: Char) {
+  // These end a word, begin a comment or name a leg.
+  if char is ' ' | '\t' | '\n' | '\r' | '\x0c' | '#' | '.' { return }
+  for name in ["{char}", "{char}GND", "G{char}ND", "GND{char}", "{char}é\u{200e}", "GND{char}P.1"] {
+    text = "board 5 2\npart P header1\nnet {name} P.1"
+    if name.chars.first_where(other => Int(other) > 0x7f) is some(first) {
+      code = "U+{Int(first).hex(4).upper_ascii()}"
+      expect parse(text) fails Mistake { line: 3, message } and message.contains(code)
+    } else if char is '!'..='~' and not name.has('.') {
+      expect parse(text).net_names == [name]
+    } else {
+      expect parse(text) fails Mistake { line: 3, .. }
+    }
+  }
+}
+
+// These have most of the spaces, the marks of direction and the letters that look like ASCII's.
+test "a net's name is visible ASCII, or else it's refused" {
+  (from, to) = each((0, 0x800), (0x1f00, 0x2100), (0x3000, 0x3200), (0xfe00, 0x10100))
+  for code in from..to {
+    expect_only_visible_in_net_name(Char.of(u32(code)) else panic("not a character"))
+  }
+}
+
+test "that goes for any other character too" (char: Char) { expect_only_visible_in_net_name(char) }
+
 test "a mistake is reported with its line" {
   (line, message) = each(
     ("wire A", "a line begins with"),
