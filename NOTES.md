@@ -22,6 +22,7 @@
 13. A plan that says it would finish the board does.
 14. A push moves all that it should or nothing, and one undo takes it all back.
 15. `>` never changes which legs are connected.
+16. No net is split by a character that I can't see.
 
 ## Other rules
 - A board has 1 to 1,000 holes each way. Strips are lettered from the top and columns are numbered
@@ -47,9 +48,8 @@
   reading from the top left, whose shortest way to the rest of its net runs through it. So they needn't
   finish the board, even if other cuts would. The check then shows a missing connection.
 - A cut between two nets is suggested even if they're also joined somewhere that no cut can part.
-- The names of parts and legs are ASCII with no dot, and case matters. A part is listed before a net
-  uses it. A net's name has no dot either, so 3.3V is written 3V3. A leg is in at most one net, and
-  lines with the same net's name add to it.
+- Case matters in names. A part is listed before a net uses it. A leg is in at most one net, and lines
+  with the same net's name add to it.
 - In both files, a comment begins at a word that starts with `#`. So `CS#` is a name, and `#CS` isn't.
 - A jumper's comment stays with its two holes, whichever end comes first. A cut that was listed more
   than once is saved once for each comment that it had.

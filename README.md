@@ -78,6 +78,10 @@ comment follows it, but that of a cut or a jumper stays with the old holes, as w
 
 A leg that's in no net has to be connected to no other leg.
 
+The name of a part, a leg or a net is visible ASCII, with no dot, so 3.3V is written 3V3. A circuit with any
+other is refused, and for a net the message gives the code of the first character that isn't ASCII, such as
+U+00A0 for a no-break space. Values and comments needn't be ASCII.
+
 ## Comments in a layout
 You can add notes to the layout file, as in `cut C1 # mounting hole`, and every save keeps them word for
 word. One that ends a line stays with that part wherever it moves, with a jumper between the same two
@@ -99,8 +103,7 @@ screen and the sheet show the answer faithfully. A proof doesn't rule out a pani
   connected by copper and jumpers, and no leg is connected to one outside its net. A leg that's in no net
   has to be connected to no other.
 - Each leg that a `net` line names goes into that net, and no later `net` line takes it out. That the net
-  gets no other legs is only tested. Names have to match exactly: a no-break space or another invisible
-  character in a net's name makes it a different net, with no warning.
+  gets no other legs is only tested, and so is refusing a name that isn't visible ASCII.
 - Each accidental join that's reported is an unbroken path of copper and jumpers between legs of different
   nets. Wherever nets are joined, each of them is in at least one such report.
 - Each missing connection that's reported is between two legs of one net that aren't connected. If a net's

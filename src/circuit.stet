@@ -69,7 +69,7 @@ spec fn legs_before(parts: [Part], number: Int) -> Int {
 
 pub fn parse(text: Str) -> Circuit {
   var draft = Draft {}
-  for line in lines.split(text) {
+  for line in lines.split(text, check_net_name) {
     if line.words.is_empty() { continue }
     match line.words[0] {
       "board" => draft.read_board(line)
@@ -81,6 +81,15 @@ pub fn parse(text: Str) -> Circuit {
   }
 
   draft.finish()
+}
+
+// Two names that only look the same would be two nets. The character may be invisible, so the
+// message gives its code.
+fn check_net_name(line: Line) {
+  ["net", name, ..] = line.words else return
+  char = name.chars.first_where(each_char => each_char > '\x7f') else return
+  code = Int(char).hex(4).upper_ascii()
+  fail line.mistake("a net's name has to be visible ASCII, but this one has U+{code}")
 }
 
 fn Draft.read_board(edit self, line: Line) {

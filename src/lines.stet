@@ -24,12 +24,16 @@ fn cut_comment(line: Str) -> (Str, Str?) {
   (line, none)
 }
 
-// Leaves out blank lines.
-pub fn split(text: Str) -> List<Line> {
+pub fn accept(_line: Line) fails Mistake {}
+
+// Leaves out blank lines, and refuses one that has a control character. `check` sees each line
+// first, so that it can give a more exact reason.
+pub fn split(text: Str, check: fn(Line) fails Mistake = accept) -> List<Line> {
   var lines = List<Line>()
   for index, whole in text.trim_prefix("\u{feff}").lines() {
     (before, comment) = cut_comment(whole)
     line = Line { number: index + 1, words: before.words().map(word => Text(word)), comment }
+    check(line)
     if line.words.any(word => word.chars.any(char => char.is_unsafe_to_print())) {
       fail line.mistake("it has a control character")
     }
