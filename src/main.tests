@@ -197,6 +197,33 @@ test "a comment follows its part, and waits at the top while that's off the boar
   })
 }
 
+const grounded = "{two_parts}# ground\rnet GND P.1 Q.1"
+
+test "a carriage return ends a comment in the circuit" with scenarios {
+  with_machine(() => {
+    sheet = print_texts(grounded, "place P A1\nplace Q B1").stdout
+    expect sheet.starts_with("NOT FINISHED.")
+    expect sheet.contains("GND is missing from P.1 at A1 to Q.1 at B1")
+  })
+}
+
+test "a layout's lines may end in carriage returns, which aren't saved" with scenarios {
+  with_machine(() => {
+    expect print_texts(grounded, "# mine\rplace P A1\rplace Q A3\r").stdout.starts_with("Finished.")
+    app = start_command("circuit plan", has_terminal: true)
+    press(app, "", "Parts")
+    expect_saved(app, "jx", ["# mine", "place P A1", "place Q A3", "cut B1"])
+  })
+}
+
+test "a carriage return counts in line numbers, once with a line feed" with scenarios {
+  end = each("\r", "\r\n")
+  with_machine(() => {
+    printed = print_texts(grounded, "# mine{end}place P A1{end}oops")
+    expect printed.exit_code == 1 and printed.stderr.contains("line 3")
+  })
+}
+
 test "a push is saved at once, and a comment follows a part but not a cut" with scenarios {
   with_machine(() => {
     write_file("one", "board 6 3\npart P header1\n")
