@@ -36,7 +36,7 @@ fn written_by_hand(edit rng: Rng, plain: Str) -> (Text, List<Remark>) {
       given.push(Remark { text: remark, after: line })
     }
 
-    text.add(["\n", "\r\n"][rng.below(2)])
+    text.add(["\n", "\r\n", "\r"][rng.below(3)])
   }
 
   if rng.chance(0.5) { text = Text(text.trim_suffix("\n").trim_suffix("\r")) }
