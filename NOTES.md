@@ -3,6 +3,9 @@
 ## Open questions about the spec
 - What should `<` do when it pushes a cut onto a cut that stays? The ticket doesn't say, and no rule forbids
   it, so the two become one cut. That connects nothing new, and `u` brings both back.
+- Should U+0085, U+2028, U+2029, a form feed or a vertical tab end a line too? A few editors show them as
+  line breaks, so rule 16 could be read that way. But comments and values are to take what they always have,
+  so in a comment they're part of that comment, and a form feed in a value is a space.
 
 ## Rules that must always hold
 1. No hole holds two legs. The end of a jumper counts as a leg.
@@ -22,7 +25,7 @@
 13. A plan that says it would finish the board does.
 14. A push moves all that it should or nothing, and one undo takes it all back.
 15. `>` never changes which legs are connected.
-16. No net is split by a character that I can't see.
+16. No line of my files is skipped, and no net is split, by a character that I can't see.
 
 ## Other rules
 - A board has 1 to 1,000 holes each way. Strips are lettered from the top and columns are numbered
@@ -50,6 +53,8 @@
 - A cut between two nets is suggested even if they're also joined somewhere that no cut can part.
 - Case matters in names. A part is listed before a net uses it. A leg is in at most one net, and lines
   with the same net's name add to it.
+- In both files, a line ends at a line feed, a carriage return, or a carriage return and then a line feed.
+  Each counts once in line numbers. A save ends every line with a line feed.
 - In both files, a comment begins at a word that starts with `#`. So `CS#` is a name, and `#CS` isn't.
 - A jumper's comment stays with its two holes, whichever end comes first. A cut that was listed more
   than once is saved once for each comment that it had.

@@ -154,6 +154,7 @@ screen and the sheet show the answer faithfully. A proof doesn't rule out a pani
 ## What's only tested
 Besides what's named above, and mostly on made-up circuits with parts of every shape:
 - Each shape's measurements, and that a layout reads back as it was written.
+- That every line of a file is read, whether it ends with a line feed, a carriage return or both.
 - Drawing the top view. Tests read a scrolled screen by its rulers and compare each hole with the
   board, and compare the two sides in every cell and color.
 - That every problem is counted and printed, that some of each join's trace shows, and that the sheet's

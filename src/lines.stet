@@ -30,7 +30,10 @@ pub fn accept(_line: Line) fails Mistake {}
 // first, so that it can give a more exact reason.
 pub fn split(text: Str, check: fn(Line) fails Mistake = accept) -> List<Line> {
   var lines = List<Line>()
-  for index, whole in text.trim_prefix("\u{feff}").lines() {
+
+  // `lines` wouldn't end one at a lone carriage return.
+  with_feeds = text.replace("\r\n", "\n").replace("\r", "\n")
+  for index, whole in with_feeds.trim_prefix("\u{feff}").lines() {
     (before, comment) = cut_comment(whole)
     line = Line { number: index + 1, words: before.words().map(word => Text(word)), comment }
     check(line)
