@@ -1,5 +1,7 @@
 import ./circuit
-import ./helpers { Addition, build, contents, expect_true_symbol, pair, random_board, tangle }
+import ./helpers {
+  Addition, build, contents, example, expect_true_symbol, pair, random_board, tangle,
+}
 import ./hole { Hole }
 import ./projects { random_project }
 
@@ -97,6 +99,39 @@ test "a name that would put an X on a hole takes its next place" {
 
   // From the right of its leg, this X would be on A2 from behind. There's no hole left of A1.
   expect to_text(parsed, build(parsed, "X1 A1"), :compact).contains("A X1●═o═o═o══ A")
+}
+
+// Returns one strip as the sheet shows it, on top and then on the soldering side.
+fn both_sides(circuit_lines: Str, pieces: Str, zoom: Zoom, strip: Str) -> List<Text> {
+  (parsed, board) = example(circuit_lines, pieces)
+  to_text(parsed, board, zoom)
+    .lines()
+    .filter(line => line.starts_with("  {strip} "))
+    .map(line => Text(line))
+}
+
+test "a part's name doesn't run into another part's leg number" {
+  parts = "board 4 4 / part Q1 transistor / part Q2 transistor / net A Q1.2 Q2.1 / net B Q1.3 Q2.2"
+  pieces = "Q1 A2 B2 C2 / Q2 B3 C3 D3"
+  strip = both_sides(parts, pieces, :large, "C")
+  expect strip[0].contains("3●═Q2●2") and strip[1].contains("2●Q2═●3")
+
+  (parsed, board) = example(parts, pieces)
+  scene = Scene { circuit: parsed, board, report: report.check(parsed, board) }
+  names = drawing.draw(scene, drawing.whole(board, :large), each(Side.all)).labels
+    .filter(label => label.ink is not :ruler)
+  expect names.map(label => label.text).sorted() == ["1", "1", "2", "2", "3", "3", "Q1", "Q2"]
+}
+
+test "nor does it in the compact view" {
+  parts = "board 5 4 / part Q1 transistor / part C1 electrolytic / net N Q1.1 C1.+"
+  strip = both_sides(parts, "Q1 C2 B2 A2 / C1 C4 D4", :compact, "C")
+  expect strip[0].contains("1●═C1●+") and strip[1].contains("+●C1═●1")
+}
+
+test "the names of one part's legs don't run together" {
+  parts = "board 6 3 / part R1 resistor / legs R1 z aa / net N R1.z R1.aa"
+  expect both_sides(parts, "R1 B2 B3", :large, "B")[0].contains("●z█─●aa")
 }
 
 test "a transistor's legs are named in their own order, on both sides" {
