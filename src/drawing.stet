@@ -96,7 +96,19 @@ pub data Scene {
   planned: [Jumper] = [],
 }
 
+// Any two names on a line, of parts or of legs, have at least one cell between them.
+spec fn are_apart(labels: [Label]) -> Bool {
+  every i, a in labels {
+    every b in labels[..i] {
+      if a.ink is not :ruler and b.ink is not :ruler and a.at.y == b.at.y {
+        a.at.x + a.text.size < b.at.x or b.at.x + b.text.size < a.at.x
+      }
+    }
+  }
+}
+
 pub fn draw(scene: Scene, window: Window, side: Side) -> Picture {
+  claim are_apart(result.labels)
   claim match side {
     :top => result == top_view(scene, window)
     :solder => is_mirror(result, top_view(scene, window))

@@ -9,6 +9,7 @@ import ./picture { Label, Point }
 import ./projects { random_project, renamed }
 import ./render
 import ./report
+import ./screens { glyphs, words }
 import ./shape
 
 fn touches(label: Label, leg: Point) -> Bool {
@@ -86,6 +87,26 @@ test "each leg of each shape has its own name beside it, whichever way it's turn
     beside = names_beside(parsed, board, :large, side)
     for leg, at in holes { expect beside[at] == [names[leg]] }
     expect names_beside(parsed, board, :compact, side)[holes[0]] == [names[0]]
+  }
+}
+
+// The names are in capitals, as the strips' are. None has an X, which is a cut.
+test "each word in a picture is one whole name, in any view" (seed: u64) {
+  project = random_project(seed, 14, 8)
+  var rng = random.new(seed)
+  named = renamed(
+    project.circuit,
+    () => hole.row_name(rng.below([26, 100, 2000][rng.below(3)])).replace("X", "Y"),
+  )
+  (board, zoom, side) = (project.board, each(Zoom.all), each(Side.all))
+  scene = Scene { circuit: named, board, report: report.check(named, board) }
+  center = Hole { column: rng.below(14), row: rng.below(8) }
+  for window in [drawing.whole(board, zoom), drawing.around(board, center, zoom, 36, 9)] {
+    picture = drawing.draw(scene, window, side)
+    found = glyphs(render.to_frame(picture))
+      .flat_map(line => words(line, glyph => glyph.symbol is 'A'..='W' | 'Y' | 'Z'))
+    written = picture.labels.filter(label => label.at.y >= 0).map(label => label.text)
+    expect found.map(word => word.text).sorted() == written.sorted()
   }
 }
 
