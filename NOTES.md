@@ -26,6 +26,7 @@
 14. A push moves all that it should or nothing, and one undo takes it all back.
 15. `>` never changes which legs are connected.
 16. No line of my files is skipped, and no net is split, by a character that I can't see.
+17. No two names in a picture touch along a line.
 
 ## Other rules
 - A board has 1 to 1,000 holes each way. Strips are lettered from the top and columns are numbered
@@ -35,8 +36,9 @@
 - Jumpers are insulated, and may run at any angle. Parts and jumpers may cross, and a leg or a cut may
   lie under a part. Only the holes are checked for room.
 - A name takes its next place, or is left out of the picture, if it would hide a leg, a cut, a `◇`, another
-  name or the middle of a join, or put a capital X on a hole on either side, even a hole under a part.
-- A leg's name touches that leg. Along a strip it may also touch the next leg, or that leg's name.
+  name or the middle of a join, touch another name on its line, or put a capital X on a hole on either side,
+  even a hole under a part.
+- A leg's name touches that leg. Along a strip it may also touch the next leg.
 - A dotted line goes under parts, wires, traces and names, so it may be wholly hidden.
 - A leg stays `◎` while another piece is held over it, and takes that piece's color.
 - Only a sheet that has a `◎` explains it.

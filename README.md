@@ -147,6 +147,8 @@ screen and the sheet show the answer faithfully. A proof doesn't rule out a pani
 - After a change, one undo brings back the board as it was before. Undoing further back is only tested.
 - When `t` goes to a join, the message is about that join and the cursor is on it.
 - The picture of the soldering side is the top's, mirrored cell for cell, with its words reading forward.
+- In a picture of either side, at either zoom, any two names of parts or legs on one line have at least one
+  cell between them. Which names get a place, and where, is only tested.
 - Files are changed only by saving the layout, after one has loaded, and by printing the sheet.
 - Before `p` prints, it checks that the sheet's file isn't the circuit or the layout. That check misses a
   link to a layout that doesn't exist yet.

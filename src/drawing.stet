@@ -96,11 +96,13 @@ pub data Scene {
   planned: [Jumper] = [],
 }
 
+spec fn is_name(label: Label) -> Bool { label.ink is not :ruler and not label.text.is_empty() }
+
 // Any two names on a line, of parts or of legs, have at least one cell between them.
 spec fn are_apart(labels: [Label]) -> Bool {
   every i, a in labels {
     every b in labels[..i] {
-      if a.ink is not :ruler and b.ink is not :ruler and a.at.y == b.at.y {
+      if is_name(a) and is_name(b) and a.at.y == b.at.y {
         a.at.x + a.text.size < b.at.x or b.at.x + b.text.size < a.at.x
       }
     }
@@ -118,10 +120,23 @@ pub fn draw(scene: Scene, window: Window, side: Side) -> Picture {
   if side is :top { top } else { top.mirrored() }
 }
 
+// The cell is under the label, or next to it on its line.
+spec fn touches(label: Label, at: Point) -> Bool {
+  at.y == label.at.y and label.at.x - 1 <= at.x <= label.at.x + label.text.size
+}
+
 // A picture that's being drawn. `reserved` has the cells that no more labels may cover.
 type Sketch { picture: Picture, window: Window, board: read Board, reserved: Set<Point> = Set() }
+  claim are_apart(@picture.labels)
+  claim every label in @picture.labels {
+    every at: Point {
+      if is_name(label) and touches(label, at) { @reserved.has(at) }
+    }
+  }
 
 fn top_view(scene: Scene, window: Window) -> Picture {
+  claim are_apart(result.labels)
+
   var sketch = Sketch {
     picture: Picture.new(window.width(), window.height()),
     window,

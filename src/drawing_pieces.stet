@@ -109,15 +109,34 @@ fn Sketch.names(edit self, circuit: Circuit, figure: Figure) {
   @letter(component.name, :name, places)
 }
 
-// Writes a word at the first of these places where it hides no leg, cut or reserved cell, and
-// can't be taken for a cut. If there's no such place, it's left out.
+// Writes a word at the first of these places where it hides no leg, cut or reserved cell,
+// touches no other word, and can't be taken for a cut. If there's no such place, it's left out.
 fn Sketch.letter(edit self, text: Str, ink: Ink, places: [Point]) {
   at = places.first_where(
     place => not @passes_for_cut(text, place)
       and every i in 0..text.size { @is_spare(Point { ..place, x: place.x + i }) }
   ) else return
 
-  for i in 0..text.size { @reserved.add(Point { ..at, x: at.x + i }) }
+  prove every other in @picture.labels {
+    if is_name(other) and not text.is_empty() and other.at.y == at.y {
+      at.x + text.size < other.at.x or other.at.x + other.text.size < at.x
+    }
+  } by {
+    spec first = max(at.x, other.at.x - 1) - at.x
+    prove if first < text.size { not @reserved.has(Point { ..at, x: at.x + first }) }
+  }
+
+  // The cell at either end is kept clear too, or the next name could run into this one.
+  for x in at.x - 1..at.x + text.size + 1 {
+    invariant every cell: Point {
+      if (old @reserved).has(cell) or (cell.y == at.y and at.x - 1 <= cell.x < x) {
+        @reserved.has(cell)
+      }
+    }
+
+    @reserved.add(Point { ..at, x })
+  }
+
   @picture.write(Label { at, text, ink })
 }
 

@@ -16,8 +16,7 @@ fn touches(label: Label, leg: Point) -> Bool {
   label.at.y == leg.y and (label.at.x == leg.x + 1 or label.at.x + label.text.size == leg.x)
 }
 
-// Returns, for each leg's hole, the legs' names that touch it. It goes by the labels, since two
-// names may meet with no space between them.
+// Returns, for each leg's hole, the legs' names that touch it.
 fn names_beside(parsed: Circuit, board: Board, zoom: Zoom, side: Side) -> Map<Hole, List<Text>> {
   window = drawing.whole(board, zoom)
   scene = Scene { circuit: parsed, board, report: report.check(parsed, board) }
