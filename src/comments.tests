@@ -103,7 +103,7 @@ test "each save has every comment once, word for word and in its place" (seed: u
   for _ in 0..5 {
     board = changed(edit rng, loaded)
     if board == loaded { continue }
-    file.save("plan", circuit, Frozen.of(board))
+    file.save("plan", circuit, Frozen.of(board), file.comments)
     saved = io.read_text("plan")
     found = saved.lines().filter_map(line => Text(line[try line.find('#')..]))
     expect found.sorted() == given.map(remark => remark.text).sorted()

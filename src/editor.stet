@@ -4,6 +4,7 @@ import ./board { Board, Leg, Piece }
 import ./circuit { Circuit }
 import ./drawing { Held, Side, Zoom }
 import ./hole { Hole }
+import ./layout { Comment }
 import ./plan { Plan }
 import ./push { Push, Step }
 import ./report { Report }
@@ -66,10 +67,14 @@ table Objection   | message: Str {
 
 const leap_length = 5
 
+// What undo and redo bring back.
+type Version { board: Frozen<Board>, comments: Frozen<List<Comment>> }
+
 // The terminal library copies this for each key, so the large values are shared.
 pub type Editor {
   pub readonly circuit: Frozen<Circuit>,
   pub readonly board: Frozen<Board>,
+  pub readonly comments: Frozen<List<Comment>>,
   // This is about the board as it would be if the piece in hand were put down.
   pub readonly report: Frozen<Report>,
   pub readonly cursor: Hole = Hole { column: 0, row: 0 },
@@ -85,8 +90,8 @@ pub type Editor {
   // What the last command had to say.
   pub notice: Text = "",
   pub shows_help: Bool = false,
-  undone: List<Frozen<Board>> = [],
-  earlier: List<Frozen<Board>> = [],
+  undone: List<Version> = [],
+  earlier: List<Version> = [],
 }
   // Nothing that's shown is out of date.
   claim identical(@report.value, report_on(@circuit.value, @board.value, @hand))
@@ -100,11 +105,22 @@ pub type Editor {
       and plan.is_sound(@circuit.value, @board.value, shown.value)
   }
 
-pub fn Editor.new(take circuit: Circuit, take board: Board, zoom: Zoom) -> Editor {
+pub fn Editor.new(
+  take circuit: Circuit,
+  take board: Board,
+  zoom: Zoom,
+  take comments: List<Comment> = [],
+) -> Editor {
   claim identical(result.circuit.value, circuit) and identical(result.board.value, board)
 
   checked = Frozen.of(report_on(circuit, board, none))
-  Editor { circuit: Frozen.of(circuit), board: Frozen.of(board), report: checked, zoom }
+  Editor {
+    circuit: Frozen.of(circuit),
+    board: Frozen.of(board),
+    comments: Frozen.of(comments),
+    report: checked,
+    zoom,
+  }
 }
 
 spec fn has_more_cuts(after: Board, before: Board, holes: [Hole]) -> Bool {
@@ -112,13 +128,14 @@ spec fn has_more_cuts(after: Board, before: Board, holes: [Hole]) -> Bool {
     and every at: Hole { after.cuts.has(at) == (before.cuts.has(at) or holes.has(at)) }
 }
 
-// Either the board is as it was, or the old one has been added to what can be undone.
+// Either the board and its comments are as they were, or the old ones have been added to what can
+// be undone.
 spec fn can_undo_to(after: Editor, before: Editor) -> Bool {
   if after.earlier.size == before.earlier.size {
-    identical(after.board, before.board) and identical(after.earlier, before.earlier)
+    identical(after.version(), before.version()) and identical(after.earlier, before.earlier)
   } else {
     after.earlier.size == before.earlier.size + 1
-      and identical(after.earlier[before.earlier.size], before.board)
+      and identical(after.earlier[before.earlier.size], before.version())
       and every i, kept in before.earlier { identical(after.earlier[i], kept) }
   }
 }
@@ -176,7 +193,7 @@ pub fn Editor.run(edit self, command: Command) {
   claim command is :undo or can_undo_to(self, old self)
 
   claim if command is :undo and (old @hand) is none and (old @earlier).last() is some(previous) {
-    identical(@board, previous)
+    identical(@version(), previous)
   }
 
   // The suggestions stay while they're being cut one at a time.
@@ -284,14 +301,21 @@ fn Editor.move(edit self, direction: Direction, distance: Int) {
   @cursor = target
 }
 
+fn Editor.version(self) -> Version { Version { board: @board, comments: @comments } }
+
+fn Editor.change_to(edit self, version: Version) {
+  @comments = version.comments
+  @update(version.board, none)
+}
+
 // Makes this the board, as one step that can be undone, and empties the hand.
 fn Editor.commit(edit self, take next: Board) {
   claim can_undo_to(self, old self)
 
   if next == @board.value { return @hold(none) }
-  @earlier.push(@board)
+  @earlier.push(@version())
   @undone.clear()
-  @update(Frozen.of(next), none)
+  @change_to(Version { board: Frozen.of(next), comments: @comments })
 }
 
 fn Editor.check_hand_is_empty(self) {
@@ -301,15 +325,15 @@ fn Editor.check_hand_is_empty(self) {
 fn Editor.undo(edit self) {
   @check_hand_is_empty()
   previous = @earlier.pop() else fail Objection.nothing_to_undo
-  @undone.push(@board)
-  @update(previous, none)
+  @undone.push(@version())
+  @change_to(previous)
 }
 
 fn Editor.redo(edit self) {
   @check_hand_is_empty()
   next = @undone.pop() else fail Objection.nothing_to_redo
-  @earlier.push(@board)
-  @update(next, none)
+  @earlier.push(@version())
+  @change_to(next)
 }
 
 fn Editor.toggle_cut(edit self) {

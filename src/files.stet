@@ -16,11 +16,11 @@ pub fn load_circuit(path: Path) -> Circuit {
   circuit.parse(text) catch e { fail blame(path, e) }
 }
 
-// `saved` is the board that was last read or saved. `ours` has the texts that may be overwritten:
-// that board's, and then those of any failed saves since, which may have got through.
+// `saved` and `comments` are what was last read or saved. `ours` has the texts that may be
+// overwritten: that file's, and then those of any failed saves since, which may have got through.
 pub type LayoutFile {
   pub readonly saved: Frozen<Board>,
-  comments: Frozen<List<Comment>>,
+  pub readonly comments: Frozen<List<Comment>>,
   stage: Stage = :loaded,
   ours: List<Text>,
 }
@@ -38,24 +38,25 @@ pub fn load_layout(path: Path, circuit: Circuit, must_exist: Bool = false) -> La
   LayoutFile { saved: Frozen.of(loaded.board), comments: Frozen.of(loaded.comments), ours: [text] }
 }
 
-// Returns what a save of this board would write.
-pub fn LayoutFile.text_for(self, circuit: Circuit, board: Board) -> Text {
-  layout.to_text(circuit, board, @comments.value)
-}
-
 // Until this run has written the file, there's no work in it to lose. From then on, it's read back,
 // since something else may have replaced it.
-fn LayoutFile.is_up_to_date(self, path: Path, board: Board) -> Bool {
-  board == @saved.value and match @stage {
+fn LayoutFile.is_up_to_date(self, path: Path, board: Board, comments: [Comment]) -> Bool {
+  board == @saved.value and comments == @comments.value and match @stage {
     :loaded => true
     :written => (io.read_text(path) catch _ { return false }) == @ours[0]
     :in_doubt => false
   }
 }
 
-pub fn LayoutFile.save(edit self, path: Path, circuit: Circuit, board: Frozen<Board>) {
-  if @is_up_to_date(path, board.value) { return }
-  text = @text_for(circuit, board.value)
+pub fn LayoutFile.save(
+  edit self,
+  path: Path,
+  circuit: Circuit,
+  board: Frozen<Board>,
+  comments: Frozen<List<Comment>>,
+) {
+  if @is_up_to_date(path, board.value, comments.value) { return }
+  text = layout.to_text(circuit, board.value, comments.value)
   @ours.push_unique(text)
   @stage = :in_doubt
   io.update(path, wait: 2s, contents => {
@@ -66,5 +67,5 @@ pub fn LayoutFile.save(edit self, path: Path, circuit: Circuit, board: Frozen<Bo
     copy text.bytes
   })
 
-  self = LayoutFile { ..self, saved: board, stage: :written, ours: [text] }
+  self = LayoutFile { saved: board, comments, stage: :written, ours: [text] }
 }

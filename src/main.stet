@@ -11,12 +11,13 @@ import extra/term_ui as ui
 import ./drawing { Zoom }
 import ./editor { Editor }
 import ./files { LayoutFile }
+import ./layout
 import ./sheet
 import ./view
 
 // A file is only ever written by saving a layout that was loaded, or by printing the sheet.
 claim never uses files except [files.read, LayoutFile.save, print_sheet]
-claim before LayoutFile.save(_, _, _, _) { files.load_layout returned _ }
+claim before LayoutFile.save(_, _, _, _, _) { files.load_layout returned _ }
 
 // Fits a circuit's parts, jumpers and cuts onto a stripboard.
 data Options {
@@ -35,7 +36,9 @@ const time_to_stop = 5s
 type Paths { circuit: Path, layout: Path, sheet: Path }
 type State { editor: Editor, file: LayoutFile }
 
-fn State.save(edit self, path: Path) { @file.save(path, @editor.circuit.value, @editor.board) }
+fn State.save(edit self, path: Path) {
+  @file.save(path, @editor.circuit.value, @editor.board, @editor.comments)
+}
 
 fn print_sheet(editor: Editor, paths: Paths) {
   claim before io.save(_, text, _) {
@@ -114,10 +117,14 @@ fn run(options: Options) -> u8 {
     return 0
   }
 
-  var state = State { editor: Editor.new(circuit, file.saved.value, zoom), file }
+  var state = State {
+    editor: Editor.new(circuit, file.saved.value, zoom, file.comments.value),
+    file,
+  }
+
   ending = run_on_screen(edit state, paths)
   state.save(paths.layout) catch e {
-    print_layout(state.file.text_for(circuit, state.editor.board.value))
+    print_layout(layout.to_text(circuit, state.editor.board.value, state.editor.comments.value))
     fail error.other("can't save the layout, so it's printed above: {e}")
   }
 
