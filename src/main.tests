@@ -224,15 +224,44 @@ test "a carriage return counts in line numbers, once with a line feed" with scen
   })
 }
 
-test "a push is saved at once, and a comment follows a part but not a cut" with scenarios {
+// The circuit is P alone, on a board of this size.
+fn start_alone(size: Str, lines: [Str]) -> HostProcess {
+  write_file("one", "board {size}\npart P header1\n")
+  write_file("plan", "{lines.join("\n")}\n")
+  app = start_command("one plan", has_terminal: true)
+  press(app, "", "Parts")
+  app
+}
+
+test "a push is saved at once, and a comment follows a part or a cut" with scenarios {
   with_machine(() => {
-    write_file("one", "board 6 3\npart P header1\n")
-    write_file("plan", "place P A2 # input\ncut B3 # spare\n")
-    app = start_command("one plan", has_terminal: true)
-    press(app, "", "Parts")
-    expect_saved(app, ">", ["# spare", "place P A3 # input", "cut B4"])
+    app = start_alone("6 3", ["place P A2 # input", "cut B3 # spare"])
+    expect_saved(app, ">", ["place P A3 # input", "cut B4 # spare"])
     expect_saved(app, "u", ["place P A2 # input", "cut B3 # spare"])
-    expect_saved(app, "<", ["# spare", "place P A1 # input", "cut B2"])
+    expect_saved(app, "<", ["place P A1 # input", "cut B2 # spare"])
+  })
+}
+
+test "a push takes each jumper's and cut's comment along, and so do u and U" with scenarios {
+  first: List<Str> = ["jumper A1 C3 # red", "cut B3 # drill here", "cut B4 # parts 9V from GND"]
+  pushed: List<Str> = ["jumper A1 C4 # red", "cut B4 # drill here", "cut B5 # parts 9V from GND"]
+  with_machine(() => {
+    app = start_alone("8 3", first)
+    expect_saved(app, "l>", pushed)
+    expect_saved(app, "u", first)
+    expect_saved(app, "U", pushed)
+  })
+}
+
+test "two cuts that become one keep both comments, and a waiting one stays on top" with scenarios {
+  first: List<Str> = ["cut B2 # one", "cut B3 # two"]
+  with_machine(() => {
+    app = start_alone("6 3", first)
+    expect_saved(app, "ll<", ["cut B2 # one", "cut B2 # two"])
+    expect_saved(app, "u", first)
+    expect_saved(app, "jlx", ["# two", "cut B2 # one"])
+    expect_saved(app, "hh>", ["# two", "cut B3 # one"])
+    expect_saved(app, "uu", first)
   })
 }
 
