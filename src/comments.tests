@@ -3,8 +3,11 @@ import io
 import random { Rng }
 import system { FakeDisk }
 import ./board { Board }
+import ./circuit
+import ./editor { Editor, Way }
 import ./files
 import ./hole { Hole }
+import ./keys
 import ./layout
 import ./projects { random_project }
 
@@ -108,5 +111,100 @@ test "each save has every comment once, word for word and in its place" (seed: u
     found = saved.lines().filter_map(line => Text(line[try line.find('#')..]))
     expect found.sorted() == given.map(remark => remark.text).sorted()
     expect saved == with_remarks(layout.to_text(circuit, board, []), given)
+  }
+}
+
+// Has cuts, and jumpers from the first strip to the last, so close together that a push often takes
+// one into another's holes. The comments are numbered in the order loaded.
+fn crowded_editor(edit rng: Rng) -> Editor {
+  parsed = circuit.parse("board 9 3\npart P header1")
+  var lines: List<Text> = ["", "place P B2"]
+  for column in 3..8 {
+    if rng.chance(0.6) {
+      lines.push(["jumper A{column} C{column}", "jumper C{column} A{column}"][rng.below(2)])
+    }
+
+    for _ in 0..rng.below(3) { lines.push("cut B{column}") }
+  }
+
+  rng.shuffle(edit lines)
+  for i, edit line in lines {
+    if rng.chance(0.8) { line.add(" # {i.zero_pad(2)}") }
+  }
+
+  loaded = layout.parse(parsed, lines.join("\n"))
+  Editor.new(parsed, loaded.board, :large, loaded.comments)
+}
+
+fn Editor.saved(self) -> Text {
+  layout.to_text(@circuit.value, @board.value, @comments.value)
+}
+
+// Reads such a layout's comments, in the order loaded.
+fn remarks_in(saved: Str) -> List<Remark> {
+  found = saved.lines().filter_map(line => {
+    at = try line.find('#')
+    Remark { text: line[at..], after: line[..at].trim() }
+  })
+
+  found.sorted_by(remark => remark.text)
+}
+
+// A slow, plain model of what a push from the cursor makes of a line.
+fn pushed_line(line: Str, editor: Editor, way: Way) -> Text {
+  toward_right = if editor.side is :top { 1 } else { -1 }
+  words = line.words().map(word => {
+    at = hole.parse(word) else return Text(word)
+    if (at.column - editor.cursor.column) * toward_right < 0 { return Text(word) }
+    "{Hole { ..at, column: at.column + if way is :right { toward_right } else { -toward_right } }}"
+  })
+
+  words.join(" ")
+}
+
+// These move about, push, cut, and remove, lay, move or stretch a jumper. A space is Enter.
+const edits: List<Text> = [
+  "h", "l", "h", "l", "f", ">", "<", ">", "<", "Kjx", "Kjx", "Kd", "KwJw", "K l ", "Jeh ", "u", "U",
+]
+
+test "whatever came before, a push never changes what a comment is about" (seed: u64) {
+  var rng = random.new(seed)
+  var editor = crowded_editor(edit rng)
+  var history: List<Text> = [editor.saved()], position = 0
+  for _ in 0..80 {
+    for key in edits[rng.below(edits.size)].chars {
+      before = copy editor
+      command = keys.command(:char(key)) else panic("not a key")
+      editor.run(command)
+      saved = editor.saved()
+      if editor.board.value == before.board.value {
+        expect saved == history[position]
+        continue
+      }
+
+      if command is :undo | :redo {
+        position += if command is :undo { -1 } else { 1 }
+        expect saved == history[position]
+        continue
+      }
+
+      (had, plain) = (
+        remarks_in(history[position]),
+        layout.to_text(editor.circuit.value, editor.board.value, []),
+      )
+      if command is :push(way) {
+        moved =
+          had.map(remark => Remark { ..remark, after: pushed_line(remark.after, before, way) })
+        expect saved == with_remarks(plain, moved)
+      }
+
+      // The next run can load it, with every comment.
+      loaded = layout.parse(editor.circuit.value, saved)
+      expect loaded.comments.map(comment => comment.text).sorted() == had.map(remark => remark.text)
+      position += 1
+      history = history[..position] + [saved]
+    }
+
+    editor.run(:cancel)
   }
 }
