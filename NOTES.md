@@ -1,8 +1,6 @@
 # Notes
 
 ## Open questions about the spec
-- What should `<` do when it pushes a cut onto a cut that stays? The ticket doesn't say, and no rule forbids
-  it, so the two become one cut. That connects nothing new, and `u` brings both back.
 - Should U+0085, U+2028, U+2029, a form feed or a vertical tab end a line too? A few editors show them as
   line breaks, so rule 16 could be read that way. But comments and values are to take what they always have,
   so in a comment they're part of that comment, and a form feed in a value is a space.
@@ -27,6 +25,7 @@
 15. `>` never changes which legs are connected.
 16. No line of my files is skipped, and no net is split, by a character that I can't see.
 17. No two names in a picture touch along a line.
+18. A push never changes which part, jumper or cut a comment is about.
 
 ## Other rules
 - A board has 1 to 1,000 holes each way. Strips are lettered from the top and columns are numbered
@@ -80,8 +79,10 @@
   two legs in a hole, or bring a leg and a cut together. The message names that part, or else the first thing
   that's stuck, in the top view's reading order. Neither the board nor the cursor changes.
 - With nothing to take, both say "There's nothing to push". With a piece in hand they're refused.
-- Comments go by the usual rule. So that of a pushed cut or jumper stays with the old holes: it goes to the
-  top of the file, unless another cut or jumper is pushed into just those holes.
+- A comment that's waiting at the top keeps its holes through a push. Once whatever was pushed into them has
+  gone, it goes to a cut or a jumper that's put there by hand, or by `a`.
+- A jumper has at most one comment. If two are waiting for its holes, it gets the one that was there last. If
+  a third jumper has been pushed through them since, it gets the one that was loaded first.
 
 ### The plan that `c` shows
 - An **island** is a connected group of holes that has parts' legs, all of one net. A group with an

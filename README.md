@@ -53,8 +53,11 @@ left, to take up slack. The cursor goes with them, left and right are the screen
 
 A jumper, or a part that stretches, gets longer or shorter if it has an end on each side. A push is refused,
 and says why, if it would stretch or squeeze a chip or a header, take anything off the board, put two legs in
-a hole, or bring a leg and a cut together. A cut that's pushed onto another becomes one with it. A part's
-comment follows it, but that of a cut or a jumper stays with the old holes, as when you move one by hand.
+a hole, or bring a leg and a cut together.
+
+A push takes each part's, cut's and jumper's comment along, even if only one end moves, and undo and redo put
+the comments back too. A cut that's pushed onto another becomes one with it, and keeps the comments of both, in
+the order loaded. A comment that's waiting at the top isn't given to whatever is pushed into its holes.
 
 ## Writing a circuit
 
@@ -85,8 +88,9 @@ U+00A0 for a no-break space. Values and comments needn't be ASCII.
 ## Comments in a layout
 You can add notes to the layout file, as in `cut C1 # mounting hole`, and every save keeps them word for
 word. One that ends a line stays with that part wherever it moves, with a jumper between the same two
-holes, or with a cut in the same hole. While the board has no such thing, it goes at the top of the file,
-with the comments that had lines of their own, all in the order loaded. Blank lines aren't kept.
+holes, or with a cut in the same hole. Only a push takes it to other holes. While the board has no such thing,
+it goes at the top of the file, with the comments that had lines of their own, all in the order loaded. Blank
+lines aren't kept.
 
 ## What's proved
 The proofs are about the circuit and the board as the program holds them. Unless a rule says otherwise,
@@ -144,7 +148,8 @@ screen and the sheet show the answer faithfully. A proof doesn't rule out a pani
 - The sheet begins "Finished." if its board is finished, and "NOT FINISHED." if not. `p` prints the current
   board. `--print` gives no sheet unless it could read both files.
 - A refused command leaves the board and the hand as they were.
-- After a change, one undo brings back the board as it was before. Undoing further back is only tested.
+- After a change, one undo brings back the board and its comments as they were before. Undoing further back
+  is only tested.
 - When `t` goes to a join, the message is about that join and the cursor is on it.
 - The picture of the soldering side is the top's, mirrored cell for cell, with its words reading forward.
 - In a picture of either side, at either zoom, any two names of parts or legs on one line have at least one

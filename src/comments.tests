@@ -75,13 +75,15 @@ fn are_about_the_same(line: Str, other: Str) -> Bool {
   }
 }
 
+fn has_line(plain: Str, about: Str) -> Bool {
+  plain.lines().any(line => are_about_the_same(line, about))
+}
+
 // A slow, plain model of where the comments go among a board's lines.
 fn with_remarks(plain: Str, given: [Remark]) -> Text {
   var text = ""
   for remark in given {
-    if not plain.lines().any(line => are_about_the_same(line, remark.after)) {
-      text.add("{remark.text}\n")
-    }
+    if not has_line(plain, remark.after) { text.add("{remark.text}\n") }
   }
 
   for line in plain.lines() {
@@ -196,6 +198,13 @@ test "whatever came before, a push never changes what a comment is about" (seed:
         moved =
           had.map(remark => Remark { ..remark, after: pushed_line(remark.after, before, way) })
         expect saved == with_remarks(plain, moved)
+      } else {
+        // By hand, only what's new on the board gains a comment, and only what's gone loses one.
+        was = layout.to_text(before.circuit.value, before.board.value, [])
+        for i, remark in remarks_in(saved) {
+          expect are_about_the_same(remark.after, had[i].after)
+            or not (has_line(was, remark.after) or has_line(plain, had[i].after))
+        }
       }
 
       // The next run can load it, with every comment.
@@ -207,4 +216,36 @@ test "whatever came before, a push never changes what a comment is about" (seed:
 
     editor.run(:cancel)
   }
+}
+
+// Returns what's saved after these keys, with a slash between lines.
+fn saved_after(lines: Str, typed: Str) -> Text {
+  parsed = circuit.parse("board 6 3\npart P header1")
+  loaded = layout.parse(parsed, lines.replace(" / ", "\n"))
+  var editor = Editor.new(parsed, loaded.board, :large, loaded.comments)
+  for key in typed.chars { editor.run(keys.command(:char(key)) else panic("not a key")) }
+  editor.saved().lines().join(" / ")
+}
+
+test "a move by hand leaves a comment with the holes that it was pushed to" {
+  expect saved_after("jumper A1 C1 # red", "> l ") == "# red / jumper A3 C3"
+  expect saved_after("jumper A1 C1 # red", "> l  h ") == "jumper A2 C2 # red"
+  expect saved_after("cut A1 # screw", ">xhx") == "# screw / cut A1"
+  expect saved_after("cut A1 # screw", ">xx") == "cut A2 # screw"
+}
+
+test "a waiting comment still goes to what's put in its holes by hand, after a push has passed" {
+  cuts = "cut A1 # one / cut A2 # two"
+  expect saved_after(cuts, "lxh>>") == "# two / cut A3 # one"
+  expect saved_after(cuts, "lxh>>hx") == "cut A2 # two / cut A3 # one"
+  expect saved_after("cut A1 / cut A2 # two", "lxh>xx") == "cut A2 # two"
+  expect saved_after("jumper A1 C1 # red / jumper A2 C2 # blue", "ldh>>hwJw")
+    == "jumper A2 C2 # blue / jumper A3 C3 # red"
+}
+
+test "of two comments that wait for one jumper, it gets the one that was there last" {
+  jumpers =
+    each("jumper A1 C1 # red / jumper A2 C2 # blue", "jumper A2 C2 # blue / jumper A1 C1 # red")
+  expect saved_after(jumpers, "ldh>") == "# blue / jumper A2 C2 # red"
+  expect saved_after(jumpers, "ldh>{each("dwJw", " l  h ")}") == "# blue / jumper A2 C2 # red"
 }

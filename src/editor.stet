@@ -2,6 +2,7 @@
 // keys or the terminal.
 import ./board { Board, Leg, Piece }
 import ./circuit { Circuit }
+import ./comments { pushed, released }
 import ./drawing { Held, Side, Zoom }
 import ./hole { Hole }
 import ./layout { Comment }
@@ -309,13 +310,15 @@ fn Editor.change_to(edit self, version: Version) {
 }
 
 // Makes this the board, as one step that can be undone, and empties the hand.
-fn Editor.commit(edit self, take next: Board) {
+fn Editor.commit(edit self, take next: Board) { @commit_with(next, @comments) }
+
+fn Editor.commit_with(edit self, take next: Board, take comments: Frozen<List<Comment>>) {
   claim can_undo_to(self, old self)
 
   if next == @board.value { return @hold(none) }
   @earlier.push(@version())
   @undone.clear()
-  @change_to(Version { board: Frozen.of(next), comments: @comments })
+  @change_to(Version { comments: released(comments, next), board: Frozen.of(next) })
 }
 
 fn Editor.check_hand_is_empty(self) {
@@ -358,7 +361,10 @@ fn Editor.push_sideways(edit self, way: Way) {
   claim can_undo_to(self, old self)
 
   @check_hand_is_empty()
-  @commit(@push_at_cursor(way).apply(@circuit.value, @board.value))
+  asked = @push_at_cursor(way)
+  next = asked.apply(@circuit.value, @board.value)
+  moved = Frozen.of(pushed(@comments.value, asked, @board.value, next))
+  @commit_with(next, moved)
   @move(way.direction, 1)
 }
 

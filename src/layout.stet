@@ -10,19 +10,20 @@ pub type Subject = part(Size) | jumper(List<Hole>) | cut(Hole)
 
 fn jumper_between(ends: [Hole]) -> Subject { :jumper(ends.sorted_by(at => at.reading_order())) }
 
-// One that had a line of its own has no subject.
-pub data Comment { text: Text, subject: Subject? }
+// One that had a line of its own has no subject. One is held off when some other jumper or cut has
+// been pushed into its subject's holes.
+pub data Comment { text: Text, subject: Subject?, is_held_off: Bool = false }
 
 pub data Layout { board: Board, comments: List<Comment> }
 
 pub fn names(holes: [Hole]) -> Text { holes.map(at => at.text()).join(" ") }
 
-// A comment ends its subject's line, or goes at the top if there's no such line.
+// A comment ends its subject's line, or goes at the top if there's no such line or it's held off.
 pub fn to_text(circuit: Circuit, board: Board, comments: [Comment]) -> Text {
   plain = plain_lines(circuit, board)
   var text = "", endings = Map<Subject, List<Text>>()
   for comment in comments {
-    if comment.subject is some(subject) and plain.has(subject) {
+    if comment.subject is some(subject) and plain.has(subject) and not comment.is_held_off {
       endings.get_or_insert(subject, []).push(comment.text)
     } else {
       text.add("{comment.text}\n")

@@ -116,7 +116,7 @@ pub spec fn can_be_made(circuit: Circuit, board: Board, push: Push) -> Bool {
 
 fn Push.takes(self, at: Hole) -> Bool { @first <= at.column <= @last }
 
-fn Push.target(self, at: Hole) -> Hole {
+pub fn Push.target(self, at: Hole) -> Hole {
   if @takes(at) { Hole { ..at, column: at.column + @step } } else { at }
 }
 

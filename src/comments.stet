@@ -1,0 +1,52 @@
+// Keeps each comment with what it's about as the board changes. That of a jumper or a cut goes by
+// its holes, so a push has to move it.
+import ./board { Board }
+import ./layout { Comment, Subject }
+import ./push { Push }
+
+fn has_subject(board: Board, subject: Subject) -> Bool {
+  match subject {
+    :part(number) => board.pieces.has(:part(number))
+    :jumper(ends) => ends is [from, to]
+      and board.occupants.get(from)?.piece is some(:jumper(number))
+      and board.occupants.get(to)?.piece == :jumper(number)
+    :cut(at) => board.cuts.has(at)
+  }
+}
+
+// A push keeps a jumper's ends in reading order.
+fn moved(subject: Subject, push: Push) -> Subject {
+  match subject {
+    :part(_) => subject
+    :jumper(ends) => :jumper(ends.map(at => push.target(at)))
+    :cut(at) => :cut(push.target(at))
+  }
+}
+
+// A comment that's waiting at the top keeps its holes, and is held off whatever is pushed into
+// them.
+pub fn pushed(comments: [Comment], push: Push, before: Board, after: Board) -> List<Comment> {
+  comments.map(comment => {
+    subject = comment.subject else return comment
+    if comment.is_held_off { return comment }
+    if has_subject(before, subject) { return Comment { ..comment, subject: moved(subject, push) } }
+    Comment { ..comment, is_held_off: has_subject(after, subject) }
+  })
+}
+
+// Once its holes are clear, a comment that was held off waits for what's put there by hand. But a
+// jumper can only be listed once, so its holes are never left to two comments.
+pub fn released(take comments: Frozen<List<Comment>>, board: Board) -> Frozen<List<Comment>> {
+  if not comments.value.any(comment => comment.is_held_off) { return comments }
+  var next = copy comments.value
+  var taken =
+    Set.of(next.filter_map(comment => if comment.is_held_off { none } else { comment.subject }))
+  for edit comment in next {
+    subject = comment.subject else continue
+    if has_subject(board, subject) or (subject is :jumper(_) and taken.has(subject)) { continue }
+    taken.add(subject)
+    comment.is_held_off = false
+  }
+
+  Frozen.of(next)
+}
