@@ -139,6 +139,9 @@ screen and the sheet show the answer faithfully. A proof doesn't rule out a pani
   board, a leg would share a hole with a leg or a cut, or only some legs of a chip or a header would move.
   The board and the cursor then stay as they were. The reason that it gives is only tested.
 - Neither `>` nor `<` ever changes which legs are connected.
+- A push keeps every comment, word for word and in order. One that's about something on the board is then about
+  that same thing in its new holes, and one that was waiting still waits. Telling which are waiting, the line that
+  a save puts each on, and what moves by hand do to them are only tested.
 
 **The editor, the screen and the sheet**
 - The check is never out of date, and with an empty hand its verdict is the current board's. That a piece

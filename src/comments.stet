@@ -2,7 +2,39 @@
 // its holes, so a push has to move it.
 import ./board { Board }
 import ./layout { Comment, Subject }
-import ./push { Push }
+import ./push { Push, go_to, goes_to, is_pushed }
+
+// The comment ends the line of something on this board, and isn't waiting at the top.
+spec fn is_beside(comment: Comment, board: Board) -> Bool {
+  comment.subject is some(subject) and not comment.is_held_off and has_subject(board, subject)
+}
+
+spec fn follows(push: Push, from: Subject?, to: Subject?) -> Bool {
+  match from {
+    some(:jumper(ends)) => to is some(:jumper(new_ends)) and go_to(push, ends, new_ends)
+    some(:cut(at)) => to is some(:cut(new_at)) and goes_to(push, at, new_at)
+    else => to == from
+  }
+}
+
+// Each comment that was beside something is beside it where it was pushed to. The rest still wait.
+pub spec fn are_kept(
+  now: [Comment],
+  had: [Comment],
+  push: Push,
+  before: Board,
+  after: Board,
+) -> Bool {
+  now.size == had.size and every i, comment in had {
+    now[i].text == comment.text
+      and is_beside(now[i], after) == is_beside(comment, before)
+      and if is_beside(comment, before) {
+        follows(push, comment.subject, now[i].subject)
+      } else {
+        now[i].subject == comment.subject
+      }
+  }
+}
 
 fn has_subject(board: Board, subject: Subject) -> Bool {
   match subject {
@@ -26,6 +58,9 @@ fn moved(subject: Subject, push: Push) -> Subject {
 // A comment that's waiting at the top keeps its holes, and is held off whatever is pushed into
 // them.
 pub fn pushed(comments: [Comment], push: Push, before: Board, after: Board) -> List<Comment> {
+  proved require is_pushed(after, before, push)
+  claim are_kept(result, comments, push, before, after)
+
   comments.map(comment => {
     subject = comment.subject else return comment
     if comment.is_held_off { return comment }
@@ -37,6 +72,12 @@ pub fn pushed(comments: [Comment], push: Push, before: Board, after: Board) -> L
 // Once its holes are clear, a comment that was held off waits for what's put there by hand. But a
 // jumper can only be listed once, so its holes are never left to two comments.
 pub fn released(take comments: Frozen<List<Comment>>, board: Board) -> Frozen<List<Comment>> {
+  claim result.value.size == comments.value.size and every i, comment in comments.value {
+    result.value[i].text == comment.text
+      and result.value[i].subject == comment.subject
+      and is_beside(result.value[i], board) == is_beside(comment, board)
+  }
+
   if not comments.value.any(comment => comment.is_held_off) { return comments }
   var next = copy comments.value
   var taken =

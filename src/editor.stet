@@ -2,7 +2,7 @@
 // keys or the terminal.
 import ./board { Board, Leg, Piece }
 import ./circuit { Circuit }
-import ./comments { pushed, released }
+import ./comments { are_kept, pushed, released }
 import ./drawing { Held, Side, Zoom }
 import ./hole { Hole }
 import ./layout { Comment }
@@ -149,6 +149,13 @@ spec fn can_push(editor: Editor, way: Way) -> Bool {
 spec fn has_pushed(after: Editor, before: Editor, way: Way) -> Bool {
   after.hand is none
     and push.is_pushed(after.board.value, before.board.value, before.push_at_cursor(way))
+    and are_kept(
+      after.comments.value,
+      before.comments.value,
+      before.push_at_cursor(way),
+      before.board.value,
+      after.board.value,
+    )
 }
 
 pub fn Editor.run(edit self, command: Command) {
@@ -172,7 +179,8 @@ pub fn Editor.run(edit self, command: Command) {
   // Making a plan leaves the board alone.
   claim if command is :plan_wiring { identical(@board, old @board) }
 
-  // A push moves all that it should, or it can't be made and not even the cursor moves.
+  // A push moves all that it should, with the comments, or it can't be made and not even the cursor
+  // moves.
   claim if command is :push(way) {
     if can_push(old self, way) {
       has_pushed(self, old self, way)
@@ -315,7 +323,7 @@ fn Editor.commit(edit self, take next: Board) { @commit_with(next, @comments) }
 fn Editor.commit_with(edit self, take next: Board, take comments: Frozen<List<Comment>>) {
   claim can_undo_to(self, old self)
 
-  if next == @board.value { return @hold(none) }
+  if next == @board.value and comments.value == @comments.value { return @hold(none) }
   @earlier.push(@version())
   @undone.clear()
   @change_to(Version { comments: released(comments, next), board: Frozen.of(next) })

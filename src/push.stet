@@ -39,11 +39,11 @@ spec fn new_column(push: Push, at: Hole) -> Int {
   if is_taken(push, at) { at.column + push.step } else { at.column }
 }
 
-spec fn goes_to(push: Push, from: Hole, to: Hole) -> Bool {
+pub spec fn goes_to(push: Push, from: Hole, to: Hole) -> Bool {
   to.row == from.row and to.column == new_column(push, from)
 }
 
-spec fn go_to(push: Push, from: [Hole], to: [Hole]) -> Bool {
+pub spec fn go_to(push: Push, from: [Hole], to: [Hole]) -> Bool {
   to.size == from.size and every i in 0..from.size { goes_to(push, from[i], to[i]) }
 }
 
