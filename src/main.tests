@@ -1,4 +1,5 @@
 // These tests run the real main on a simulated machine.
+import file_details
 import tasks
 import extra/tui
 import server/scenarios {
@@ -360,5 +361,26 @@ test "the sheet never overwrites the circuit or the layout" with scenarios {
     press(app, "x", "A1  cut")
     press(app, "p", "Not printed")
     expect read_file("lamp") == lamp and read_file("plan") == "cut A1\n"
+  })
+}
+
+fn link(at: Path, target: Path) {
+  main_host().edit_disk(disk => with Fs, Disk, FileInfo, FileControl = edit disk {
+    file_details.make_symlink(target, at) catch e { panic("{e}") }
+  })
+}
+
+const not_printed = "Not printed: the sheet would overwrite the circuit or the layout"
+
+test "nor does it go through a link to a layout that doesn't exist yet" with scenarios {
+  names = each("mine.layout --sheet target", "target --sheet mine.layout")
+  with_machine(() => {
+    link("mine.layout", "target")
+    app = start_command("pair {names}", has_terminal: true)
+    press(app, "", "Parts")
+    press(app, "p", not_printed)
+    expect read_file("target") is none
+    app.type_text("xq")
+    expect app.wait_for_exit(5s) == 0 and read_file("target") == "cut A1\n"
   })
 }
