@@ -384,3 +384,51 @@ test "nor does it go through a link to a layout that doesn't exist yet" with sce
     expect app.wait_for_exit(5s) == 0 and read_file("target") == "cut A1\n"
   })
 }
+
+// Names that a user might give, and the file that each leads to.
+const ways_to_files: List<(Text, Text)> = [
+  ("target", "target"),
+  ("link", "target"),
+  ("link_to_link", "target"),
+  ("sub/link", "target"),
+  ("link_to_folder/target", "target"),
+  ("sub/target", "sub/target"),
+  ("other_link", "other"),
+]
+
+test "p prints exactly when the sheet's file isn't the layout's, by any names" with scenarios {
+  ((layout_name, layout_file), (sheet_name, sheet_file)) =
+    (each(ways_to_files), each(ways_to_files))
+  had: Text? = each(none, some("cut A1\n"))
+  with_machine(() => {
+    write_file("sub/readme", "")
+    link("link", "target")
+    link("link_to_link", "link")
+    link("sub/link", "../target")
+    link("link_to_folder", ".")
+    link("other_link", "other")
+    if had is some(text) { write_file(layout_file, text) }
+    app = start_command("pair {layout_name} --sheet {sheet_name}", has_terminal: true)
+    press(app, "", "Parts")
+    if sheet_file == layout_file {
+      press(app, "p", not_printed)
+    } else {
+      press(app, "p", "Printed both sides")
+      expect read_file(sheet_file) is some(printed) and printed.starts_with("NOT FINISHED.")
+    }
+
+    expect read_file(layout_file) == had
+  })
+}
+
+test "nor is the sheet put in place of a circuit that's gone, through a link" with scenarios {
+  names = each("link plan --sheet pair", "pair plan --sheet link")
+  with_machine(() => {
+    link("link", "pair")
+    app = start_command(names, has_terminal: true)
+    press(app, "", "Parts")
+    main_host().edit_disk(disk => _ = disk.files.swap_remove("pair"))
+    press(app, "p", not_printed)
+    expect read_file("pair") is none
+  })
+}
