@@ -158,8 +158,8 @@ screen and the sheet show the answer faithfully. A proof doesn't rule out a pani
 - In a picture of either side, at either zoom, any two names of parts or legs on one line have at least one
   cell between them. Which names get a place, and where, is only tested.
 - Files are changed only by saving the layout, after one has loaded, and by printing the sheet.
-- Before `p` prints, it checks that the sheet's file isn't the circuit or the layout. That check misses a
-  link to a layout that doesn't exist yet.
+- Before `p` prints, it checks that the sheet's file isn't the circuit or the layout. That the check sees
+  through links, even to a file that doesn't exist yet, is only tested.
 
 ## What's only tested
 Besides what's named above, and mostly on made-up circuits with parts of every shape:

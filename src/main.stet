@@ -3,6 +3,7 @@
 // Plans a stripboard layout on the terminal.
 import cli
 import error
+import file_details
 import io
 import printf
 import screen_io { ScreenIo }
@@ -40,20 +41,36 @@ fn State.save(edit self, path: Path) {
   @file.save(path, @editor.circuit.value, @editor.board, @editor.comments)
 }
 
+// Returns the file that a save to this path would write, which needn't exist. A link that no save
+// may follow, such as one to the circuit, is left as it is.
+fn destination(path: Path) -> Path {
+  file_details.resolve_link(path) catch io.Error { reason: :denied, .. } { path }
+}
+
+// Unlike `is_same_file`, `is_within` recognizes a file that doesn't exist yet, but not through a
+// link to it.
+fn would_replace(saved: Path, other: Path) -> Bool {
+  claim if succeeds { io.is_within returned result }
+  claim before io.is_within(inner, outer) {
+    destination(saved) returned inner and destination(other) returned outer
+  }
+
+  io.is_within(destination(saved), destination(other))
+}
+
 fn print_sheet(editor: Editor, paths: Paths) {
   claim before io.save(_, text, _) {
     text == sheet.to_text(editor.circuit.value, editor.board.value, editor.zoom).bytes
   }
 
   claim before io.save(path, _, _) {
-    io.is_within(path, paths.circuit) returned false
-      and io.is_within(path, paths.layout) returned false
+    would_replace(path, paths.circuit) returned false
+      and would_replace(path, paths.layout) returned false
   }
 
   claim never uses files except [files.read, io.save]
 
-  // Unlike `is_same_file`, this also recognizes a layout that hasn't been saved yet.
-  if io.is_within(paths.sheet, paths.circuit) or io.is_within(paths.sheet, paths.layout) {
+  if would_replace(paths.sheet, paths.circuit) or would_replace(paths.sheet, paths.layout) {
     fail error.other("the sheet would overwrite the circuit or the layout")
   }
 

@@ -79,6 +79,16 @@ def lamp_from_start_to_finish():
     assert read("stripboard-sheet.txt") == printed("lamp.circuit", "lamp.layout")
 
 
+def print_through_links():
+    """The program may only read the circuit, and that mustn't stop p when it's a link."""
+    os.symlink("lamp.circuit", "linked.circuit")
+    os.symlink("lamp.layout", "linked.layout")
+    os.remove("stripboard-sheet.txt")
+    os.symlink("lamp.sheet", "stripboard-sheet.txt")
+    finish("linked.circuit", "linked.layout", "p")
+    assert read("lamp.sheet") == printed("lamp.circuit", "lamp.layout")
+
+
 def row_name(row):
     return (row_name(row // 26 - 1) if row >= 26 else "") + chr(ord("A") + row % 26)
 
@@ -142,6 +152,7 @@ def plan_in_under_a_second():
 
 
 lamp_from_start_to_finish()
+print_through_links()
 plan_in_under_a_second()
 largest_board()
 push_the_largest_board()
