@@ -66,7 +66,7 @@
   to mend or delete, and stops.
 - If something else changes the layout during a run, it isn't overwritten. Once the run has changed the
   board, the screen says "Not saved" at the next command, and if it still can't be saved at the end,
-  the layout is printed and the exit code is 1. A layout that was removed is written again.
+  the layout is printed and the exit code is 1.
 - The sheet is plain text, and isn't drawn to scale.
 - An unfinished board can be printed. Its sheet begins with NOT FINISHED and the problems.
 - Undo goes back to the start of the run.

@@ -92,6 +92,13 @@ holes, or with a cut in the same hole. Only a push takes it to other holes. Whil
 it goes at the top of the file, with the comments that had lines of their own, all in the order loaded. Blank
 lines aren't kept.
 
+## Limits
+- A part may lie under a chip. Only the holes are checked for room, so such a board can be called finished.
+- A layout that's removed is written again only once the run has changed the board.
+- Editing the layout's file during a run stops that run's saves. If you've changed the board, the screen says
+  "Not saved", and `q` prints the layout.
+- `p` can't print if the circuit came from the shell's `<(…)`.
+
 ## What's proved
 The proofs are about the circuit and the board as the program holds them. Unless a rule says otherwise,
 it's only tested that your files are read rightly, that each key gives the right command, and that the
