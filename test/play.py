@@ -94,7 +94,7 @@ def row_name(row):
 
 
 def largest_board():
-    """The largest board has a ladder of 10,000 commented resistors, with one cut left to make."""
+    """The largest board has a ladder of 10,000 commented resistors and cuts, with one cut to make."""
     circuit, layout = ["board 1000 1000"], []
     for row in range(0, 1000, 2):
         upper, lower = row_name(row), row_name(row + 1)
@@ -103,7 +103,7 @@ def largest_board():
             circuit += [f"part {name} resistor", f"net GND {name}.2"]
             layout.append(f"place {name} {upper}{column} {lower}{column} # about {name}")
             if (row, column) != (0, 1):
-                layout.append(f"cut {upper}{column + 25}")
+                layout.append(f"cut {upper}{column + 25} # after {name}")
         if row > 0:
             column = 998 + row % 4
             layout.append(f"jumper {row_name(row - 1)}{column} {lower}{column}")
@@ -111,7 +111,8 @@ def largest_board():
     write("large.layout", layout)
     finish("large.circuit", "large.layout", "safLJ")
     placed = [line for line in layout if line.startswith("place")]
-    assert [line for line in read("large.layout").splitlines() if "#" in line] == placed
+    cuts = [line for line in layout if line.startswith("cut")]
+    assert [line for line in read("large.layout").splitlines() if "#" in line] == placed + cuts
     assert printed("large.circuit", "large.layout").startswith("Finished.")
 
 
