@@ -121,9 +121,6 @@ fn Sketch.letter(edit self, text: Str, ink: Ink, places: [Point]) {
     if is_name(other) and not text.is_empty() and other.at.y == at.y {
       at.x + text.size < other.at.x or other.at.x + other.text.size < at.x
     }
-  } by {
-    spec first = max(at.x, other.at.x - 1) - at.x
-    prove if first < text.size { not @reserved.has(Point { ..at, x: at.x + first }) }
   }
 
   // The cell at either end is kept clear too, or the next name could run into this one.
