@@ -1,86 +1,78 @@
 # Notes
 
-## Open questions about the spec
-- Should U+0085, U+2028, U+2029, a form feed or a vertical tab end a line too? A few editors show them as
-  line breaks, so rule 16 could be read that way. But comments and values are to take what they always have,
-  so in a comment they're part of that comment, and a form feed in a value is a space.
-
 ## Rules that must always hold
-1. No hole holds two legs. The end of a jumper counts as a leg.
-2. No leg sits on a cut.
-3. My board is called finished only when every part is on it, and its connected groups match the
+1. No hole holds two legs, and no leg sits on a cut. The end of a jumper counts as a leg.
+2. My board is called finished only when every part is on it, and its connected groups match the
    required ones exactly.
-4. The soldering view is an exact mirror of the top.
-5. An accidental join is traced through copper and jumpers that really cause it.
-6. A suggested or planned cut is always needed to part two nets, so copper that's already right is never
-   cut.
-7. I never lose my layout: a refused move changes nothing, and a file that I can't load is left alone.
-8. A save never loses or repeats a comment of mine.
-9. Both ends of every missing connection are marked wherever they're in view.
-10. An X on a hole is always a cut, from either side.
-11. Accepting a plan never joins two nets, and never moves or removes anything of mine.
-12. I get exactly the plan that was shown, and one undo takes it all back.
-13. A plan that says it would finish the board does.
-14. A push moves all that it should or nothing, and one undo takes it all back.
-15. `>` never changes which legs are connected.
-16. No line of my files is skipped, and no net is split, by a character that I can't see.
-17. No two names in a picture touch along a line.
-18. A push never changes which part, jumper or cut a comment is about.
+3. The soldering view is an exact mirror of the top.
+4. An accidental join is traced through copper and jumpers that really cause it.
+5. A suggested or planned cut always lies between two nets on copper that joins them, so copper that's
+   already right is never cut. It may not part them, since they may also meet where no cut can go.
+6. I never lose my layout: a refused move changes nothing, and a file that I can't load is left alone.
+7. A save never loses or repeats a comment of mine, and a push never changes what one is about.
+8. Both ends of every missing connection are marked wherever they're in view.
+9. An X on a hole is always a cut, from either side.
+10. No two names in a picture touch along a line.
+11. I get exactly the plan that was shown, and one undo takes it all back. It never joins two nets, and
+    never moves or removes anything of mine. If it says that it would finish the board, it does.
+12. A push moves all that it should or nothing, and one undo takes it all back. It never changes which
+    legs are connected.
+13. Every line of my files is read, whether it ends with a line feed, a carriage return or both.
+14. No net is split by a character that I can't see.
 
 ## Other rules
+
+### The board
 - A board has 1 to 1,000 holes each way. Strips are lettered from the top and columns are numbered
   from the left of the top view, and a hole has the same name from both sides.
 - The board is turned over from left to right. The soldering side shows the parts too, as if through
   the board. It can be edited, and there the arrow keys follow the screen.
 - Jumpers are insulated, and may run at any angle. Parts and jumpers may cross, and a leg or a cut may
-  lie under a part. Only the holes are checked for room.
-- A name takes its next place, or is left out of the picture, if it would hide a leg, a cut, a `◇`, another
-  name or the middle of a join, touch another name on its line, or put a capital X on a hole on either side,
-  even a hole under a part.
-- A leg's name touches that leg. Along a strip it may also touch the next leg.
-- A dotted line goes under parts, wires, traces and names, so it may be wholly hidden.
-- A leg stays `◎` while another piece is held over it, and takes that piece's color.
-- Only a sheet that has a `◎` explains it.
-- A leg can be stretched any distance.
-- A leg that's in no net touches no other leg, not even another unused one.
+  lie under a part. A leg can be stretched any distance.
 - Cuts are made only at holes, so two legs side by side on a strip can't be cut apart.
 - A net names one leg of a resistor, so one that's the other way round doesn't match until it's turned.
 - Spare jumpers and cuts don't stop a board from being finished.
+
+### Editing
 - While a piece is in hand, the problems shown are those of putting it down there, and the board isn't
   called finished. Saving and printing use the board as it was before the piece was picked up.
+- Undo goes back to the start of the run.
+- A push takes the cursor along, unless it's at that edge. A refusal names the chip or the header that
+  would be split, or else the first thing that's stuck, in the top view's reading order. With nothing
+  to take, both keys say "There's nothing to push".
 - When a short runs through a jumper that two nets could use, the suggestions give it to the first leg,
   reading from the top left, whose shortest way to the rest of its net runs through it. So they needn't
   finish the board, even if other cuts would. The check then shows a missing connection.
-- A cut between two nets is suggested even if they're also joined somewhere that no cut can part.
+
+### The picture and the sheet
+- A name takes its next place, or is left out of the picture, if it would break rule 9 or 10, or hide a
+  leg, a cut, a `◇` or the middle of a join. A capital X is kept off a hole even if that's under a part.
+- A leg's name touches that leg. Along a strip it may also touch the next leg.
+- A dotted line goes under parts, wires, traces and names, so it may be wholly hidden.
+- A planned jumper has the color of a `?`. Its line goes over parts, wires and traces, and under names. It
+  hides no leg, end, cut, `?` or `◇`, nor the middle of a join.
+- A leg stays `◎` while another piece is held over it, and takes that piece's color.
+- The sheet is plain text, and isn't drawn to scale. It explains `◎` only if it has one. An unfinished
+  board's sheet lists the problems first.
+
+### The files
 - Case matters in names. A part is listed before a net uses it. A leg is in at most one net, and lines
   with the same net's name add to it.
-- In both files, a line ends at a line feed, a carriage return, or a carriage return and then a line feed.
-  Each counts once in line numbers. A save ends every line with a line feed.
+- A carriage return and then a line feed count once in line numbers. A save ends every line with a line feed.
 - In both files, a comment begins at a word that starts with `#`. So `CS#` is a name, and `#CS` isn't.
-- A jumper's comment stays with its two holes, whichever end comes first. A cut that was listed more
-  than once is saved once for each comment that it had.
-- A comment that was saved at the top is loaded by the next run as one with a line of its own.
-- The printout after a failed save has the comments too. There, any control character but a tab is
-  shown as U+FFFD, so that it can't wipe the printout off the terminal.
 - The circuit is read once, at the start. If the layout no longer suits it, the program names the line
   to mend or delete, and stops.
-- If something else changes the layout during a run, it isn't overwritten. Once the run has changed the
-  board, the screen says "Not saved" at the next command, and if it still can't be saved at the end,
-  the layout is printed and the exit code is 1.
-- The sheet is plain text, and isn't drawn to scale.
-- An unfinished board can be printed. Its sheet begins with NOT FINISHED and the problems.
-- Undo goes back to the start of the run.
+- If something else changes the layout during a run, it isn't overwritten. "Not saved" shows at the next
+  command, and a run that still can't save at its end exits with 1.
+- The printout after a failed save has the comments too. There, any control character but a tab is
+  shown as U+FFFD, so that it can't wipe the printout off the terminal.
 
-### Pushing with `>` and `<`
-- Both keys take every leg, jumper's end and cut in the cursor's column or to its right, and move it one hole.
-  Left and right are the screen's. The cursor moves the same way, unless it's at that edge.
-- Any part that stretches, like a jumper, gets longer or shorter if only some of its legs are taken.
-- A push is refused if it would take only some legs of a chip or a header, move anything off the board, put
-  two legs in a hole, or bring a leg and a cut together. The message names that part, or else the first thing
-  that's stuck, in the top view's reading order. Neither the board nor the cursor changes.
-- With nothing to take, both say "There's nothing to push". With a piece in hand they're refused.
+### Comments in a layout
+- A jumper's comment stays with its two holes, whichever end comes first. A cut that was listed more
+  than once is saved once for each comment that it had.
 - A comment that's waiting at the top keeps its holes through a push. Once whatever was pushed into them has
-  gone, it goes to a cut or a jumper that's put there by hand, or by `a`.
+  gone, it goes to a cut or a jumper that's put there by hand, or by `a`. It waits only for this run, since
+  the next loads it as a comment with a line of its own.
 - A jumper has at most one comment. If two are waiting for its holes, it gets the one that was there last. If
   a third jumper has been pushed through them since, it gets the one that was loaded first.
 
@@ -104,11 +96,9 @@
   any one jumper.
 - Within a kind the shortest is taken, measuring straight and adding a pair's lengths. A tie goes to the
   link whose ends, listed in the top view's reading order, come first. A pair lists all four of its ends.
-- A planned jumper has the color of a `?`. Its line goes over parts, wires and traces, and under names. It
-  hides no leg, end, cut, `?` or `◇`, nor the middle of a join.
 - The cursor goes to the plan's first hole in reading order. The problems that the hint counts are the
   accidental joins, missing connections and unplaced parts that would be left.
-- Moving, `t`, `f`, `z`, `p` and the help keep the plan on show. Any other command drops it, even one that's
-  then refused. `c` replaces what `s` showed, and is refused with a piece in hand.
+- `t` and the help count as looking around, so they keep the plan on show. A command that drops it does so
+  even if it's then refused. `c` replaces what `s` showed, and is refused with a piece in hand.
 - An empty plan says "There's nothing to wire" if there's no join or missing connection, and otherwise
   "There's no room for a cut or a jumper that would help".

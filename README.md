@@ -93,6 +93,8 @@ it goes at the top of the file, with the comments that had lines of their own, a
 lines aren't kept.
 
 ## Limits
+- Only a line feed or a carriage return ends a line. Some editors also show a line break at U+0085, U+2028,
+  U+2029, a form feed or a vertical tab, but the text after one of those in a comment is still comment.
 - A part may lie under a chip. Only the holes are checked for room, so such a board can be called finished.
 - A layout that's removed is written again only once the run has changed the board.
 - Editing the layout's file during a run stops that run's saves. If you've changed the board, the screen says
