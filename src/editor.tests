@@ -100,7 +100,7 @@ fn Editor.wiring(self) -> Text {
 }
 
 test "c changes nothing until a accepts its plan, and then there's nothing to wire" {
-  var editor = example_editor("board 5 3 / net N P.1 Q.1", "P A2 / Q C2")
+  var editor = example_editor("board 5 3 / header1 P Q / net N P.1 Q.1", "P A2 / Q C2")
   editor.press("jlc")
   expect editor.cursor == at("A1") and editor.wiring() == "" and not editor.is_finished()
   editor.press("a")
@@ -110,7 +110,7 @@ test "c changes nothing until a accepts its plan, and then there's nothing to wi
 }
 
 test "looking around keeps the plan, and any other command drops it and acts as usual" {
-  var editor = example_editor("board 4 3 / net N P.1 R.1", "P A1 / Q A4 / R C1")
+  var editor = example_editor("board 4 3 / header1 P Q R / net N P.1 R.1", "P A1 / Q A4 / R C1")
   editor.press("c{each("", "h", "l")}")
   var without = Editor { ..editor, plan: none }
   key = each("hjklHJKLtfzc nrew!dxsuU<>".char_list())
@@ -122,13 +122,13 @@ test "looking around keeps the plan, and any other command drops it and acts as 
 
 test "a plan that's been dropped can't be accepted" {
   (typed, expected) = each(("c!a", ""), ("cxa", "cut A1"), ("csa", ""), ("cua", ""))
-  var editor = example_editor("board 5 3 / net N P.1 Q.1", "P A2 / Q C2")
+  var editor = example_editor("board 5 3 / header1 P Q / net N P.1 Q.1", "P A2 / Q C2")
   editor.press(typed)
   expect editor.wiring() == expected
 }
 
 test "c and s replace each other, and one undo takes back a whole plan" {
-  var editor = example_editor("board 4 3 / net N P.1 R.1", "P A1 / Q A4 / R C1")
+  var editor = example_editor("board 4 3 / header1 P Q R / net N P.1 R.1", "P A1 / Q A4 / R C1")
   both = "jumper A2 C2 / cut A3"
   for (typed, expected) in [("csa", "cut A2"), ("usca", both), ("u", ""), ("U", both)] {
     editor.press(typed)
@@ -138,7 +138,7 @@ test "c and s replace each other, and one undo takes back a whole plan" {
 
 test "c says when there's no room to help, or a part to put down first" {
   var editor =
-    example_editor("board 4 4 / part T header1 / net N P.1 R.1 S.1", "P A1 / Q A2 / R B1 / S C1")
+    example_editor("board 4 4 / header1 P Q R S T / net N P.1 R.1 S.1", "P A1 / Q A2 / R B1 / S C1")
   editor.press("cac")
   expect editor.wiring() == "jumper B2 C2" and editor.plan is none
   expect editor.notice == "There's no room for a cut or a jumper that would help"
@@ -147,7 +147,7 @@ test "c says when there's no room to help, or a part to put down first" {
 }
 
 test "a part that isn't placed is nothing to wire" {
-  var editor = example_editor("board 5 3 / net N P.1 Q.1", "P A2")
+  var editor = example_editor("board 5 3 / header1 P Q / net N P.1 Q.1", "P A2")
   editor.press("c")
   expect editor.notice == "There's nothing to wire"
 }
@@ -158,7 +158,8 @@ fn Editor.saved(self) -> Text {
 }
 
 test "> makes the room that c needs" {
-  var editor = example_editor("board 6 3 / net N P.1 R.1", "P A1 / Q A3 / R C1 / cut A2")
+  var editor =
+    example_editor("board 6 3 / header1 P Q R / net N P.1 R.1", "P A1 / Q A3 / R C1 / cut A2")
   editor.press("c")
   expect editor.notice == Objection.no_room_to_wire.message
   editor.press("l>")
@@ -202,7 +203,7 @@ test "a push that would take an end or a cut off the board is refused" {
   var editor = two_resistors()
   editor.press("ll>")
   editor.expect_refusal(">", "The jumper's end at D6 would leave the board")
-  example_editor("board 6 3", "P A2 / cut B6")
+  example_editor("board 6 3 / header1 P", "P A2 / cut B6")
     .expect_refusal(">", "The cut at B6 would leave the board")
 }
 
@@ -222,7 +223,7 @@ test "a header and a chip are pushed whole, and the cursor stops at the edge" {
 }
 
 test "a push follows the screen on the soldering side" {
-  var editor = example_editor("board 6 3", "P A2 / Q B5")
+  var editor = example_editor("board 6 3 / header1 P Q", "P A2 / Q B5")
   editor.press("llf>")
   expect editor.saved() == "place P A1 / place Q B5" and editor.cursor == at("A2")
   editor.press("<")
@@ -230,7 +231,7 @@ test "a push follows the screen on the soldering side" {
 }
 
 test "a push needs something to push and an empty hand, and it drops a plan" {
-  var editor = example_editor("board 5 3 / net N P.1 Q.1", "P A2 / Q C2")
+  var editor = example_editor("board 5 3 / header1 P Q / net N P.1 Q.1", "P A2 / Q C2")
   editor.press("ll")
   for key in [">", "<"] { editor.expect_refusal(key, "There's nothing to push") }
   editor.press("><u")
@@ -244,7 +245,7 @@ test "a push needs something to push and an empty hand, and it drops a plan" {
 }
 
 test "a push drops the suggested cuts" {
-  var editor = example_editor("board 6 1", "P A1 / Q A5")
+  var editor = example_editor("board 6 1 / header1 P Q", "P A1 / Q A5")
   editor.press("s{each(">", "<")}")
   expect editor.notice.is_empty() and editor.suggestions.is_empty()
 }

@@ -32,15 +32,28 @@ pub fn build(circuit: Circuit, text: Str) -> Board {
   board
 }
 
-// Reads a case as the tickets write it, with a slash between lines. Each of P to T that it names is
-// a header1.
+// Turns "a / b" into two lines, so that a test can give a short file on one.
+pub fn unfold_lines(text: Str) -> Text { text.replace(" / ", "\n") }
+
+// Writes out a circuit file from a shorter form, which has a slash between lines. In that form,
+// "header1 P Q" stands for the lines "part P header1" and "part Q header1".
+pub fn circuit_text(short: Str) -> Text {
+  var text = ""
+  for line in unfold_lines(short).lines() {
+    if line.strip_prefix("header1 ") is some(names) {
+      for name in names.words() { text.add("part {name} header1\n") }
+    } else {
+      text.add("{line}\n")
+    }
+  }
+
+  text
+}
+
+// Takes what `circuit_text` and `build` do, with a slash between lines.
 pub fn example(circuit_lines: Str, pieces: Str) -> (Circuit, Board) {
-  named = ["P", "Q", "R", "S", "T"].filter(
-    name => circuit_lines.contains(" {name}.") or pieces.contains("{name} ")
-  )
-  headers = named.map(name => "part {name} header1\n").join("")
-  parsed = circuit.parse(headers + circuit_lines.replace(" / ", "\n"))
-  (parsed, build(parsed, pieces.replace(" / ", "\n")))
+  parsed = circuit.parse(circuit_text(circuit_lines))
+  (parsed, build(parsed, unfold_lines(pieces)))
 }
 
 // Leaves out the jumpers' numbers, which mean nothing.

@@ -16,7 +16,8 @@ fn planned(circuit_lines: Str, pieces: Str) -> (Text, Text, Outcome) {
 }
 
 test "the jumpers use the room that a cut has slid to make" {
-  expect planned("board 4 3 / net N P.1 R.1", "P A1 / Q A4 / R C1") == ("A3", "A2-C2", :finished)
+  expect planned("board 4 3 / header1 P Q R / net N P.1 R.1", "P A1 / Q A4 / R C1")
+    == ("A3", "A2-C2", :finished)
 }
 
 test "a chip is cut in two, and wired around" {
@@ -26,7 +27,7 @@ test "a chip is cut in two, and wired around" {
 }
 
 test "the problems that are left are joins, missing connections and unplaced parts" {
-  expect planned("board 4 4 / part T header1 / net N P.1 R.1 S.1", "P A1 / Q A2 / R B1 / S C1")
+  expect planned("board 4 4 / header1 P Q R S T / net N P.1 R.1 S.1", "P A1 / Q A2 / R B1 / S C1")
     == ("", "B2-C2", :problems(3))
 }
 
@@ -38,12 +39,13 @@ test "the plan finishes the blinker from its parts alone" {
 }
 
 test "a board with no parts on it, or only one hole, has an empty plan" {
-  expect planned("board 5 3 / net N P.1 Q.1", "") == ("", "", :problems(2))
-  expect planned("board 1 1", "P A1") == ("", "", :finished)
+  expect planned("board 5 3 / header1 P Q / net N P.1 Q.1", "") == ("", "", :problems(2))
+  expect planned("board 1 1 / header1 P", "P A1") == ("", "", :finished)
 }
 
 test "the check refuses a new join between nets, but not an old one" {
-  (parsed, board) = example("board 4 3 / net N P.1 R.1 S.1", "P A1 / Q A2 / R B1 / S C1")
+  (parsed, board) =
+    example("board 4 3 / header1 P Q R S / net N P.1 R.1 S.1", "P A1 / Q A2 / R B1 / S C1")
   for (ends, is_safe) in [("B2 C2", true), ("A3 A4", true), ("A3 B3", false)] {
     [from, to] = holes(ends) else panic("not two holes")
     expect keeps_nets_apart(parsed, board, with_jumpers(board, [Jumper { from, to }])) == is_safe

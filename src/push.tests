@@ -1,6 +1,7 @@
 import ./helpers { contents, example }
 
-const parts = "board 6 4 / part U dip4 / part J header3 / part D led / part V transistor"
+const parts =
+  "board 6 4 / header1 P Q / part U dip4 / part J header3 / part D led / part V transistor"
 
 // Pushes column 3 and those after it.
 fn pushed(pieces: Str, step: Step) -> Board {

@@ -338,22 +338,26 @@ fn example_screen(circuit_lines: Str, pieces: Str, typed: Str) -> Text {
 }
 
 test "a planned jumper is drawn between two ◇, and its legs are still loose" {
-  screen = example_screen("board 5 3 / net N P.1 Q.1", "P A2 / Q C2", "c")
+  screen = example_screen("board 5 3 / header1 P Q / net N P.1 Q.1", "P A2 / Q C2", "c")
   expect screen.contains("A ══◇═══◎1══o") and screen.contains("C ══◇═══◎1══o")
   expect screen.contains("B ══│═══o") and screen.contains("\nA1  empty")
   expect screen.contains("Not finished") and screen.contains("1 missing")
 }
 
 test "a planned jumper shows along a strip that's traced, and so does the trace" {
-  screen = example_screen("board 9 1 / net N P.1 R.1", "P A1 / Q A5 / R A9", "c")
+  screen = example_screen("board 9 1 / header1 P Q R / net N P.1 R.1", "P A1 / Q A5 / R A9", "c")
   expect screen.contains("A ══●1━━◇─━─?───────●1──────?─━─◇━━━●1═ A")
 }
 
 test "the hint counts the plan's cuts and jumpers, and the problems that they'd leave" {
   (circuit_lines, pieces, expected) = each(
-    ("board 5 3 / net N P.1 Q.1", "P A2 / Q C2", "0 cuts and 1 jumper would finish the board"),
     (
-      "board 4 3 / net N P.1 R.1",
+      "board 5 3 / header1 P Q / net N P.1 Q.1",
+      "P A2 / Q C2",
+      "0 cuts and 1 jumper would finish the board",
+    ),
+    (
+      "board 4 3 / header1 P Q R / net N P.1 R.1",
       "P A1 / Q A4 / R C1",
       "1 cut and 1 jumper would finish the board",
     ),
@@ -362,9 +366,13 @@ test "the hint counts the plan's cuts and jumpers, and the problems that they'd 
       "U A2 B2 B5 A5",
       "2 cuts and 2 jumpers would finish the board",
     ),
-    ("board 3 1 / part R1 resistor", "P A1 / Q A3", "1 cut and 0 jumpers would leave 1 problem"),
     (
-      "board 4 4 / part T header1 / net N P.1 R.1 S.1",
+      "board 3 1 / header1 P Q / part R1 resistor",
+      "P A1 / Q A3",
+      "1 cut and 0 jumpers would leave 1 problem",
+    ),
+    (
+      "board 4 4 / header1 P Q R S T / net N P.1 R.1 S.1",
       "P A1 / Q A2 / R B1 / S C1",
       "0 cuts and 1 jumper would leave 3 problems",
     ),
@@ -374,7 +382,7 @@ test "the hint counts the plan's cuts and jumpers, and the problems that they'd 
 }
 
 test "the help explains c and ◇ within 80 by 24, and leaves the plan on show" {
-  (nets, pieces) = ("board 5 3 / net N P.1 Q.1", "P A2 / Q C2")
+  (nets, pieces) = ("board 5 3 / header1 P Q / net N P.1 Q.1", "P A2 / Q C2")
   help = example_screen(nets, pieces, "c?")
   expect help.contains("c, a          plan cuts and jumpers, accept them all")
   expect help.contains("◇ planned jumper's end") and help.contains("arrows, hjkl")
@@ -390,7 +398,7 @@ test "the help explains > and <, and its whole border is within 80 by 24" {
 }
 
 test "a push takes the plan off the screen" {
-  screen = example_screen("board 5 3 / net N P.1 Q.1", "P A2 / Q C2", "c>")
+  screen = example_screen("board 5 3 / header1 P Q / net N P.1 Q.1", "P A2 / Q C2", "c>")
   expect screen.contains("A ══o═══o═══◎1") and not screen.contains("◇")
 }
 
