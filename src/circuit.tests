@@ -1,7 +1,7 @@
 import random { Rng }
 import ./helpers { blinker }
 import ./layout
-import ./projects { random_project }
+import ./projects { random_circuit }
 
 // Lists each pin with its net.
 fn wiring(text: Str) -> Text {
@@ -34,10 +34,10 @@ test "each leg that's in no net is a net of its own" {
 }
 
 test "two legs share a net exactly when the file says so" (seed: u64) {
-  project = random_project(seed, 14, 8)
-  circuit = project.circuit
-  expect circuit.pins.map(pin => circuit.pin_name(pin)) == project.nets.keys()
-  written = project.nets.values()
+  var rng = random.new(seed)
+  (circuit, nets) = random_circuit(edit rng, 14, 8)
+  expect circuit.pins.map(pin => circuit.pin_name(pin)) == nets.keys()
+  written = nets.values()
   for i, a in circuit.pins {
     expect circuit.net_name(a.net) == if written[i].has('.') { "unused" } else { written[i] }
     for j, b in circuit.pins { expect (a.net == b.net) == (written[i] == written[j]) }

@@ -2,7 +2,7 @@ import random
 import ./circuit
 import ./helpers { build, plain_groups }
 import ./plan
-import ./projects { random_project, renamed, unwired_project }
+import ./projects { Project, random_project, renamed, unwired_project }
 import ./render
 import ./report
 import ./screens { glyphs }
@@ -115,10 +115,10 @@ test "some of each join shows in the finished frame, whatever the names and the 
 test "a planned jumper's line is whole, but for what it mustn't hide, and there's no other" (
   seed: u64,
 ) {
-  (parsed, board) = unwired_project(seed, 14, 8)
-  (found, checked) = (plan.make(parsed, board), report.check(parsed, board))
+  Project { circuit, board } = unwired_project(seed, 14, 8)
+  (found, checked) = (plan.make(circuit, board), report.check(circuit, board))
   window = whole(board, each(Zoom.all))
-  scene = Scene { circuit: parsed, board, report: checked, suggestions: found.cuts }
+  scene = Scene { circuit: circuit, board, report: checked, suggestions: found.cuts }
   without = draw(scene, window, :top)
   top = draw(Scene { ..scene, planned: found.jumpers }, window, :top)
   ends = found.jumpers.map(jumper => (window.point(jumper.from), window.point(jumper.to)))

@@ -1,9 +1,9 @@
 import random
 import ./circuit
-import ./helpers { at, build, contents, example }
+import ./helpers { at, build, contents }
 import ./keys
 import ./layout
-import ./projects { random_project }
+import ./projects { Project, example, random_project }
 
 const parts = "board 6 5\npart R1 resistor\npart U1 dip4\npart Q1 transistor\nnet A R1.1 U1.1 Q1.3\nnet B R1.2 U1.3"
 
@@ -89,8 +89,8 @@ test "a makes all the cuts under a 40-pin chip" {
 }
 
 fn example_editor(circuit_lines: Str, pieces: Str) -> Editor {
-  (parsed, board) = example(circuit_lines, pieces)
-  Editor.new(parsed, board, :large)
+  Project { circuit, board } = example(circuit_lines, pieces)
+  Editor.new(circuit, board, :large)
 }
 
 // Returns the lines that a save would have, apart from the parts'.

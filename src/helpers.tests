@@ -50,12 +50,6 @@ pub fn circuit_text(short: Str) -> Text {
   text
 }
 
-// Takes what `circuit_text` and `build` do, with a slash between lines.
-pub fn example(circuit_lines: Str, pieces: Str) -> (Circuit, Board) {
-  parsed = circuit.parse(circuit_text(circuit_lines))
-  (parsed, build(parsed, unfold_lines(pieces)))
-}
-
 // Leaves out the jumpers' numbers, which mean nothing.
 pub fn contents(board: Board) -> (Set<(Size?, List<Hole>)>, Set<Hole>) {
   pieces = board.pieces.map(

@@ -1,11 +1,10 @@
-import ./helpers { example }
 import ./plain_plan { plain_jumpers }
-import ./projects { random_project, unwired_project }
+import ./projects { Project, example, random_project, unwired_project }
 
 fn chosen(circuit_lines: Str, pieces: Str) -> Text {
-  (parsed, board) = example(circuit_lines, pieces)
-  expect_plain_jumpers(parsed, board)
-  jumpers(parsed, board).map(jumper => "{jumper.from}-{jumper.to}").join(" ")
+  project = example(circuit_lines, pieces)
+  expect_plain_jumpers(project)
+  jumpers(project.circuit, project.board).map(jumper => "{jumper.from}-{jumper.to}").join(" ")
 }
 
 test "of two jumpers that are as short, the first in reading order is taken" {
@@ -77,18 +76,17 @@ test "a tie between jumpers that aren't clear goes by their ends, whichever way 
   ) == "A2-C2 A3-A5"
 }
 
-fn expect_plain_jumpers(parsed: Circuit, board: Board) {
-  ends: List<List<Hole>> = jumpers(parsed, board).map(jumper => [jumper.from, jumper.to])
-  expect ends.sorted_by(holes => holes[0].reading_order()) == plain_jumpers(parsed, board)
+fn expect_plain_jumpers(project: Project) {
+  Project { circuit, board } = project
+  ends: List<List<Hole>> = jumpers(circuit, board).map(jumper => [jumper.from, jumper.to])
+  expect ends.sorted_by(holes => holes[0].reading_order()) == plain_jumpers(circuit, board)
 }
 
 test "the jumpers are the plain model's" (seed: u64) {
   (columns, rows) = each((7, 6), (4, 9))
-  (parsed, board) = unwired_project(seed, columns, rows)
-  expect_plain_jumpers(parsed, board)
+  expect_plain_jumpers(unwired_project(seed, columns, rows))
 }
 
 test "the jumpers are the plain model's among parts of every shape, and other jumpers" (seed: u64) {
-  project = random_project(seed, 10, 7)
-  expect_plain_jumpers(project.circuit, project.board)
+  expect_plain_jumpers(random_project(seed, 10, 7))
 }

@@ -5,7 +5,7 @@ import ./editor { Editor, Way }
 import ./helpers { contents, plain_groups }
 import ./hole { Hole, Length }
 import ./layout
-import ./projects { random_project, unwired_project }
+import ./projects { Project, random_project, unwired_project }
 
 type Cell = empty | cut | leg(Leg)
 
@@ -117,9 +117,8 @@ test "a push from any column does what the model does, on either side" (
   is_wired: Bool,
   has_margins: Bool,
 ) {
-  (circuit, board) = if is_wired {
-    project = random_project(seed, size.0, size.1)
-    (project.circuit, project.board)
+  Project { circuit, board } = if is_wired {
+    random_project(seed, size.0, size.1)
   } else {
     unwired_project(seed, size.0, size.1)
   }

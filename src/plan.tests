@@ -1,8 +1,8 @@
 import ./circuit
-import ./helpers { blinker, blinker_layout, contents, example, holes, plain_groups }
+import ./helpers { blinker, blinker_layout, contents, holes, plain_groups }
 import ./layout
 import ./plain_plan { plain_cuts, plain_jumpers }
-import ./projects { random_project, unwired_project }
+import ./projects { Project, example, random_project, unwired_project }
 
 // The jumpers are in reading order.
 fn Plan.summary(self) -> (Text, Text, Outcome) {
@@ -11,8 +11,8 @@ fn Plan.summary(self) -> (Text, Text, Outcome) {
 }
 
 fn planned(circuit_lines: Str, pieces: Str) -> (Text, Text, Outcome) {
-  (parsed, board) = example(circuit_lines, pieces)
-  make(parsed, board).summary()
+  Project { circuit, board } = example(circuit_lines, pieces)
+  make(circuit, board).summary()
 }
 
 test "the jumpers use the room that a cut has slid to make" {
@@ -44,33 +44,34 @@ test "a board with no parts on it, or only one hole, has an empty plan" {
 }
 
 test "the check refuses a new join between nets, but not an old one" {
-  (parsed, board) =
+  Project { circuit, board } =
     example("board 4 3 / header1 P Q R S / net N P.1 R.1 S.1", "P A1 / Q A2 / R B1 / S C1")
   for (ends, is_safe) in [("B2 C2", true), ("A3 A4", true), ("A3 B3", false)] {
     [from, to] = holes(ends) else panic("not two holes")
-    expect keeps_nets_apart(parsed, board, with_jumpers(board, [Jumper { from, to }])) == is_safe
+    expect keeps_nets_apart(circuit, board, with_jumpers(board, [Jumper { from, to }])) == is_safe
   }
 }
 
 test "the whole plan is the plain model's" (seed: u64) {
-  (parsed, board) = unwired_project(seed, 8, 5)
-  cuts = plain_cuts(parsed, board)
+  Project { circuit, board } = unwired_project(seed, 8, 5)
+  cuts = plain_cuts(circuit, board)
   parted = plain_plan.with_cuts(board, cuts)
-  expected = plain_plan.with_jumpers(parted, plain_jumpers(parsed, parted))
-  expect contents(make(parsed, board).wired) == contents(expected)
+  expected = plain_plan.with_jumpers(parted, plain_jumpers(circuit, parted))
+  expect contents(make(circuit, board).wired) == contents(expected)
 }
 
 // This goes by the plain model of the copper, and not by any of the plan's rules.
-fn expect_no_harm(parsed: Circuit, board: Board) {
-  found = make(parsed, board)
+fn expect_no_harm(project: Project) {
+  Project { circuit, board } = project
+  found = make(circuit, board)
   expect board.pieces.all((piece, legs) => found.wired.pieces.get(piece) == legs)
   expect found.wired.cuts == board.cuts.union(Set.of(found.cuts))
   expect found.wired.pieces.size == board.pieces.size + found.jumpers.size
 
   // The jumpers don't join two nets, even two that only the planned cuts have parted.
-  legs = spots(parsed, board)
+  legs = spots(circuit, board)
   (parted, after) = (plain_groups(board.with_cuts(found.cuts)), plain_groups(found.wired))
-  var is_right = legs.size == parsed.pins.size
+  var is_right = legs.size == circuit.pins.size
   for a in legs {
     for b in legs {
       is_joined = after[a.at] == after[b.at]
@@ -93,8 +94,6 @@ fn expect_no_harm(parsed: Circuit, board: Board) {
 test "a plan keeps what's mine, joins no nets, needs each cut and is right about finishing" (
   seed: u64,
 ) {
-  (parsed, board) = unwired_project(seed, 12, 6)
-  expect_no_harm(parsed, board)
-  project = random_project(seed, 14, 8)
-  expect_no_harm(project.circuit, project.board)
+  expect_no_harm(unwired_project(seed, 12, 6))
+  expect_no_harm(random_project(seed, 14, 8))
 }

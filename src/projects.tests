@@ -1,26 +1,30 @@
-// Makes up a circuit with parts of every shape, and a board for it. A seed decides everything,
-// since generated lists are too short to fill a board.
+// Gives a test a circuit and a board for it, either from a few words or made up. A seed decides
+// all that's made up, since generated lists are too short to fill a board.
 import random { Rng }
 import ./board { Board }
 import ./circuit { Circuit }
+import ./helpers { build, circuit_text, unfold_lines }
 import ./hole { Hole, Length }
 import ./shape { Shape }
 
-// `nets` has the net that the circuit's text gives each leg, by a name such as P0.1. A leg that's
-// in none has its own name there.
-pub data Project { circuit: Circuit, board: Board, nets: Map<Text, Text> }
+pub data Project { circuit: Circuit, board: Board }
+
+// Takes what `circuit_text` and `build` do, as in example("board 5 3 / header1 P", "P A1 / cut
+// A2").
+pub fn example(circuit_lines: Str, pieces: Str) -> Project {
+  parsed = circuit.parse(circuit_text(circuit_lines))
+  Project { circuit: parsed, board: build(parsed, unfold_lines(pieces)) }
+}
 
 const shapes: List<Text> = [
   "resistor", "inductor", "diode", "capacitor", "electrolytic", "led", "transistor", "header1",
   "header3", "dip4", "dip8", "widedip6",
 ]
 
-// The board may be sparse or crowded, and some of the parts may be left off it.
+// Has parts of every shape. The board may be sparse or crowded, and some parts may be left off it.
 pub fn random_project(seed: u64, columns: Length, rows: Length) -> Project {
   var rng = random.new(seed)
-  room = columns * rows
-  (text, nets) = random_circuit(edit rng, rng.between(1, 1 + room / 12))
-  parsed = circuit.parse("board {columns} {rows}\n{text}")
+  (parsed, _) = random_circuit(edit rng, columns, rows)
   var board = Board.new(columns, rows)
   for number, part in parsed.parts {
     for _ in 0..3 {
@@ -29,21 +33,14 @@ pub fn random_project(seed: u64, columns: Length, rows: Length) -> Project {
     }
   }
 
-  for _ in 0..rng.between(0, room / 6) {
-    ends = [random_hole(edit rng, board), random_hole(edit rng, board)]
-    board.place(board.new_jumper(), ends) catch _ {}
-  }
-
-  for _ in 0..rng.between(0, room / 4) {
-    board.cut(random_hole(edit rng, board)) catch _ {}
-  }
-
-  Project { circuit: parsed, board, nets }
+  room = columns * rows
+  scatter(edit rng, edit board, most_jumpers: room / 6, most_cuts: room / 4)
+  Project { circuit: parsed, board }
 }
 
 // Has small parts in a few nets, and hardly any jumpers, so that there's a lot to wire and often
 // little room for it.
-pub fn unwired_project(seed: u64, columns: Length, rows: Length) -> (Circuit, Board) {
+pub fn unwired_project(seed: u64, columns: Length, rows: Length) -> Project {
   var rng = random.new(seed), text = "board {columns} {rows}\n"
   (room, net_count) = (columns * rows, rng.between(1, 4))
   for number in 0..rng.between(2, 2 + room / 6) {
@@ -67,20 +64,27 @@ pub fn unwired_project(seed: u64, columns: Length, rows: Length) -> (Circuit, Bo
     board.place(:part(number), random_legs(edit rng, board, part.shape)) catch _ {}
   }
 
-  for _ in 0..rng.below(3) {
+  scatter(edit rng, edit board, most_jumpers: 2, most_cuts: room / 2)
+  Project { circuit: parsed, board }
+}
+
+// Adds jumpers and cuts anywhere, leaving out those that don't fit.
+fn scatter(edit rng: Rng, edit board: Board, most_jumpers: Int, most_cuts: Int) {
+  for _ in 0..rng.between(0, most_jumpers) {
     ends = [random_hole(edit rng, board), random_hole(edit rng, board)]
     board.place(board.new_jumper(), ends) catch _ {}
   }
 
-  for _ in 0..rng.between(0, room / 2) {
+  for _ in 0..rng.between(0, most_cuts) {
     board.cut(random_hole(edit rng, board)) catch _ {}
   }
-
-  (parsed, board)
 }
 
-fn random_circuit(edit rng: Rng, part_count: Int) -> (Text, Map<Text, Text>) {
-  var text = "", nets = Map<Text, Text>()
+// Also returns the net that the circuit's text gives each leg, by a name such as P0.1. A leg that's
+// in none has its own name there.
+pub fn random_circuit(edit rng: Rng, columns: Length, rows: Length) -> (Circuit, Map<Text, Text>) {
+  var text = "board {columns} {rows}\n", nets = Map<Text, Text>()
+  part_count = rng.between(1, 1 + columns * rows / 12)
   net_count = rng.between(1, 2 + part_count)
   for number in 0..part_count {
     word = shapes[rng.below(shapes.size)]
@@ -92,7 +96,7 @@ fn random_circuit(edit rng: Rng, part_count: Int) -> (Text, Map<Text, Text>) {
     }
   }
 
-  (text, nets)
+  (circuit.parse(text), nets)
 }
 
 // Returns the same circuit with other names. `new_name` is asked until it gives one that's free.

@@ -1,16 +1,17 @@
-import ./helpers { contents, example }
+import ./helpers { contents }
+import ./projects { Project, example }
 
 const parts =
   "board 6 4 / header1 P Q / part U dip4 / part J header3 / part D led / part V transistor"
 
 // Pushes column 3 and those after it.
 fn pushed(pieces: Str, step: Step) -> Board {
-  (parsed, board) = example(parts, pieces)
-  Push { first: 2, last: 5, step }.apply(parsed, board)
+  Project { circuit, board } = example(parts, pieces)
+  Push { first: 2, last: 5, step }.apply(circuit, board)
 }
 
 fn becomes(before: Str, step: Step, after: Str) -> Bool {
-  contents(pushed(before, step)) == contents(example(parts, after).1)
+  contents(pushed(before, step)) == contents(example(parts, after).board)
 }
 
 fn reason(pieces: Str, step: Step) -> Text {

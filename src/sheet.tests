@@ -1,9 +1,7 @@
 import ./circuit
-import ./helpers {
-  Addition, build, contents, example, expect_true_symbol, pair, random_board, tangle,
-}
+import ./helpers { Addition, build, contents, expect_true_symbol, pair, random_board, tangle }
 import ./hole { Hole }
-import ./projects { random_project }
+import ./projects { Project, example, random_project }
 
 test "a finished sheet has both sides and a list to build from" {
   parsed = circuit.parse("board 5 2\npart D1 led red\npart R1 resistor\nnet X D1.K R1.1")
@@ -103,8 +101,8 @@ test "a name that would put an X on a hole takes its next place" {
 
 // Returns one strip as the sheet shows it, on top and then on the soldering side.
 fn both_sides(circuit_lines: Str, pieces: Str, zoom: Zoom, strip: Str) -> List<Text> {
-  (parsed, board) = example(circuit_lines, pieces)
-  to_text(parsed, board, zoom)
+  Project { circuit, board } = example(circuit_lines, pieces)
+  to_text(circuit, board, zoom)
     .lines()
     .filter(line => line.starts_with("  {strip} "))
     .map(line => Text(line))
@@ -116,8 +114,8 @@ test "a part's name doesn't run into another part's leg number" {
   strip = both_sides(parts, pieces, :large, "C")
   expect strip[0].contains("3●═Q2●2") and strip[1].contains("2●Q2═●3")
 
-  (parsed, board) = example(parts, pieces)
-  scene = Scene { circuit: parsed, board, report: report.check(parsed, board) }
+  Project { circuit, board } = example(parts, pieces)
+  scene = Scene { circuit: circuit, board, report: report.check(circuit, board) }
   names = drawing.draw(scene, drawing.whole(board, :large), each(Side.all)).labels
     .filter(label => label.ink is not :ruler)
   expect names.map(label => label.text).sorted() == ["1", "1", "2", "2", "3", "3", "Q1", "Q2"]

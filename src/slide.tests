@@ -1,11 +1,10 @@
-import ./helpers { example }
 import ./layout
 import ./plain_plan { plain_cuts }
-import ./projects { unwired_project }
+import ./projects { Project, example, unwired_project }
 
 fn slid(circuit_lines: Str, pieces: Str) -> Text {
-  (parsed, board) = example(circuit_lines, pieces)
-  layout.names(cuts(parsed, board))
+  Project { circuit, board } = example(circuit_lines, pieces)
+  layout.names(cuts(circuit, board))
 }
 
 test "a cut slides just far enough to leave room for a jumper" {
@@ -25,11 +24,11 @@ test "a hole under a part is no room, and a cut may slide into one" {
 
 test "of two holes that are as good and as near, a cut takes the left one" {
   // Two holes are left open, and each net needs both.
-  (parsed, board) = example(
+  Project { circuit, board } = example(
     "board 5 3 / header1 P Q R S J K / net N P.1 R.1 S.1 / net M Q.1 J.1 K.1",
     "P A1 / Q A5 / R B1 / S C1 / J B5 / K C5 / cut B3 C3",
   )
-  expect layout.names(cuts(parsed, board)) == "A2"
+  expect layout.names(cuts(circuit, board)) == "A2"
 }
 
 test "a cut counts the room that an earlier one has made" {
@@ -41,6 +40,6 @@ test "a cut counts the room that an earlier one has made" {
 }
 
 test "the cuts slide as the plain model's do" (seed: u64) {
-  (parsed, board) = unwired_project(seed, 8, 4)
-  expect cuts(parsed, board) == plain_cuts(parsed, board)
+  Project { circuit, board } = unwired_project(seed, 8, 4)
+  expect cuts(circuit, board) == plain_cuts(circuit, board)
 }

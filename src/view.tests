@@ -5,7 +5,7 @@ import ./circuit
 import ./drawing { Zoom }
 import ./helpers
 import ./picture
-import ./projects { random_project, unwired_project }
+import ./projects { Project, example, random_project, unwired_project }
 import ./screens { Glyph, Pane, board_pane, frame_of, words }
 import ./suggest
 
@@ -332,8 +332,8 @@ test "a makes every cut that s marks, and nothing else, in one step" (seed: u64)
 }
 
 fn example_screen(circuit_lines: Str, pieces: Str, typed: Str) -> Text {
-  (parsed, board) = helpers.example(circuit_lines, pieces)
-  var editor = Editor.new(parsed, board, :large)
+  Project { circuit, board } = example(circuit_lines, pieces)
+  var editor = Editor.new(circuit, board, :large)
   frame_of(edit editor, typed).text()
 }
 
@@ -414,8 +414,8 @@ test "a makes just the cuts and jumpers that c marks, in one step, and the plan 
   zoom: Zoom,
   is_flipped: Bool,
 ) {
-  (parsed, board) = unwired_project(seed, 10, 8)
-  var editor = Editor.new(parsed, board, zoom)
+  Project { circuit, board } = unwired_project(seed, 10, 8)
+  var editor = Editor.new(circuit, board, zoom)
   pane = board_pane(frame_of(edit editor, if is_flipped { "fc" } else { "c" }))
   (cuts, ends) = (marked_holes(pane, editor, '?'), marked_holes(pane, editor, '◇'))
   if (cuts + ends).min_by(at => at.reading_order()) is some(first) { expect editor.cursor == first }
