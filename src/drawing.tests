@@ -1,22 +1,16 @@
 import random
-import ./circuit
-import ./helpers { build, plain_groups }
+import ./helpers { plain_groups }
 import ./plan
-import ./projects { Project, random_project, renamed, unwired_project }
+import ./projects { example, random_project, unwired_project }
 import ./render
-import ./report
 import ./screens { glyphs }
 
 const parts = "board 8 4\npart U1 dip4\npart R1 resistor\npart D1 led\nnet X U1.2 R1.1"
 const layout = "U1 A1 B1 B4 A4\nR1 D1 D5\nD1 A6 D8\ncut A2 D3"
 
 fn drawn(side: Side, zoom: Zoom) -> Text {
-  parsed = circuit.parse(parts)
-  board = build(parsed, layout)
-  checked = report.check(parsed, board)
-  frame = render.to_frame(
-    draw(Scene { circuit: parsed, board, report: checked }, whole(board, zoom), side)
-  )
+  project = example(parts, layout)
+  frame = render.to_frame(draw(project.scene(), whole(project.board, zoom), side))
   frame.text().lines().map(line => line.trim_end()).join("\n")
 }
 
@@ -53,10 +47,8 @@ test "the compact view names only each part's first leg" {
 }
 
 test "each leg of a chip has its own number beside it" {
-  parsed = circuit.parse("board 4 4\npart U1 dip8")
-  board = build(parsed, "U1 A1 B1 C1 D1 D4 C4 B4 A4\ncut A2 B2 C2 D2")
-  scene = Scene { circuit: parsed, board, report: report.check(parsed, board) }
-  lines = render.to_frame(draw(scene, whole(board, :large), :top)).text().lines()
+  project = example("board 4 4 / part U1 dip8", "U1 A1 B1 C1 D1 D4 C4 B4 A4 / cut A2 B2 C2 D2")
+  lines = render.to_frame(draw(project.scene(), whole(project.board, :large), :top)).text().lines()
   for row in 0..4 {
     expect lines[2 + 2 * row].contains("●{1 + row}") and lines[2 + 2 * row].contains("{8 - row}●")
   }
@@ -64,10 +56,10 @@ test "each leg of a chip has its own number beside it" {
 
 test "every problem is drawn, and only the probed copper is lit" (seed: u64) {
   project = random_project(seed, 14, 8)
-  (board, checked) = (project.board, report.check(project.circuit, project.board))
+  (board, checked) = (project.board, project.report)
   (window, numbers) = (whole(board, :large), plain_groups(board))
   probe = board.pieces.get(:part(0))?.first() else return
-  top = draw(Scene { circuit: project.circuit, board, report: checked, probe }, window, :top)
+  top = draw(Scene { ..project.scene(), probe }, window, :top)
 
   // A dotted line may pass under something, but it has no other breaks.
   for gap in checked.gaps {
@@ -91,7 +83,7 @@ test "every problem is drawn, and only the probed copper is lit" (seed: u64) {
 
 test "some of each join shows in the finished frame, whatever the names and the plan" (seed: u64) {
   project = random_project(seed, 14, 8)
-  (board, checked) = (project.board, report.check(project.circuit, project.board))
+  (board, checked) = (project.board, project.report)
   (window, side) = (whole(board, each(Zoom.all)), each(Side.all))
   planned: List<Jumper> = if each(false, true) {
     plan.make(project.circuit, board).jumpers
@@ -99,7 +91,7 @@ test "some of each join shows in the finished frame, whatever the names and the 
     []
   }
 
-  scene = Scene { circuit: project.circuit, board, report: checked, planned }
+  scene = Scene { ..project.scene(), planned }
   lines = glyphs(render.to_frame(draw(scene, window, side)))
   for join in checked.joins {
     points = join.path.map(at => window.point_from(side, at))
@@ -115,10 +107,10 @@ test "some of each join shows in the finished frame, whatever the names and the 
 test "a planned jumper's line is whole, but for what it mustn't hide, and there's no other" (
   seed: u64,
 ) {
-  Project { circuit, board } = unwired_project(seed, 14, 8)
-  (found, checked) = (plan.make(circuit, board), report.check(circuit, board))
-  window = whole(board, each(Zoom.all))
-  scene = Scene { circuit: circuit, board, report: checked, suggestions: found.cuts }
+  project = unwired_project(seed, 14, 8)
+  found = plan.make(project.circuit, project.board)
+  window = whole(project.board, each(Zoom.all))
+  scene = Scene { ..project.scene(), suggestions: found.cuts }
   without = draw(scene, window, :top)
   top = draw(Scene { ..scene, planned: found.jumpers }, window, :top)
   ends = found.jumpers.map(jumper => (window.point(jumper.from), window.point(jumper.to)))
@@ -136,7 +128,7 @@ test "a planned jumper's line is whole, but for what it mustn't hide, and there'
     }
   }
 
-  expect breaks <= checked.joins.size
+  expect breaks <= project.report.joins.size
 }
 
 // Returns the holes that show this symbol. A scrolled picture's edge may have some that aren't in
@@ -159,14 +151,12 @@ fn holes_showing(symbol: Char, scene: Scene, window: Window, side: Side) -> List
 }
 
 test "an X on a hole is always a cut, whatever the names and the view" (seed: u64) {
-  project = random_project(seed, 14, 8)
   var rng = random.new(seed)
-  named = renamed(project.circuit, () => {
+  project = random_project(seed, 14, 8).renamed(() => {
     List.filled_by(rng.between(1, 6), _ => ["X", "X", "T", "R"][rng.below(4)]).join("")
   })
 
-  board = project.board
-  scene = Scene { circuit: named, board, report: report.check(named, board) }
+  (board, scene) = (project.board, project.scene())
   (zoom, side) = (each(Zoom.all), each(Side.all))
   center = Hole { column: rng.below(14), row: rng.below(8) }
   for window in [whole(board, zoom), around(board, center, zoom, 28, 7)] {
@@ -175,20 +165,15 @@ test "an X on a hole is always a cut, whatever the names and the view" (seed: u6
 }
 
 test "a name with an X is drawn as any other is, unless that puts the X on a hole" {
-  (before, after, zoom) = (each(0..5), each(0..5), each(Zoom.all))
+  (before, after, column, zoom) = (each(0..5), each(0..5), each(1..=4), each(Zoom.all))
   [with_x, with_z] = ["X", "Z"].map(letter => {
     name = "{"x".repeat(before)}{letter}{"x".repeat(after)}"
-    circuit.parse("board 4 2\npart {name} header1\nlegs {name} {name}")
-  }) else panic("not two circuits")
+    example("board 4 2 / header1 {name} / legs {name} {name}", "{name} B{column}")
+  }) else panic("not two projects")
 
-  for column in 0..4 {
-    var board = Board.new(4, 2)
-    board.place(:part(0), [Hole { column, row: 1 }])
-    (window, checked) = (whole(board, zoom), report.check(with_z, board))
-    other = Scene { circuit: with_z, board, report: checked }
-    labels = draw(Scene { circuit: with_x, board, report: checked }, window, :top).labels
-      .map(label => Label { ..label, text: label.text.replace("X", "Z") })
-    expect (labels == draw(other, window, :top).labels)
-      == Side.all.all(side => holes_showing('Z', other, window, side).is_empty())
-  }
+  window = whole(with_x.board, zoom)
+  labels = draw(with_x.scene(), window, :top).labels
+    .map(label => Label { ..label, text: label.text.replace("X", "Z") })
+  expect (labels == draw(with_z.scene(), window, :top).labels)
+    == Side.all.all(side => holes_showing('Z', with_z.scene(), window, side).is_empty())
 }

@@ -89,7 +89,7 @@ test "a makes all the cuts under a 40-pin chip" {
 }
 
 fn example_editor(circuit_lines: Str, pieces: Str) -> Editor {
-  Project { circuit, board } = example(circuit_lines, pieces)
+  Project { circuit, board, .. } = example(circuit_lines, pieces)
   Editor.new(circuit, board, :large)
 }
 

@@ -77,7 +77,7 @@ test "a tie between jumpers that aren't clear goes by their ends, whichever way 
 }
 
 fn expect_plain_jumpers(project: Project) {
-  Project { circuit, board } = project
+  Project { circuit, board, .. } = project
   ends: List<List<Hole>> = jumpers(circuit, board).map(jumper => [jumper.from, jumper.to])
   expect ends.sorted_by(holes => holes[0].reading_order()) == plain_jumpers(circuit, board)
 }

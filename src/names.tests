@@ -1,14 +1,12 @@
 // Reads the legs' names off the picture, as a person would before soldering.
 import random
-import ./board { Board }
-import ./circuit { Circuit }
-import ./drawing { Scene, Side, Zoom }
+import ./circuit
+import ./drawing { Side, Zoom }
 import ./hole { Hole }
 import ./layout
 import ./picture { Label, Point }
-import ./projects { random_project, renamed }
+import ./projects { Project, random_project }
 import ./render
-import ./report
 import ./screens { glyphs, words }
 import ./shape
 
@@ -17,10 +15,9 @@ fn touches(label: Label, leg: Point) -> Bool {
 }
 
 // Returns, for each leg's hole, the legs' names that touch it.
-fn names_beside(parsed: Circuit, board: Board, zoom: Zoom, side: Side) -> Map<Hole, List<Text>> {
-  window = drawing.whole(board, zoom)
-  scene = Scene { circuit: parsed, board, report: report.check(parsed, board) }
-  picture = drawing.draw(scene, window, side)
+fn names_beside(project: Project, zoom: Zoom, side: Side) -> Map<Hole, List<Text>> {
+  window = drawing.whole(project.board, zoom)
+  picture = drawing.draw(project.scene(), window, side)
   lines = render.to_frame(picture).text().lines().map(line => line.char_list())
   names = picture.labels.filter(label => label.ink is :part)
   for label in names {
@@ -28,7 +25,7 @@ fn names_beside(parsed: Circuit, board: Board, zoom: Zoom, side: Side) -> Map<Ho
     expect lines[y][x..x + label.text.size] == label.text.char_list()
   }
 
-  Map.of(board.occupants.keys(), at => {
+  Map.of(project.board.occupants.keys(), at => {
     (
       at,
       names.filter(label => touches(label, window.point_from(side, at))).map(label => label.text),
@@ -81,27 +78,23 @@ test "each leg of each shape has its own name beside it, whichever way it's turn
     {legs_line}
     net N {names.map(name => "P.{name}").join(" ")}
     """)
-  board = layout.parse(parsed, "place P {layout.names(holes)}").board
+  project = Project.new(parsed, layout.parse(parsed, "place P {layout.names(holes)}").board)
   for side in Side.all {
-    beside = names_beside(parsed, board, :large, side)
+    beside = names_beside(project, :large, side)
     for leg, at in holes { expect beside[at] == [names[leg]] }
-    expect names_beside(parsed, board, :compact, side)[holes[0]] == [names[0]]
+    expect names_beside(project, :compact, side)[holes[0]] == [names[0]]
   }
 }
 
 // The names are in capitals, as the strips' are. None has an X, which is a cut.
 test "each word in a picture is one whole name, in any view" (seed: u64) {
-  project = random_project(seed, 14, 8)
   var rng = random.new(seed)
-  named = renamed(
-    project.circuit,
-    () => hole.row_name(rng.below([26, 100, 2000][rng.below(3)])).replace("X", "Y"),
-  )
+  project = random_project(seed, 14, 8)
+    .renamed(() => hole.row_name(rng.below([26, 100, 2000][rng.below(3)])).replace("X", "Y"))
   (board, zoom, side) = (project.board, each(Zoom.all), each(Side.all))
-  scene = Scene { circuit: named, board, report: report.check(named, board) }
   center = Hole { column: rng.below(14), row: rng.below(8) }
   for window in [drawing.whole(board, zoom), drawing.around(board, center, zoom, 36, 9)] {
-    picture = drawing.draw(scene, window, side)
+    picture = drawing.draw(project.scene(), window, side)
     found = glyphs(render.to_frame(picture))
       .flat_map(line => words(line, glyph => glyph.symbol is 'A'..='W' | 'Y' | 'Z'))
     written = picture.labels.filter(label => label.at.y >= 0).map(label => label.text)
@@ -110,12 +103,11 @@ test "each word in a picture is one whole name, in any view" (seed: u64) {
 }
 
 test "on a crowded board, a leg's name is beside that leg or left out" (seed: u64) {
-  project = random_project(seed, 14, 8)
   var rng = random.new(seed)
-  (named, board) = (renamed(project.circuit, () => "{rng.below(200)}"), project.board)
+  project = random_project(seed, 14, 8).renamed(() => "{rng.below(200)}")
+  (named, board) = (project.circuit, project.board)
   (window, side) = (drawing.whole(board, each(Zoom.all)), each(Side.all))
-  scene = Scene { circuit: named, board, report: report.check(named, board) }
-  for label in drawing.draw(scene, window, side).labels {
+  for label in drawing.draw(project.scene(), window, side).labels {
     if label.ink is not :part { continue }
     owner = named.pins.first_where(pin => named.pin_name(pin).ends_with(".{label.text}"))
       else panic("no leg has this name")

@@ -117,7 +117,7 @@ test "a push from any column does what the model does, on either side" (
   is_wired: Bool,
   has_margins: Bool,
 ) {
-  Project { circuit, board } = if is_wired {
+  Project { circuit, board, .. } = if is_wired {
     random_project(seed, size.0, size.1)
   } else {
     unwired_project(seed, size.0, size.1)

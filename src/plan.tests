@@ -11,7 +11,7 @@ fn Plan.summary(self) -> (Text, Text, Outcome) {
 }
 
 fn planned(circuit_lines: Str, pieces: Str) -> (Text, Text, Outcome) {
-  Project { circuit, board } = example(circuit_lines, pieces)
+  Project { circuit, board, .. } = example(circuit_lines, pieces)
   make(circuit, board).summary()
 }
 
@@ -44,7 +44,7 @@ test "a board with no parts on it, or only one hole, has an empty plan" {
 }
 
 test "the check refuses a new join between nets, but not an old one" {
-  Project { circuit, board } =
+  Project { circuit, board, .. } =
     example("board 4 3 / header1 P Q R S / net N P.1 R.1 S.1", "P A1 / Q A2 / R B1 / S C1")
   for (ends, is_safe) in [("B2 C2", true), ("A3 A4", true), ("A3 B3", false)] {
     [from, to] = holes(ends) else panic("not two holes")
@@ -53,7 +53,7 @@ test "the check refuses a new join between nets, but not an old one" {
 }
 
 test "the whole plan is the plain model's" (seed: u64) {
-  Project { circuit, board } = unwired_project(seed, 8, 5)
+  Project { circuit, board, .. } = unwired_project(seed, 8, 5)
   cuts = plain_cuts(circuit, board)
   parted = plain_plan.with_cuts(board, cuts)
   expected = plain_plan.with_jumpers(parted, plain_jumpers(circuit, parted))
@@ -62,7 +62,7 @@ test "the whole plan is the plain model's" (seed: u64) {
 
 // This goes by the plain model of the copper, and not by any of the plan's rules.
 fn expect_no_harm(project: Project) {
-  Project { circuit, board } = project
+  Project { circuit, board, .. } = project
   found = make(circuit, board)
   expect board.pieces.all((piece, legs) => found.wired.pieces.get(piece) == legs)
   expect found.wired.cuts == board.cuts.union(Set.of(found.cuts))

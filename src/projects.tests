@@ -3,17 +3,28 @@
 import random { Rng }
 import ./board { Board }
 import ./circuit { Circuit }
+import ./drawing { Scene }
 import ./helpers { build, circuit_text, unfold_lines }
 import ./hole { Hole, Length }
+import ./report { Report }
 import ./shape { Shape }
 
-pub data Project { circuit: Circuit, board: Board }
+// `report` is what the check says of the board.
+pub data Project { circuit: Circuit, board: Board, report: Report }
+
+pub fn Project.new(take circuit: Circuit, take board: Board) -> Project {
+  checked = report.check(circuit, board)
+  Project { circuit, board, report: checked }
+}
+
+// Shows the board and its problems, with nothing held, picked out or proposed.
+pub fn Project.scene(self) -> Scene { Scene { circuit: @circuit, board: @board, report: @report } }
 
 // Takes what `circuit_text` and `build` do, as in example("board 5 3 / header1 P", "P A1 / cut
 // A2").
 pub fn example(circuit_lines: Str, pieces: Str) -> Project {
   parsed = circuit.parse(circuit_text(circuit_lines))
-  Project { circuit: parsed, board: build(parsed, unfold_lines(pieces)) }
+  Project.new(parsed, build(parsed, unfold_lines(pieces)))
 }
 
 const shapes: List<Text> = [
@@ -35,7 +46,7 @@ pub fn random_project(seed: u64, columns: Length, rows: Length) -> Project {
 
   room = columns * rows
   scatter(edit rng, edit board, most_jumpers: room / 6, most_cuts: room / 4)
-  Project { circuit: parsed, board }
+  Project.new(parsed, board)
 }
 
 // Has small parts in a few nets, and hardly any jumpers, so that there's a lot to wire and often
@@ -65,7 +76,7 @@ pub fn unwired_project(seed: u64, columns: Length, rows: Length) -> Project {
   }
 
   scatter(edit rng, edit board, most_jumpers: 2, most_cuts: room / 2)
-  Project { circuit: parsed, board }
+  Project.new(parsed, board)
 }
 
 // Adds jumpers and cuts anywhere, leaving out those that don't fit.
@@ -99,8 +110,9 @@ pub fn random_circuit(edit rng: Rng, columns: Length, rows: Length) -> (Circuit,
   (circuit.parse(text), nets)
 }
 
-// Returns the same circuit with other names. `new_name` is asked until it gives one that's free.
-pub fn renamed(original: Circuit, new_name: fn() -> Text) -> Circuit {
+// Gives the parts and legs other names. `new_name` is asked until it gives one that's free.
+pub fn Project.renamed(self, new_name: fn() -> Text) -> Project {
+  original = @circuit
   var taken = Set<Text>(), text = "board {original.columns} {original.rows}\n"
   while taken.size < original.pins.size + original.parts.size { taken.add(new_name()) }
   names = taken.keys()
@@ -115,7 +127,7 @@ pub fn renamed(original: Circuit, new_name: fn() -> Text) -> Circuit {
     text.add("net N{pin.net} {part_names[pin.part]}.{leg_names[i]}\n")
   }
 
-  circuit.parse(text)
+  Project.new(circuit.parse(text), @board)
 }
 
 fn random_hole(edit rng: Rng, board: Board) -> Hole {

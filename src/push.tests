@@ -6,7 +6,7 @@ const parts =
 
 // Pushes column 3 and those after it.
 fn pushed(pieces: Str, step: Step) -> Board {
-  Project { circuit, board } = example(parts, pieces)
+  Project { circuit, board, .. } = example(parts, pieces)
   Push { first: 2, last: 5, step }.apply(circuit, board)
 }
 

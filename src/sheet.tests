@@ -101,7 +101,7 @@ test "a name that would put an X on a hole takes its next place" {
 
 // Returns one strip as the sheet shows it, on top and then on the soldering side.
 fn both_sides(circuit_lines: Str, pieces: Str, zoom: Zoom, strip: Str) -> List<Text> {
-  Project { circuit, board } = example(circuit_lines, pieces)
+  Project { circuit, board, .. } = example(circuit_lines, pieces)
   to_text(circuit, board, zoom)
     .lines()
     .filter(line => line.starts_with("  {strip} "))
@@ -114,9 +114,8 @@ test "a part's name doesn't run into another part's leg number" {
   strip = both_sides(parts, pieces, :large, "C")
   expect strip[0].contains("3●═Q2●2") and strip[1].contains("2●Q2═●3")
 
-  Project { circuit, board } = example(parts, pieces)
-  scene = Scene { circuit: circuit, board, report: report.check(circuit, board) }
-  names = drawing.draw(scene, drawing.whole(board, :large), each(Side.all)).labels
+  project = example(parts, pieces)
+  names = drawing.draw(project.scene(), drawing.whole(project.board, :large), each(Side.all)).labels
     .filter(label => label.ink is not :ruler)
   expect names.map(label => label.text).sorted() == ["1", "1", "2", "2", "3", "3", "Q1", "Q2"]
 }

@@ -3,7 +3,7 @@ import ./plain_plan { plain_cuts }
 import ./projects { Project, example, unwired_project }
 
 fn slid(circuit_lines: Str, pieces: Str) -> Text {
-  Project { circuit, board } = example(circuit_lines, pieces)
+  Project { circuit, board, .. } = example(circuit_lines, pieces)
   layout.names(cuts(circuit, board))
 }
 
@@ -24,7 +24,7 @@ test "a hole under a part is no room, and a cut may slide into one" {
 
 test "of two holes that are as good and as near, a cut takes the left one" {
   // Two holes are left open, and each net needs both.
-  Project { circuit, board } = example(
+  Project { circuit, board, .. } = example(
     "board 5 3 / header1 P Q R S J K / net N P.1 R.1 S.1 / net M Q.1 J.1 K.1",
     "P A1 / Q A5 / R B1 / S C1 / J B5 / K C5 / cut B3 C3",
   )
@@ -40,6 +40,6 @@ test "a cut counts the room that an earlier one has made" {
 }
 
 test "the cuts slide as the plain model's do" (seed: u64) {
-  Project { circuit, board } = unwired_project(seed, 8, 4)
+  Project { circuit, board, .. } = unwired_project(seed, 8, 4)
   expect cuts(circuit, board) == plain_cuts(circuit, board)
 }

@@ -155,6 +155,13 @@ fn Editor.go_to(edit self, at: Hole) {
   for _ in 0..at.row { @run(:step(:down)) }
 }
 
+// Reads the holes that show this symbol, in reading order.
+fn marked_holes(pane: Pane, editor: Editor, symbol: Char) -> List<Hole> {
+  pane.holes(editor.zoom, is_flipped: editor.side is :solder)
+    .filter_map((at, (x, y)) => if pane.lines[y][x].symbol == symbol { at } else { none })
+    .sorted_by(at => at.reading_order())
+}
+
 // Each hole on the screen has what the board has in the hole that the rulers name.
 fn expect_true_rulers(edit editor: Editor, size: (Int, Int)) {
   pane = board_pane(frame_of(edit editor, "", size))
@@ -205,8 +212,7 @@ test "the ends of just the listed connections are marked, wherever a piece is he
   for _ in 0..20 {
     key = rng.choice("hjklhjklre".char_list()) else panic("no keys")
     pane = board_pane(frame_of(edit editor, "{key}"))
-    marked = pane.holes(zoom, is_flipped)
-      .filter_map((at, (x, y)) => if pane.lines[y][x].symbol == '◎' { at } else { none })
+    marked = marked_holes(pane, editor, '◎')
     expect Set.of(marked) == Set.of(editor.report.gaps.flat_map(gap => [gap.from.at, gap.to.at]))
   }
 }
@@ -320,8 +326,7 @@ test "a makes every cut that s marks, and nothing else, in one step" (seed: u64)
   project = random_project(seed, 10, 8)
   var editor = Editor.new(project.circuit, project.board, :large)
   pane = board_pane(frame_of(edit editor, "s"))
-  marked = pane.holes(:large, is_flipped: false)
-    .filter_map((at, (x, y)) => if pane.lines[y][x].symbol == '?' { at } else { none })
+  marked = marked_holes(pane, editor, '?')
   expect marked == suggest.cuts(project.circuit, project.board)
 
   _ = frame_of(edit editor, "a")
@@ -332,7 +337,7 @@ test "a makes every cut that s marks, and nothing else, in one step" (seed: u64)
 }
 
 fn example_screen(circuit_lines: Str, pieces: Str, typed: Str) -> Text {
-  Project { circuit, board } = example(circuit_lines, pieces)
+  Project { circuit, board, .. } = example(circuit_lines, pieces)
   var editor = Editor.new(circuit, board, :large)
   frame_of(edit editor, typed).text()
 }
@@ -402,19 +407,12 @@ test "a push takes the plan off the screen" {
   expect screen.contains("A ══o═══o═══◎1") and not screen.contains("◇")
 }
 
-// Reads the holes that show this symbol, in reading order.
-fn marked_holes(pane: Pane, editor: Editor, symbol: Char) -> List<Hole> {
-  pane.holes(editor.zoom, is_flipped: editor.side is :solder)
-    .filter_map((at, (x, y)) => if pane.lines[y][x].symbol == symbol { at } else { none })
-    .sorted_by(at => at.reading_order())
-}
-
 test "a makes just the cuts and jumpers that c marks, in one step, and the plan hides nothing" (
   seed: u64,
   zoom: Zoom,
   is_flipped: Bool,
 ) {
-  Project { circuit, board } = unwired_project(seed, 10, 8)
+  Project { circuit, board, .. } = unwired_project(seed, 10, 8)
   var editor = Editor.new(circuit, board, zoom)
   pane = board_pane(frame_of(edit editor, if is_flipped { "fc" } else { "c" }))
   (cuts, ends) = (marked_holes(pane, editor, '?'), marked_holes(pane, editor, '◇'))
