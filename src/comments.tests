@@ -3,11 +3,10 @@ import io
 import random { Rng }
 import system { FakeDisk }
 import ./board { Board }
-import ./circuit
+import ./editing { command_for, load_editor, press, saved_lines, saved_text }
 import ./editor { Editor, Way }
 import ./files
 import ./hole { Hole }
-import ./keys
 import ./layout
 import ./projects { random_project }
 
@@ -119,7 +118,6 @@ test "each save has every comment once, word for word and in its place" (seed: u
 // Has cuts, and jumpers from the first strip to the last, so close together that a push often takes
 // one into another's holes. The comments are numbered in the order loaded.
 fn crowded_editor(edit rng: Rng) -> Editor {
-  parsed = circuit.parse("board 9 3\npart P header1")
   var lines: List<Text> = ["", "place P B2"]
   for column in 3..8 {
     if rng.chance(0.6) {
@@ -134,12 +132,7 @@ fn crowded_editor(edit rng: Rng) -> Editor {
     if rng.chance(0.8) { line.add(" # {i.zero_pad(2)}") }
   }
 
-  loaded = layout.parse(parsed, lines.join("\n"))
-  Editor.new(parsed, loaded.board, :large, loaded.comments)
-}
-
-fn Editor.saved(self) -> Text {
-  layout.to_text(@circuit.value, @board.value, @comments.value)
+  load_editor("board 9 3 / header1 P", lines.join("\n"))
 }
 
 // Reads such a layout's comments, in the order loaded.
@@ -172,13 +165,13 @@ const edits: List<Text> = [
 test "whatever came before, a push never changes what a comment is about" (seed: u64) {
   var rng = random.new(seed)
   var editor = crowded_editor(edit rng)
-  var history: List<Text> = [editor.saved()], position = 0
+  var history: List<Text> = [saved_text(editor)], position = 0
   for _ in 0..80 {
     for key in edits[rng.below(edits.size)].chars {
       before = copy editor
-      command = keys.command(:char(key)) else panic("not a key")
+      command = command_for(key)
       editor.run(command)
-      saved = editor.saved()
+      saved = saved_text(editor)
       if editor.board.value == before.board.value {
         expect saved == history[position]
         continue
@@ -220,11 +213,9 @@ test "whatever came before, a push never changes what a comment is about" (seed:
 
 // Returns what's saved after these keys, with a slash between lines.
 fn saved_after(lines: Str, typed: Str) -> Text {
-  parsed = circuit.parse("board 6 3\npart P header1")
-  loaded = layout.parse(parsed, lines.replace(" / ", "\n"))
-  var editor = Editor.new(parsed, loaded.board, :large, loaded.comments)
-  for key in typed.chars { editor.run(keys.command(:char(key)) else panic("not a key")) }
-  editor.saved().lines().join(" / ")
+  var editor = load_editor("board 6 3 / header1 P", lines)
+  press(edit editor, typed)
+  saved_lines(editor)
 }
 
 test "a move by hand leaves a comment with the holes that it was pushed to" {

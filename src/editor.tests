@@ -1,28 +1,21 @@
 import random
-import ./circuit
-import ./helpers { at, build, contents }
-import ./keys
+import ./editing { editor_of, press, saved_lines, saved_text }
+import ./helpers { at, contents }
 import ./layout
-import ./projects { Project, example, random_project }
+import ./projects { example, random_project }
 
 const parts = "board 6 5\npart R1 resistor\npart U1 dip4\npart Q1 transistor\nnet A R1.1 U1.1 Q1.3\nnet B R1.2 U1.3"
 
-fn editor_with(pieces: Str) -> Editor {
-  parsed = circuit.parse(parts)
-  Editor.new(parsed, build(parsed, pieces), :large)
+fn example_editor(circuit_lines: Str, pieces: Str) -> Editor {
+  editor_of(example(circuit_lines, pieces))
 }
 
-// Here a space stands for Enter, and ! for Esc.
-fn Editor.press(edit self, typed: Str) {
-  for char in typed.chars {
-    @run(keys.command(if char == '!' { :escape } else { :char(char) }) else panic("not a key"))
-  }
-}
+fn editor_with(pieces: Str) -> Editor { example_editor(parts, pieces) }
 
 // Returns whether typing these keys turns one layout into the other.
 fn turns(before: Str, typed: Str, after: Str) -> Bool {
   var editor = editor_with(before)
-  editor.press(typed)
+  press(edit editor, typed)
   editor.hand is none and contents(editor.board.value) == contents(editor_with(after).board.value)
 }
 
@@ -46,7 +39,7 @@ test "a new part can be shortened before it's put down" { expect turns("", "nejj
 
 test "a chip can't be stretched" {
   var editor = editor_with("U1 A1 B1 B4 A4")
-  editor.press(each("e", " e"))
+  press(edit editor, each("e", " e"))
   expect editor.notice == Objection.rigid.message and not (editor.hand?.is_stretching else false)
 }
 
@@ -81,41 +74,34 @@ test "suggested cuts are made all at once, one at a time or not at all" {
 }
 
 test "a makes all the cuts under a 40-pin chip" {
-  parsed = circuit.parse("board 7 20\npart U1 widedip40")
-  var editor = Editor.new(parsed, build(parsed, ""), :large)
-  editor.press("n sa")
+  var editor = example_editor("board 7 20 / part U1 widedip40", "")
+  press(edit editor, "n sa")
   expect editor.board.sorted_cuts() == List.filled_by(20, row => Hole { column: 3, row })
   expect editor.is_finished()
 }
 
-fn example_editor(circuit_lines: Str, pieces: Str) -> Editor {
-  Project { circuit, board, .. } = example(circuit_lines, pieces)
-  Editor.new(circuit, board, :large)
-}
-
 // Returns the lines that a save would have, apart from the parts'.
 fn Editor.wiring(self) -> Text {
-  saved = layout.to_text(@circuit.value, @board.value, [])
-  saved.lines().filter(line => not line.starts_with("place")).join(" / ")
+  saved_text(self).lines().filter(line => not line.starts_with("place")).join(" / ")
 }
 
 test "c changes nothing until a accepts its plan, and then there's nothing to wire" {
   var editor = example_editor("board 5 3 / header1 P Q / net N P.1 Q.1", "P A2 / Q C2")
-  editor.press("jlc")
+  press(edit editor, "jlc")
   expect editor.cursor == at("A1") and editor.wiring() == "" and not editor.is_finished()
-  editor.press("a")
+  press(edit editor, "a")
   expect editor.wiring() == "jumper A1 C1" and editor.is_finished() and editor.plan is none
-  editor.press("c")
+  press(edit editor, "c")
   expect editor.notice == "There's nothing to wire"
 }
 
 test "looking around keeps the plan, and any other command drops it and acts as usual" {
   var editor = example_editor("board 4 3 / header1 P Q R / net N P.1 R.1", "P A1 / Q A4 / R C1")
-  editor.press("c{each("", "h", "l")}")
+  press(edit editor, "c{each("", "h", "l")}")
   var without = Editor { ..editor, plan: none }
   key = each("hjklHJKLtfzc nrew!dxsuU<>".char_list())
-  editor.press("{key}")
-  without.press("{key}")
+  press(edit editor, "{key}")
+  press(edit without, "{key}")
   expect (editor.plan is not none) == "hjklHJKLtfzc".char_list().has(key)
   expect Editor { ..editor, plan: none } == Editor { ..without, plan: none }
 }
@@ -123,7 +109,7 @@ test "looking around keeps the plan, and any other command drops it and acts as 
 test "a plan that's been dropped can't be accepted" {
   (typed, expected) = each(("c!a", ""), ("cxa", "cut A1"), ("csa", ""), ("cua", ""))
   var editor = example_editor("board 5 3 / header1 P Q / net N P.1 Q.1", "P A2 / Q C2")
-  editor.press(typed)
+  press(edit editor, typed)
   expect editor.wiring() == expected
 }
 
@@ -131,7 +117,7 @@ test "c and s replace each other, and one undo takes back a whole plan" {
   var editor = example_editor("board 4 3 / header1 P Q R / net N P.1 R.1", "P A1 / Q A4 / R C1")
   both = "jumper A2 C2 / cut A3"
   for (typed, expected) in [("csa", "cut A2"), ("usca", both), ("u", ""), ("U", both)] {
-    editor.press(typed)
+    press(edit editor, typed)
     expect editor.wiring() == expected
   }
 }
@@ -139,35 +125,30 @@ test "c and s replace each other, and one undo takes back a whole plan" {
 test "c says when there's no room to help, or a part to put down first" {
   var editor =
     example_editor("board 4 4 / header1 P Q R S T / net N P.1 R.1 S.1", "P A1 / Q A2 / R B1 / S C1")
-  editor.press("cac")
+  press(edit editor, "cac")
   expect editor.wiring() == "jumper B2 C2" and editor.plan is none
   expect editor.notice == "There's no room for a cut or a jumper that would help"
-  editor.press("nc")
+  press(edit editor, "nc")
   expect editor.notice == "Put this down first, with Enter or Esc"
 }
 
 test "a part that isn't placed is nothing to wire" {
   var editor = example_editor("board 5 3 / header1 P Q / net N P.1 Q.1", "P A2")
-  editor.press("c")
+  press(edit editor, "c")
   expect editor.notice == "There's nothing to wire"
-}
-
-// Returns the lines that a save would have.
-fn Editor.saved(self) -> Text {
-  layout.to_text(@circuit.value, @board.value, []).lines().join(" / ")
 }
 
 test "> makes the room that c needs" {
   var editor =
     example_editor("board 6 3 / header1 P Q R / net N P.1 R.1", "P A1 / Q A3 / R C1 / cut A2")
-  editor.press("c")
+  press(edit editor, "c")
   expect editor.notice == Objection.no_room_to_wire.message
-  editor.press("l>")
-  expect editor.saved() == "place P A1 / place Q A4 / place R C1 / cut A3"
+  press(edit editor, "l>")
+  expect saved_lines(editor) == "place P A1 / place Q A4 / place R C1 / cut A3"
   expect editor.cursor == at("A3")
-  editor.press("c")
+  press(edit editor, "c")
   expect editor.plan?.outcome == some(:finished)
-  editor.press("a")
+  press(edit editor, "a")
   expect editor.wiring() == "jumper A2 C2 / cut A3"
 }
 
@@ -180,28 +161,28 @@ fn two_resistors() -> Editor {
 
 test "< takes up what > made, and each push is one undo" {
   var editor = two_resistors()
-  (first, pushed) = (editor.saved(), "place R1 A1 A5 / place R2 B5 E5 / jumper C2 D6")
+  (first, pushed) = (saved_lines(editor), "place R1 A1 A5 / place R2 B5 E5 / jumper C2 D6")
   for (typed, expected, cursor) in [
     ("ll>", pushed[..], "A4"),
     ("<", first[..], "A3"),
     ("u", pushed[..], "A3"),
     ("u", first[..], "A3"),
   ] {
-    editor.press(typed)
-    expect editor.saved() == expected and editor.cursor == at(cursor)
+    press(edit editor, typed)
+    expect saved_lines(editor) == expected and editor.cursor == at(cursor)
   }
 }
 
 // Types a key that's refused, which changes nothing but the notice.
 fn Editor.expect_refusal(self, key: Str, notice: Str) {
   var after = copy self
-  after.press(key)
+  press(edit after, key)
   expect after == Editor { ..self, notice }
 }
 
 test "a push that would take an end or a cut off the board is refused" {
   var editor = two_resistors()
-  editor.press("ll>")
+  press(edit editor, "ll>")
   editor.expect_refusal(">", "The jumper's end at D6 would leave the board")
   example_editor("board 6 3 / header1 P", "P A2 / cut B6")
     .expect_refusal(">", "The cut at B6 would leave the board")
@@ -211,11 +192,12 @@ test "a header and a chip are pushed whole, and the cursor stops at the edge" {
   var editor =
     example_editor("board 8 2 / part J header3 / part U dip4", "J A1 A2 A3 / U A4 B4 B7 A7")
   editor.expect_refusal("<", "The leg at A1 would leave the board")
-  editor.press(">")
-  expect editor.saved() == "place J A2 A3 A4 / place U A5 B5 B8 A8"
-  editor.press("h<")
-  expect editor.saved() == "place J A1 A2 A3 / place U A4 B4 B7 A7" and editor.cursor == at("A1")
-  editor.press("llll")
+  press(edit editor, ">")
+  expect saved_lines(editor) == "place J A2 A3 A4 / place U A5 B5 B8 A8"
+  press(edit editor, "h<")
+  expect saved_lines(editor) == "place J A1 A2 A3 / place U A4 B4 B7 A7"
+    and editor.cursor == at("A1")
+  press(edit editor, "llll")
   editor.expect_refusal(
     each(">", "<"),
     "Only some of U's legs would move, and it can't be stretched",
@@ -224,36 +206,36 @@ test "a header and a chip are pushed whole, and the cursor stops at the edge" {
 
 test "a push follows the screen on the soldering side" {
   var editor = example_editor("board 6 3 / header1 P Q", "P A2 / Q B5")
-  editor.press("llf>")
-  expect editor.saved() == "place P A1 / place Q B5" and editor.cursor == at("A2")
-  editor.press("<")
-  expect editor.saved() == "place P A2 / place Q B5" and editor.cursor == at("A3")
+  press(edit editor, "llf>")
+  expect saved_lines(editor) == "place P A1 / place Q B5" and editor.cursor == at("A2")
+  press(edit editor, "<")
+  expect saved_lines(editor) == "place P A2 / place Q B5" and editor.cursor == at("A3")
 }
 
 test "a push needs something to push and an empty hand, and it drops a plan" {
   var editor = example_editor("board 5 3 / header1 P Q / net N P.1 Q.1", "P A2 / Q C2")
-  editor.press("ll")
+  press(edit editor, "ll")
   for key in [">", "<"] { editor.expect_refusal(key, "There's nothing to push") }
-  editor.press("><u")
+  press(edit editor, "><u")
   expect editor.notice == "There's nothing to undo"
-  editor.press("h ")
+  press(edit editor, "h ")
   editor.expect_refusal(">", "Put this down first, with Enter or Esc")
-  editor.press("!c>")
-  expect editor.saved() == "place P A3 / place Q C3" and editor.plan is none
-  editor.press("a")
-  expect editor.saved() == "place P A3 / place Q C3"
+  press(edit editor, "!c>")
+  expect saved_lines(editor) == "place P A3 / place Q C3" and editor.plan is none
+  press(edit editor, "a")
+  expect saved_lines(editor) == "place P A3 / place Q C3"
 }
 
 test "a push drops the suggested cuts" {
   var editor = example_editor("board 6 1 / header1 P Q", "P A1 / Q A5")
-  editor.press("s{each(">", "<")}")
+  press(edit editor, "s{each(">", "<")}")
   expect editor.notice.is_empty() and editor.suggestions.is_empty()
 }
 
 test "other changes wait until the hand is empty" {
   var editor = editor_with("R1 A1 E1")
-  editor.press(" l")
-  editor.press(each("x", "u", "U", "n", "w", "s", "c", ">", "<"))
+  press(edit editor, " l")
+  press(edit editor, each("x", "u", "U", "n", "w", "s", "c", ">", "<"))
   expect editor.notice == Objection.hand_is_full.message
 }
 
@@ -275,7 +257,7 @@ test "whatever is typed, a refused command changes nothing and undo leads back" 
   }
 
   // Whatever can be made can be saved and loaded.
-  saved = layout.to_text(editor.circuit.value, editor.board.value, [])
+  saved = saved_text(editor)
   expect contents(layout.parse(editor.circuit.value, saved).board) == contents(editor.board.value)
 
   editor.run(:cancel)
@@ -288,11 +270,11 @@ test "the problems are those of the board with the piece in hand, and undo retra
   seed: u64,
 ) {
   project = random_project(seed, 10, 6)
-  var editor = Editor.new(project.circuit, project.board, :large), rng = random.new(seed)
+  var editor = editor_of(project), rng = random.new(seed)
   var history: List<Board> = [project.board], position = 0
   for _ in 0..60 {
     key = rng.choice("hjklhjklHJKL    nrew!dxxscatuuUf<>".char_list()) else panic("no keys")
-    editor.press("{key}")
+    press(edit editor, "{key}")
     if key == 'u' and editor.hand is none {
       position = max(position - 1, 0)
     } else if key == 'U' and editor.hand is none {
@@ -315,7 +297,6 @@ test "the problems are those of the board with the piece in hand, and undo retra
     if editor.plan is some(shown) { expect shown.value == plan.make(project.circuit, expected) }
   }
 
-  expect contents(
-    layout.parse(project.circuit, layout.to_text(project.circuit, editor.board.value, [])).board
-  ) == contents(editor.board.value)
+  expect contents(layout.parse(project.circuit, saved_text(editor)).board)
+    == contents(editor.board.value)
 }

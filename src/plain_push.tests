@@ -1,6 +1,7 @@
 // Compares > and < with a slow, plain model, which edits the board's rows as the screen shows them.
 import ./board { Board, Leg }
 import ./circuit { Circuit }
+import ./editing { editor_of, saved_text }
 import ./editor { Editor, Way }
 import ./helpers { contents, plain_groups }
 import ./hole { Hole, Length }
@@ -102,7 +103,7 @@ fn expect_plain_push(start: Editor, way: Way) {
 
   // It harms no connection, the next run can load it, and one undo takes it back.
   expect connections(pushed) == connections(board)
-  saved = layout.to_text(circuit, pushed, [])
+  saved = saved_text(editor)
   expect contents(layout.parse(circuit, saved).board) == contents(pushed)
   editor.run(:undo)
   expect editor.board.value == board
@@ -123,7 +124,8 @@ test "a push from any column does what the model does, on either side" (
     unwired_project(seed, size.0, size.1)
   }
 
-  var editor = Editor.new(circuit, if has_margins { with_margins(board) } else { board }, :large)
+  var editor =
+    editor_of(Project.new(circuit, if has_margins { with_margins(board) } else { board }))
   editor.run(:step(:down))
   for _ in 0..2 {
     for _ in 0..board.columns {

@@ -1,19 +1,17 @@
 // A Session runs the view with no terminal.
 import random
-import ./board { Board }
-import ./circuit
 import ./drawing { Zoom }
+import ./editing { editor_of }
 import ./helpers
 import ./picture
-import ./projects { Project, example, random_project, unwired_project }
+import ./projects { example, random_project, unwired_project }
 import ./screens { Glyph, Pane, board_pane, frame_of, words }
 import ./suggest
 
 const lamp = "board 8 5\npart D1 led red\npart J1 header2\nnet A D1.A J1.1\nnet K D1.K J1.2\n"
 
 fn frame_after(text: Str, typed: Str, size: (Int, Int) = (80, 24)) -> Frame {
-  parsed = circuit.parse(text)
-  var editor = Editor.new(parsed, Board.new(parsed.columns, parsed.rows), :large)
+  var editor = editor_of(example(text, ""))
   frame_of(edit editor, typed, size)
 }
 
@@ -86,8 +84,7 @@ test "missing connections are listed, and follow the part in hand" {
 }
 
 test "the ends of a missing connection are marked until it's made" {
-  parsed = circuit.parse(helpers.pair)
-  var editor = Editor.new(parsed, helpers.build(parsed, "P A2\nQ A4\ncut A3"), :compact)
+  var editor = editor_of(example(helpers.pair, "P A2 / Q A4 / cut A3"), :compact)
   for (typed, symbol) in [("", '◎'), ("llx", '●'), ("u", '◎')] {
     frame = frame_of(edit editor, typed)
     pane = board_pane(frame)
@@ -181,7 +178,7 @@ type Height = Int where 10 <= it <= 24
 
 fn scrolled(seed: u64, zoom: Zoom, column: WideColumn, row: WideRow) -> Editor {
   project = random_project(seed, 32, 28)
-  var editor = Editor.new(project.circuit, project.board, zoom)
+  var editor = editor_of(project, zoom)
   editor.go_to(Hole { column, row })
   editor
 }
@@ -205,7 +202,7 @@ test "the ends of just the listed connections are marked, wherever a piece is he
   is_flipped: Bool,
 ) {
   project = random_project(seed, 8, 6)
-  var editor = Editor.new(project.circuit, project.board, zoom), rng = random.new(seed)
+  var editor = editor_of(project, zoom), rng = random.new(seed)
   editor.go_to(rng.choice(project.board.occupants.keys()) else return)
   editor.run(:grab)
   if is_flipped { editor.run(:flip) }
@@ -218,8 +215,7 @@ test "the ends of just the listed connections are marked, wherever a piece is he
 }
 
 test "the rulers can be read where their names grow longer, and at the far corner" {
-  parsed = circuit.parse("board 1000 1000\npart D1 led")
-  var editor = Editor.new(parsed, Board.new(1000, 1000), each(Zoom.all))
+  var editor = editor_of(example("board 1000 1000 / part D1 led", ""), each(Zoom.all))
   editor.go_to(helpers.at(each("Z10", "ZZ100", "ALL1000")))
   editor.run(:cut)
   expect_true_rulers(edit editor, (80, 24))
@@ -295,7 +291,7 @@ fn holes_on(route: Str) -> List<Hole> {
 
 test "t picks out the join that its words describe, for each join in turn" (seed: u64) {
   project = random_project(seed, 10, 6)
-  var editor = Editor.new(project.circuit, project.board, :large)
+  var editor = editor_of(project)
   for join in copy editor.report.joins {
     pane = board_pane(frame_of(edit editor, "t"))
     (from, to) = (project.circuit.pin_name(join.from.pin), project.circuit.pin_name(join.to.pin))
@@ -324,7 +320,7 @@ test "t picks out the join that its words describe, for each join in turn" (seed
 
 test "a makes every cut that s marks, and nothing else, in one step" (seed: u64) {
   project = random_project(seed, 10, 8)
-  var editor = Editor.new(project.circuit, project.board, :large)
+  var editor = editor_of(project)
   pane = board_pane(frame_of(edit editor, "s"))
   marked = marked_holes(pane, editor, '?')
   expect marked == suggest.cuts(project.circuit, project.board)
@@ -337,8 +333,7 @@ test "a makes every cut that s marks, and nothing else, in one step" (seed: u64)
 }
 
 fn example_screen(circuit_lines: Str, pieces: Str, typed: Str) -> Text {
-  Project { circuit, board, .. } = example(circuit_lines, pieces)
-  var editor = Editor.new(circuit, board, :large)
+  var editor = editor_of(example(circuit_lines, pieces))
   frame_of(edit editor, typed).text()
 }
 
@@ -412,8 +407,9 @@ test "a makes just the cuts and jumpers that c marks, in one step, and the plan 
   zoom: Zoom,
   is_flipped: Bool,
 ) {
-  Project { circuit, board, .. } = unwired_project(seed, 10, 8)
-  var editor = Editor.new(circuit, board, zoom)
+  project = unwired_project(seed, 10, 8)
+  board = project.board
+  var editor = editor_of(project, zoom)
   pane = board_pane(frame_of(edit editor, if is_flipped { "fc" } else { "c" }))
   (cuts, ends) = (marked_holes(pane, editor, '?'), marked_holes(pane, editor, '◇'))
   if (cuts + ends).min_by(at => at.reading_order()) is some(first) { expect editor.cursor == first }
@@ -434,7 +430,7 @@ test "a makes just the cuts and jumpers that c marks, in one step, and the plan 
 
 test "the screen counts the problems, and names the leg under the cursor" (seed: u64) {
   project = random_project(seed, 10, 6)
-  var editor = Editor.new(project.circuit, project.board, :large)
+  var editor = editor_of(project)
   part = project.circuit.parts[0]
   legs = project.board.pieces.get(:part(0)) else return
   editor.go_to(legs[legs.size - 1])
