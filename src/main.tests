@@ -6,7 +6,7 @@ import server/scenarios {
   CommandResult, HostProcess, becomes_true, main_host, read_file, write_file, run_command,
   start_command,
 }
-import ./helpers { blinker, blinker_layout, pair }
+import ./helpers { blinker, blinker_layout, circuit_text, pair, unfold_lines }
 
 const lamp = "board 6 4\npart D1 led red\npart J1 header2\nnet A D1.A J1.1\nnet K D1.K J1.2\n"
 
@@ -31,16 +31,36 @@ fn press(app: HostProcess, keys: Str, expected: Str) {
   expect becomes_true(5s, () => screen(app).contains(expected))
 }
 
-fn start() -> HostProcess {
-  app = start_command("lamp plan", has_terminal: true)
-  press(app, "", "D1")
+// Types the keys, and waits for the layout to have just these lines.
+fn expect_saved(app: HostProcess, keys: Str, lines: [Str]) {
+  app.type_text(keys)
+  expect becomes_true(5s, () => read_file("plan") == "{lines.join("\n")}\n")
+}
+
+// Runs the program on a terminal, and waits for its first screen.
+fn start(arguments: Str) -> HostProcess {
+  app = start_command(arguments, has_terminal: true)
+  press(app, "", "Parts")
   app
 }
+
+// Writes the files that the arguments "circuit plan" name. Both may have a slash between lines.
+fn write_files(circuit_lines: Str, layout_lines: Str) {
+  write_file("circuit", circuit_text(circuit_lines))
+  write_file("plan", unfold_lines(layout_lines))
+}
+
+fn print_files(circuit_lines: Str, layout_lines: Str) -> CommandResult {
+  write_files(circuit_lines, layout_lines)
+  run_command("circuit plan --print")
+}
+
+const two_parts = "board 5 2\npart P header1\npart Q header1\n"
 
 test "q quits, and Ctrl-C isn't a success" with scenarios {
   (key, code) = each(("q", 0), ("\x03", 130))
   with_machine(() => {
-    app = start()
+    app = start("lamp plan")
     app.type_text(key)
     expect app.wait_for_exit(5s) == code
   })
@@ -56,19 +76,10 @@ test "it says why it can't start" with scenarios {
   })
 }
 
-const two_parts = "board 5 2\npart P header1\npart Q header1\n"
-
-// Runs --print on files that have these texts.
-fn print_texts(circuit: Str, layout: Str) -> CommandResult {
-  write_file("circuit", circuit)
-  write_file("plan", layout)
-  run_command("circuit plan --print")
-}
-
 test "a net's name that isn't ASCII is refused, with its line and the character" with scenarios {
   (name, code) = each(("GND\u{a0}", "U+00A0"), ("GND\u{200b}", "U+200B"), ("µC", "U+00B5"))
   with_machine(() => {
-    printed = print_texts("{two_parts}net GND P.1\nnet {name} Q.1", "place P A1\nplace Q B1")
+    printed = print_files("{two_parts}net GND P.1\nnet {name} Q.1", "place P A1\nplace Q B1")
     expect printed.exit_code == 1 and printed.stdout == ""
     expect printed.stderr.contains("line 5") and printed.stderr.contains(code)
   })
@@ -76,7 +87,7 @@ test "a net's name that isn't ASCII is refused, with its line and the character"
 
 test "a value or a comment needn't be ASCII" with scenarios {
   with_machine(() => {
-    printed = print_texts(
+    printed = print_files(
       "board 5 2\npart P header1 4.7µF\npart Q header1\nnet GND P.1 # to\u{a0}Q\nnet GND Q.1",
       "place P A1 # 5\u{a0}mm\nplace Q B1",
     )
@@ -86,11 +97,11 @@ test "a value or a comment needn't be ASCII" with scenarios {
 
 test "each change is saved at once, and the next run carries on from it" with scenarios {
   with_machine(() => {
-    first = start()
+    first = start("lamp plan")
     press(first, "n\rlx", "A2  cut")
     first.signal(:kill)
     expect read_file("plan") == "place D1 A1 B1\ncut A2\n"
-    press(start(), "", "✓ D1")
+    press(start("lamp plan"), "", "✓ D1")
   })
 }
 
@@ -109,7 +120,7 @@ test "a layout that can't be loaded is left alone" with scenarios {
 
 test "of two runs on one layout, neither's work is lost" with scenarios {
   with_machine(() => {
-    runs = [start(), start()]
+    runs = [start("lamp plan"), start("lamp plan")]
     runs[0].type_text("xq")
     runs[1].type_text("lxq")
     codes = runs.map(app => app.wait_for_exit(10s))
@@ -122,7 +133,7 @@ test "of two runs on one layout, neither's work is lost" with scenarios {
 
 test "work that something else saves over is printed, even if q is the next key" with scenarios {
   with_machine(() => {
-    app = start()
+    app = start("lamp plan")
     press(app, "lx", "A2  cut")
     write_file("plan", "cut D6\n")
     app.type_text("q")
@@ -133,7 +144,7 @@ test "work that something else saves over is printed, even if q is the next key"
 
 test "a full disk is reported, and the save is tried again" with scenarios {
   with_machine(() => {
-    app = start()
+    app = start("lamp plan")
     main_host().edit_disk(disk => disk.free_bytes = 0)
     press(app, "x", "Not saved")
     main_host().edit_disk(disk => disk.free_bytes = 1 << 20)
@@ -145,6 +156,8 @@ test "a full disk is reported, and the save is tried again" with scenarios {
 test "a crash or a fault during the saves leaves a layout that was on the screen" with scenarios {
   with_machine(() => {
     write_file("plan", "cut D6\n")
+
+    // This doesn't wait for the first screen, so that the faults can strike while it loads.
     app = start_command("lamp plan", has_terminal: true)
     simulate(() => {
       app.type_text("xlxq")
@@ -162,23 +175,11 @@ test "a crash or a fault during the saves leaves a layout that was on the screen
 const commented =
   "place P A1 # red wire\n# fits the small box\nplace Q A3\ncut C1 # mounting hole\n"
 
-fn start_pair() -> HostProcess {
-  app = start_command("pair plan", has_terminal: true)
-  press(app, "", "Parts")
-  app
-}
-
-// Types the keys, and waits for the layout to have just these lines.
-fn expect_saved(app: HostProcess, keys: Str, lines: [Str]) {
-  app.type_text(keys)
-  expect becomes_true(5s, () => read_file("plan") == "{lines.join("\n")}\n")
-}
-
 test "a save keeps my comments, in this run and the next" with scenarios {
   with_machine(() => {
     write_file("plan", commented)
     for keys in ["jxq", "jxxq"] {
-      app = start_pair()
+      app = start("pair plan")
       app.type_text(keys)
       expect app.wait_for_exit(5s) == 0
       expect read_file("plan")
@@ -191,7 +192,7 @@ test "a comment follows its part, and waits at the top while that's off the boar
   (box, rest) = ("# fits the small box", "place Q A3\ncut C1 # mounting hole")
   with_machine(() => {
     write_file("plan", commented)
-    app = start_pair()
+    app = start("pair plan")
     expect_saved(app, "\rl\r", [box, "place P A2 # red wire", rest])
     expect_saved(app, "d", ["# red wire", box, rest])
     expect_saved(app, "u", [box, "place P A2 # red wire", rest])
@@ -202,7 +203,7 @@ const grounded = "{two_parts}# ground\rnet GND P.1 Q.1"
 
 test "a carriage return ends a comment in the circuit" with scenarios {
   with_machine(() => {
-    sheet = print_texts(grounded, "place P A1\nplace Q B1").stdout
+    sheet = print_files(grounded, "place P A1\nplace Q B1").stdout
     expect sheet.starts_with("NOT FINISHED.")
     expect sheet.contains("GND is missing from P.1 at A1 to Q.1 at B1")
   })
@@ -210,9 +211,8 @@ test "a carriage return ends a comment in the circuit" with scenarios {
 
 test "a layout's lines may end in carriage returns, which aren't saved" with scenarios {
   with_machine(() => {
-    expect print_texts(grounded, "# mine\rplace P A1\rplace Q A3\r").stdout.starts_with("Finished.")
-    app = start_command("circuit plan", has_terminal: true)
-    press(app, "", "Parts")
+    expect print_files(grounded, "# mine\rplace P A1\rplace Q A3\r").stdout.starts_with("Finished.")
+    app = start("circuit plan")
     expect_saved(app, "jx", ["# mine", "place P A1", "place Q A3", "cut B1"])
   })
 }
@@ -220,23 +220,15 @@ test "a layout's lines may end in carriage returns, which aren't saved" with sce
 test "a carriage return counts in line numbers, once with a line feed" with scenarios {
   end = each("\r", "\r\n")
   with_machine(() => {
-    printed = print_texts(grounded, "# mine{end}place P A1{end}oops")
+    printed = print_files(grounded, "# mine{end}place P A1{end}oops")
     expect printed.exit_code == 1 and printed.stderr.contains("line 3")
   })
 }
 
-// The circuit is P alone, on a board of this size.
-fn start_alone(size: Str, lines: [Str]) -> HostProcess {
-  write_file("one", "board {size}\npart P header1\n")
-  write_file("plan", "{lines.join("\n")}\n")
-  app = start_command("one plan", has_terminal: true)
-  press(app, "", "Parts")
-  app
-}
-
 test "a push is saved at once, and a comment follows a part or a cut" with scenarios {
   with_machine(() => {
-    app = start_alone("6 3", ["place P A2 # input", "cut B3 # spare"])
+    write_files("board 6 3 / header1 P", "place P A2 # input / cut B3 # spare")
+    app = start("circuit plan")
     expect_saved(app, ">", ["place P A3 # input", "cut B4 # spare"])
     expect_saved(app, "u", ["place P A2 # input", "cut B3 # spare"])
     expect_saved(app, "<", ["place P A1 # input", "cut B2 # spare"])
@@ -247,7 +239,8 @@ test "a push takes each jumper's and cut's comment along, and so do u and U" wit
   first: List<Str> = ["jumper A1 C3 # red", "cut B3 # drill here", "cut B4 # parts 9V from GND"]
   pushed: List<Str> = ["jumper A1 C4 # red", "cut B4 # drill here", "cut B5 # parts 9V from GND"]
   with_machine(() => {
-    app = start_alone("8 3", first)
+    write_files("board 8 3 / header1 P", first.join("\n"))
+    app = start("circuit plan")
     expect_saved(app, "l>", pushed)
     expect_saved(app, "u", first)
     expect_saved(app, "U", pushed)
@@ -257,7 +250,8 @@ test "a push takes each jumper's and cut's comment along, and so do u and U" wit
 test "two cuts that become one keep both comments, and a waiting one stays on top" with scenarios {
   first: List<Str> = ["cut B2 # one", "cut B3 # two"]
   with_machine(() => {
-    app = start_alone("6 3", first)
+    write_files("board 6 3 / header1 P", first.join("\n"))
+    app = start("circuit plan")
     expect_saved(app, "ll<", ["cut B2 # one", "cut B2 # two"])
     expect_saved(app, "u", first)
     expect_saved(app, "jlx", ["# two", "cut B2 # one"])
@@ -269,7 +263,7 @@ test "two cuts that become one keep both comments, and a waiting one stays on to
 test "the printout after a failed save has my comments" with scenarios {
   with_machine(() => {
     write_file("plan", commented)
-    app = start_pair()
+    app = start("pair plan")
     write_file("plan", "cut C5\n")
     press(app, "jx", "Not saved")
     app.type_text("q")
@@ -281,7 +275,7 @@ test "the printout after a failed save has my comments" with scenarios {
 test "a comment can't wipe the printout off the terminal" with scenarios {
   with_machine(() => {
     write_file("plan", "cut C1 # 3\tmm Ø \x1b[2J\n")
-    app = start_pair()
+    app = start("pair plan")
     write_file("plan", "cut C5\n")
     app.type_text("xq")
     expect app.wait_for_exit(5s) == 1
@@ -291,7 +285,7 @@ test "a comment can't wipe the printout off the terminal" with scenarios {
 
 test "p and --print give the same sheet" with scenarios {
   with_machine(() => {
-    app = start()
+    app = start("lamp plan")
     press(app, "n\rlllln\rp", "Printed both sides")
     printed = run_command("lamp plan --print")
     expect printed.exit_code == 0 and printed.stdout.starts_with("Finished.")
@@ -303,7 +297,7 @@ test "a plan is neither saved nor printed until it's accepted" with scenarios {
   placed = "place P A2\nplace Q C2\n"
   with_machine(() => {
     write_file("plan", placed)
-    app = start_pair()
+    app = start("pair plan")
     press(app, "c", "0 cuts and 1 jumper would finish the board")
     press(app, "fzjp", "Printed both sides")
     expect screen(app).count("◇") == 2 and read_file("plan") == placed
@@ -319,14 +313,15 @@ test "a plan is neither saved nor printed until it's accepted" with scenarios {
 
 test "c and a finish the blinker from its parts alone" with scenarios {
   with_machine(() => {
-    write_file("blinker", blinker)
-    write_file("plan", blinker_layout.lines().filter(line => line.starts_with("place")).join("\n"))
-    app = start_command("blinker plan", has_terminal: true)
-    press(app, "", "Parts")
+    write_files(
+      blinker,
+      blinker_layout.lines().filter(line => line.starts_with("place")).join("\n"),
+    )
+    app = start("circuit plan")
     press(app, "c", "4 cuts and 6 jumpers would finish the board")
     app.type_text("aq")
     expect app.wait_for_exit(5s) == 0
-    expect run_command("blinker plan --print").stdout.starts_with("Finished.")
+    expect run_command("circuit plan --print").stdout.starts_with("Finished.")
   })
 }
 
@@ -356,7 +351,7 @@ test "--compact prints the holes closer together" with scenarios {
 test "the sheet never overwrites the circuit or the layout" with scenarios {
   name = each("lamp", "plan")
   with_machine(() => {
-    app = start_command("lamp plan --sheet ./{name}", has_terminal: true)
+    app = start("lamp plan --sheet ./{name}")
     press(app, "p", "Not printed")
     press(app, "x", "A1  cut")
     press(app, "p", "Not printed")
@@ -376,8 +371,7 @@ test "nor does it go through a link to a layout that doesn't exist yet" with sce
   names = each("mine.layout --sheet target", "target --sheet mine.layout")
   with_machine(() => {
     link("mine.layout", "target")
-    app = start_command("pair {names}", has_terminal: true)
-    press(app, "", "Parts")
+    app = start("pair {names}")
     press(app, "p", not_printed)
     expect read_file("target") is none
     app.type_text("xq")
@@ -408,8 +402,7 @@ test "p prints exactly when the sheet's file isn't the layout's, by any names" w
     link("link_to_folder", ".")
     link("other_link", "other")
     if had is some(text) { write_file(layout_file, text) }
-    app = start_command("pair {layout_name} --sheet {sheet_name}", has_terminal: true)
-    press(app, "", "Parts")
+    app = start("pair {layout_name} --sheet {sheet_name}")
     if sheet_file == layout_file {
       press(app, "p", not_printed)
     } else {
@@ -425,8 +418,7 @@ test "nor is the sheet put in place of a circuit that's gone, through a link" wi
   names = each("link plan --sheet pair", "pair plan --sheet link")
   with_machine(() => {
     link("link", "pair")
-    app = start_command(names, has_terminal: true)
-    press(app, "", "Parts")
+    app = start(names)
     main_host().edit_disk(disk => _ = disk.files.swap_remove("pair"))
     press(app, "p", not_printed)
     expect read_file("pair") is none
