@@ -124,7 +124,9 @@ test "a net's name is visible ASCII, or else it's refused" {
   }
 }
 
-test "that goes for any other character too" (char: Char) { expect_only_visible_in_net_name(char) }
+test "a net's name with any one character is accepted only if it's visible ASCII" (char: Char) {
+  expect_only_visible_in_net_name(char)
+}
 
 test "a mistake is reported with its line" {
   (line, message) = each(

@@ -232,7 +232,7 @@ test "a push drops the suggested cuts" {
   expect editor.notice.is_empty() and editor.suggestions.is_empty()
 }
 
-test "other changes wait until the hand is empty" {
+test "cutting, pushing, proposing, undoing and taking another piece need an empty hand" {
   var editor = editor_with("R1 A1 E1")
   press(edit editor, " l")
   press(edit editor, each("x", "u", "U", "n", "w", "s", "c", ">", "<"))

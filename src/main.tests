@@ -66,7 +66,7 @@ test "q quits, and Ctrl-C isn't a success" with scenarios {
   })
 }
 
-test "it says why it can't start" with scenarios {
+test "the program says why it can't start" with scenarios {
   with_machine(() => {
     expect run_command("none plan")
       == CommandResult { exit_code: 1, stderr: "stripboard: \"none\": no such file or folder\n" }
@@ -367,7 +367,7 @@ fn link(at: Path, target: Path) {
 
 const not_printed = "Not printed: the sheet would overwrite the circuit or the layout"
 
-test "nor does it go through a link to a layout that doesn't exist yet" with scenarios {
+test "p doesn't print through a link to a layout that doesn't exist yet" with scenarios {
   names = each("mine.layout --sheet target", "target --sheet mine.layout")
   with_machine(() => {
     link("mine.layout", "target")
@@ -414,7 +414,7 @@ test "p prints exactly when the sheet's file isn't the layout's, by any names" w
   })
 }
 
-test "nor is the sheet put in place of a circuit that's gone, through a link" with scenarios {
+test "p doesn't print through a link to a circuit that's been removed" with scenarios {
   names = each("link plan --sheet pair", "pair plan --sheet link")
   with_machine(() => {
     link("link", "pair")

@@ -26,7 +26,7 @@ test "a chip is cut in two, and wired around" {
   expect planned("board 6 2 / {nets}", chip) == ("A3 B3", "A6-B1", :finished)
 }
 
-test "the problems that are left are joins, missing connections and unplaced parts" {
+test "the problems that a plan leaves are joins, missing connections and unplaced parts" {
   expect planned("board 4 4 / header1 P Q R S T / net N P.1 R.1 S.1", "P A1 / Q A2 / R B1 / S C1")
     == ("", "B2-C2", :problems(3))
 }
@@ -43,7 +43,7 @@ test "a board with no parts on it, or only one hole, has an empty plan" {
   expect planned("board 1 1 / header1 P", "P A1") == ("", "", :finished)
 }
 
-test "the check refuses a new join between nets, but not an old one" {
+test "the check on a plan refuses a new join between nets, but not an old one" {
   Project { circuit, board, .. } =
     example("board 4 3 / header1 P Q R S / net N P.1 R.1 S.1", "P A1 / Q A2 / R B1 / S C1")
   for (ends, is_safe) in [("B2 C2", true), ("A3 A4", true), ("A3 B3", false)] {

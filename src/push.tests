@@ -19,18 +19,18 @@ fn reason(pieces: Str, step: Step) -> Text {
   panic("it wasn't refused")
 }
 
-test "things that are side by side move together" {
+test "things that are side by side are pushed together" {
   (near, far) = ("D A3 A4 / jumper A5 B3 / cut B4 B5", "D A4 A5 / jumper A6 B4 / cut B5 B6")
   expect becomes(near, 1, far) and becomes(far, -1, near)
 }
 
-test "any part that stretches, or a jumper, gets longer or shorter" {
+test "a push makes a jumper, or any part that stretches, longer or shorter" {
   (short, long) =
     each(("D A2 A3", "D A2 A4"), ("V A3 B2 C4", "V A4 B2 C5"), ("jumper D3 A1", "jumper D4 A1"))
   expect becomes(short, 1, long) and becomes(long, -1, short)
 }
 
-test "a chip or a header moves whole, or stays whole" {
+test "a push moves a chip or a header whole, or not at all" {
   expect becomes("U A4 A3 D3 D4", 1, "U A5 A4 D4 D5")
   expect becomes("U A2 A1 D1 D2 / J A3 B3 C3", 1, "U A2 A1 D1 D2 / J A4 B4 C4")
 }
@@ -47,7 +47,7 @@ test "nothing is pushed off the board" {
   expect reason("P C6 / cut B6", 1) == "The cut at B6 would leave the board"
 }
 
-test "a leg never lands on a leg or a cut, nor a cut on a leg" {
+test "a push never puts a leg on a leg or a cut, nor a cut on a leg" {
   expect reason(each("P A2 / Q A3", "D A2 A3"), -1) == "The leg at A3 would land on the leg at A2"
   expect reason("P A3 / cut A2", -1) == "The leg at A3 would land on the cut at A2"
   expect reason("P A2 / cut A3", -1) == "The cut at A3 would land on the leg at A2"

@@ -120,7 +120,7 @@ test "a part's name doesn't run into another part's leg number" {
   expect names.map(label => label.text).sorted() == ["1", "1", "2", "2", "3", "3", "Q1", "Q2"]
 }
 
-test "nor does it in the compact view" {
+test "a part's name doesn't run into another part's leg number in the compact view" {
   parts = "board 5 4 / part Q1 transistor / part C1 electrolytic / net N Q1.1 C1.+"
   strip = both_sides(parts, "Q1 C2 B2 A2 / C1 C4 D4", :compact, "C")
   expect strip[0].contains("1●═C1●+") and strip[1].contains("+●C1═●1")

@@ -63,11 +63,13 @@ fn expect_right_cuts(parsed: Circuit, board: Board) {
   }
 }
 
-test "the cuts part all that can be parted, and each is needed" (additions: List<Addition>) {
+test "the suggested cuts part all that can be parted, and each is needed" (
+  additions: List<Addition>,
+) {
   expect_right_cuts(circuit.parse(tangle), random_board(additions))
 }
 
-test "the cuts are right on larger boards, with parts of every shape" (seed: u64) {
+test "the suggested cuts are right on larger boards, with parts of every shape" (seed: u64) {
   (columns, rows) = each((14, 8), (30, 3))
   project = random_project(seed, columns, rows)
   expect_right_cuts(project.circuit, project.board)

@@ -7,7 +7,7 @@ fn verdict(pieces: Str) -> Bool {
   is_finished(parsed, build(parsed, pieces))
 }
 
-test "the groups have to match exactly" {
+test "a board is finished only if its groups match the nets exactly" {
   expect verdict("R1 A1 B1\nR2 A3 C3")
   expect not verdict("R1 A1 B1\nR2 A3 C3\ncut A2")
   expect not verdict("R1 A1 B1\nR2 C3 A3")
@@ -22,7 +22,7 @@ test "a part that isn't placed leaves the board unfinished" {
   expect not verdict(each("", "R1 A1 B1"))
 }
 
-test "spare jumpers and cuts don't matter" {
+test "spare jumpers and cuts don't stop a board from being finished" {
   expect verdict("R1 A1 B1\nR2 A3 C3\njumper A6 D6\ncut D1")
 }
 

@@ -97,7 +97,7 @@ test "the ends of a missing connection are marked until it's made" {
   }
 }
 
-test "the help explains that mark, and still fits on the screen" {
+test "the help explains ◎, and fits on the screen" {
   screen = screen_after("?")
   expect screen.contains("◎ leg at one end of a missing connection")
   expect screen.contains("Press any key to go back.")
