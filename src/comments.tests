@@ -240,3 +240,16 @@ test "of two comments that wait for one jumper, it gets the one that was there l
   expect saved_after(jumpers, "ldh>") == "# blue / jumper A2 C2 # red"
   expect saved_after(jumpers, "ldh>{each("dwJw", " l  h ")}") == "# blue / jumper A2 C2 # red"
 }
+
+test "once a third jumper has been pushed through, a jumper gets the comment loaded first" {
+  (green, red, blue) = ("jumper A1 C1 # green", "jumper A2 C2 # red", "jumper A3 C3 # blue")
+  (in_order, opposite) = ("{green} / {red} / {blue}", "{blue} / {red} / {green}")
+
+  // Blue and then red are taken out of column 3, and green is pushed through it.
+  (pushes, new_jumper) = ("lldhh>ldh>>", "hwjjw")
+  expect saved_after(in_order, pushes) == "# red / # blue / jumper A4 C4 # green"
+  expect saved_after(in_order, "{pushes}{new_jumper}")
+    == "# blue / jumper A3 C3 # red / jumper A4 C4 # green"
+  expect saved_after(opposite, "{pushes}{new_jumper}")
+    == "# red / jumper A3 C3 # blue / jumper A4 C4 # green"
+}

@@ -66,6 +66,27 @@ test "q quits, and Ctrl-C isn't a success" with scenarios {
   })
 }
 
+test "a new layout shows its parts and hints, and isn't written until it changes" with scenarios {
+  idle = "n next part  Enter pick up  w jumper  x cut  s suggest  f flip  ? help  q quit"
+  (no_part, no_leg) = ("Pick up a part first", "There's no leg in this hole")
+  with_machine(() => {
+    write_file("circuit", "board 5 3\npart D1 led red\npart R1 resistor\n")
+    app = start("circuit plan")
+    for text in ["D1 red", "R1 resistor", idle] { press(app, "", text) }
+    press(app, "r", no_part)
+    for key in ["\r", "e", "d"] {
+      press(app, key, no_leg)
+      press(app, "a", "Press s first, to see the suggested cuts")
+    }
+
+    press(app, "n", "arrows move  Enter put down  r rotate  e stretch  n other part  Esc cancel")
+    press(app, "e", "arrows move this leg  Enter put down  e move all legs  Esc cancel")
+    press(app, "\x1b", idle)
+    app.type_text("q")
+    expect app.wait_for_exit(5s) == 0 and read_file("plan") is none
+  })
+}
+
 test "the program says why it can't start" with scenarios {
   with_machine(() => {
     expect run_command("none plan")
@@ -199,6 +220,34 @@ test "a comment follows its part, and waits at the top while that's off the boar
   })
 }
 
+test "a mended cut's comment comes back with the cut, but only in the same run" with scenarios {
+  (parts, propose) = ("place P A1\nplace Q A5", each("s", "c"))
+  with_machine(() => {
+    write_files("board 5 1 / header1 P Q", "{parts} / cut A3 # drill")
+    app = start("circuit plan")
+    expect_saved(app, "llx", ["# drill", parts])
+    expect_saved(app, "{propose}a", [parts, "cut A3 # drill"])
+    expect_saved(app, "xq", ["# drill", parts])
+    expect app.wait_for_exit(5s) == 0
+    expect_saved(start("circuit plan"), "llx", ["# drill", parts, "cut A3"])
+  })
+}
+
+test "only a line feed or a carriage return ends a comment" with scenarios {
+  line = "place P A1 # a{each("\u{2028}", "\u{2029}", "\u{85}", "\x0c", "\x0b")}cut A3"
+  with_machine(() => {
+    write_files("board 5 2 / header1 P", line)
+    expect_saved(start("circuit plan"), "jx", [line, "cut B1"])
+  })
+}
+
+test "a form feed in a value is a space" with scenarios {
+  with_machine(() => {
+    printed = print_files("board 5 2 / part P header1 9V\x0cbattery", "place P A1")
+    expect printed.stdout.contains("  P header1 9V battery: 1 at A1\n")
+  })
+}
+
 const grounded = "{two_parts}# ground\rnet GND P.1 Q.1"
 
 test "a carriage return ends a comment in the circuit" with scenarios {
@@ -290,6 +339,18 @@ test "p and --print give the same sheet" with scenarios {
     printed = run_command("lamp plan --print")
     expect printed.exit_code == 0 and printed.stdout.starts_with("Finished.")
     expect read_file("stripboard-sheet.txt") == printed.stdout
+  })
+}
+
+test "with a part in hand, p prints the board as it was, at the screen's zoom" with scenarios {
+  placed = "place P A1\nplace Q A3\n"
+  with_machine(() => {
+    write_file("plan", placed)
+    app = start("pair plan")
+    press(app, "z\rjp", "Printed both sides")
+    expect screen(app).contains("1 missing") and read_file("plan") == placed
+    printed = run_command("pair plan --print --compact").stdout
+    expect read_file("stripboard-sheet.txt") == printed and printed.starts_with("Finished.")
   })
 }
 

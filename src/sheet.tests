@@ -184,6 +184,22 @@ test "someone who follows the sheet's lists builds the same board" (seed: u64) {
   expect contents(build(project.circuit, steps.join("\n"))) == contents(project.board)
 }
 
+test "the sheet counts one strip in the singular, and lists ten cuts to a line" {
+  first_ten = "A1 A2 A3 A4 A5 A6 A7 A8 A9 A10"
+  project = example("board 12 1 / header1 P", "P A12 / cut {first_ten} A11")
+  sheet = to_text(project.circuit, project.board, :large)
+  expect sheet.starts_with("Finished. The board has 1 strip of 12 holes.\n")
+  expect listed(sheet, "Cuts") == [first_ten, "A11"]
+}
+
+test "a board with a part under a chip can be finished" {
+  project = example(
+    "board 4 2 / part U dip4 / part R1 resistor / net A U.1 R1.1 / net B U.2 R1.2",
+    "U A1 B1 B4 A4 / R1 A2 B2 / cut A3 B3",
+  )
+  expect to_text(project.circuit, project.board, :large).starts_with("Finished.")
+}
+
 test "the last leg of a long net has to be connected too" {
   ground = List.filled_by(12, i => "J.{i + 1}").join(" ")
   parsed = circuit.parse("board 12 2\npart J header12\npart P header1\nnet GND {ground} P.1")

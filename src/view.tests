@@ -1,7 +1,7 @@
 // A Session runs the view with no terminal.
 import random
 import ./drawing { Zoom }
-import ./editing { editor_of }
+import ./editing { editor_of, saved_lines }
 import ./helpers
 import ./picture
 import ./projects { example, random_project, unwired_project }
@@ -379,6 +379,14 @@ test "the hint counts the plan's cuts and jumpers, and the problems that they'd 
   )
   expect example_screen(circuit_lines, pieces, "c").lines()[23].trim_end()
     == "{expected}  a accept all  Esc dismiss"
+}
+
+test "a plan that can't finish the board still makes the cut that helps" {
+  parts = "board 5 3 / header1 P Q / part J header4"
+  var editor = editor_of(example(parts, "J A1 A2 A3 A4 / P C1 / Q C5"))
+  expect frame_of(edit editor, "c").text().contains("\n1 cut and 0 jumpers would leave 3 problems")
+  _ = frame_of(edit editor, "a")
+  expect saved_lines(editor) == "place P C1 / place Q C5 / place J A1 A2 A3 A4 / cut C3"
 }
 
 test "the help explains c and ◇ within 80 by 24, and leaves the plan on show" {
