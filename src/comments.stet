@@ -1,8 +1,19 @@
 // Keeps each comment with what it's about as the board changes. That of a jumper or a cut goes by
 // its holes, so a push has to move it.
 import ./board { Board }
-import ./layout { Comment, Subject }
+import ./hole { Hole }
 import ./push { Push, go_to, goes_to, is_pushed }
+
+// What a line is about. A jumper's number isn't saved, so it goes by its holes, in reading order.
+pub type Subject = part(Size) | jumper(List<Hole>) | cut(Hole)
+
+pub fn jumper_between(ends: [Hole]) -> Subject { :jumper(ends.sorted_by(at => at.reading_order())) }
+
+// One that had a line of its own has no subject. One is held off when some other jumper or cut has
+// been pushed into its subject's holes.
+pub type Comment { pub readonly text: Text, subject: Subject?, is_held_off: Bool = false }
+
+pub fn Comment.new(take text: Text, take subject: Subject?) -> Comment { Comment { text, subject } }
 
 // The comment ends the line of something on this board, and isn't waiting at the top.
 spec fn is_beside(comment: Comment, board: Board) -> Bool {
@@ -34,6 +45,14 @@ pub spec fn are_kept(
         now[i].subject == comment.subject
       }
   }
+}
+
+// Returns what the comment is beside on this board, or none if it belongs at the top of the file.
+pub fn Comment.subject_on(self, board: Board) -> read Subject? {
+  claim result == if is_beside(self, board) { @subject } else { none }
+
+  subject = try @subject
+  if @is_held_off or not has_subject(board, subject) { none } else { subject }
 }
 
 fn has_subject(board: Board, subject: Subject) -> Bool {
@@ -82,6 +101,9 @@ pub fn released(take comments: Frozen<List<Comment>>, board: Board) -> Frozen<Li
   var next = copy comments.value
   var taken =
     Set.of(next.filter_map(comment => if comment.is_held_off { none } else { comment.subject }))
+
+  // The order decides which comment a jumper gets. One that isn't held off has it already, and
+  // otherwise it goes to the first in this list, which is the order loaded.
   for edit comment in next {
     subject = comment.subject else continue
     if has_subject(board, subject) or (subject is :jumper(_) and taken.has(subject)) { continue }

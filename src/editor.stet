@@ -2,10 +2,9 @@
 // keys or the terminal.
 import ./board { Board, Leg, Piece }
 import ./circuit { Circuit }
-import ./comments { are_kept, pushed, released }
+import ./comments { Comment, are_kept, pushed, released }
 import ./drawing { Held, Side, Zoom }
 import ./hole { Hole }
-import ./layout { Comment }
 import ./plan { Plan }
 import ./push { Push, Step }
 import ./report { Report }

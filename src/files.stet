@@ -4,7 +4,8 @@ import io
 import system
 import ./board { Board }
 import ./circuit { Circuit }
-import ./layout { Comment }
+import ./comments { Comment }
+import ./layout
 import ./lines { Mistake }
 
 fn blame(path: Path, mistake: Mistake) -> error.Error {

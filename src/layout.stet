@@ -2,28 +2,20 @@
 // loads after the circuit has gained parts or connections.
 import ./board { Board, Piece }
 import ./circuit { Circuit }
+import ./comments { Comment, Subject, jumper_between }
 import ./hole { Hole }
 import ./lines { Line }
-
-// What a line is about. A jumper's number isn't saved, so it goes by its holes, in reading order.
-pub type Subject = part(Size) | jumper(List<Hole>) | cut(Hole)
-
-fn jumper_between(ends: [Hole]) -> Subject { :jumper(ends.sorted_by(at => at.reading_order())) }
-
-// One that had a line of its own has no subject. One is held off when some other jumper or cut has
-// been pushed into its subject's holes.
-pub data Comment { text: Text, subject: Subject?, is_held_off: Bool = false }
 
 pub data Layout { board: Board, comments: List<Comment> }
 
 pub fn names(holes: [Hole]) -> Text { holes.map(at => at.text()).join(" ") }
 
-// A comment ends its subject's line, or goes at the top if there's no such line or it's held off.
+// A comment ends its subject's line, or waits at the top.
 pub fn to_text(circuit: Circuit, board: Board, comments: [Comment]) -> Text {
   plain = plain_lines(circuit, board)
   var text = "", endings = Map<Subject, List<Text>>()
   for comment in comments {
-    if comment.subject is some(subject) and plain.has(subject) and not comment.is_held_off {
+    if comment.subject_on(board) is some(subject) {
       endings.get_or_insert(subject, []).push(comment.text)
     } else {
       text.add("{comment.text}\n")
@@ -65,7 +57,7 @@ pub fn parse(circuit: Circuit, text: Str) -> Layout {
       fail line.mistake(reason.text())
     }
 
-    if line.comment is some(comment) { comments.push(Comment { text: comment, subject }) }
+    if line.comment is some(comment) { comments.push(Comment.new(comment, subject)) }
   }
 
   Layout { board: built, comments }
