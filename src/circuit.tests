@@ -1,5 +1,5 @@
 import random { Rng }
-import ./helpers { blinker }
+import ./helpers { blinker, plain_text }
 import ./layout
 import ./projects { random_circuit }
 
@@ -94,7 +94,7 @@ test "every name that's allowed is read whole, in the circuit and in the layout"
     expect wiring(text) == "{part}.spare_leg=unused {part}.{leg}={net} other_part.1={net}"
 
     placed = "place {part} A1 B1"
-    expect layout.to_text(parse(text), layout.parse(parse(text), "{placed}{comment}").board, [])
+    expect plain_text(parse(text), layout.parse(parse(text), "{placed}{comment}").board)
       == "{placed}\n"
   }
 }

@@ -6,6 +6,7 @@ import ./board { Board }
 import ./editing { command_for, load_editor, press, saved_lines, saved_text }
 import ./editor { Editor, Way }
 import ./files
+import ./helpers { plain_text }
 import ./hole { Hole }
 import ./layout
 import ./projects { random_project }
@@ -98,20 +99,20 @@ test "each save has every comment once, word for word and in its place" (seed: u
   project = random_project(seed, 8, 6)
   circuit = project.circuit
   var rng = random.new(seed)
-  (text, given) = written_by_hand(edit rng, layout.to_text(circuit, project.board, []))
+  (text, given) = written_by_hand(edit rng, plain_text(circuit, project.board))
   io.save("plan", text)
   var file = files.load_layout("plan", circuit)
-  loaded = copy file.saved.value
+  loaded = copy file.saved.board
 
   // Each board is made from the loaded one, so what one save lacks comes back in another.
   for _ in 0..5 {
     board = changed(edit rng, loaded)
     if board == loaded { continue }
-    file.save("plan", circuit, Frozen.of(board), file.comments)
+    file.save("plan", circuit, Frozen.of(file.saved.with_board(board)))
     saved = io.read_text("plan")
     found = saved.lines().filter_map(line => Text(line[try line.find('#')..]))
     expect found.sorted() == given.map(remark => remark.text).sorted()
-    expect saved == with_remarks(layout.to_text(circuit, board, []), given)
+    expect saved == with_remarks(plain_text(circuit, board), given)
   }
 }
 
@@ -172,7 +173,7 @@ test "whatever came before, a push never changes what a comment is about" (seed:
       command = command_for(key)
       editor.run(command)
       saved = saved_text(editor)
-      if editor.board.value == before.board.value {
+      if editor.layout.board == before.layout.board {
         expect saved == history[position]
         continue
       }
@@ -183,17 +184,15 @@ test "whatever came before, a push never changes what a comment is about" (seed:
         continue
       }
 
-      (had, plain) = (
-        remarks_in(history[position]),
-        layout.to_text(editor.circuit.value, editor.board.value, []),
-      )
+      (had, plain) =
+        (remarks_in(history[position]), plain_text(editor.circuit.value, editor.layout.board))
       if command is :push(way) {
         moved =
           had.map(remark => Remark { ..remark, after: pushed_line(remark.after, before, way) })
         expect saved == with_remarks(plain, moved)
       } else {
         // By hand, only what's new on the board gains a comment, and only what's gone loses one.
-        was = layout.to_text(before.circuit.value, before.board.value, [])
+        was = plain_text(before.circuit.value, before.layout.board)
         for i, remark in remarks_in(saved) {
           expect are_about_the_same(remark.after, had[i].after)
             or not (has_line(was, remark.after) or has_line(plain, had[i].after))
@@ -202,7 +201,8 @@ test "whatever came before, a push never changes what a comment is about" (seed:
 
       // The next run can load it, with every comment.
       loaded = layout.parse(editor.circuit.value, saved)
-      expect loaded.comments.map(comment => comment.text).sorted() == had.map(remark => remark.text)
+      expect loaded.comments.value.map(comment => comment.text).sorted()
+        == had.map(remark => remark.text)
       position += 1
       history = history[..position] + [saved]
     }

@@ -2,9 +2,9 @@
 // keys or the terminal.
 import ./board { Board, Leg, Piece }
 import ./circuit { Circuit }
-import ./comments { Comment, are_kept, pushed, released }
 import ./drawing { Held, Side, Zoom }
 import ./hole { Hole }
+import ./layout { Layout, is_after_push }
 import ./plan { Plan }
 import ./push { Push, Step }
 import ./report { Report }
@@ -67,14 +67,10 @@ table Objection   | message: Str {
 
 const leap_length = 5
 
-// What undo and redo bring back.
-type Version { board: Frozen<Board>, comments: Frozen<List<Comment>> }
-
 // The terminal library copies this for each key, so the large values are shared.
 pub type Editor {
   pub readonly circuit: Frozen<Circuit>,
-  pub readonly board: Frozen<Board>,
-  pub readonly comments: Frozen<List<Comment>>,
+  pub readonly layout: Frozen<Layout>,
   // This is about the board as it would be if the piece in hand were put down.
   pub readonly report: Frozen<Report>,
   pub readonly cursor: Hole = Hole { column: 0, row: 0 },
@@ -90,37 +86,26 @@ pub type Editor {
   // What the last command had to say.
   pub notice: Text = "",
   pub shows_help: Bool = false,
-  undone: List<Version> = [],
-  earlier: List<Version> = [],
+  undone: List<Frozen<Layout>> = [],
+  earlier: List<Frozen<Layout>> = [],
 }
   // Nothing that's shown is out of date.
-  claim identical(@report.value, report_on(@circuit.value, @board.value, @hand))
-  claim @hand is not none or @report.is_finished == verdict.matches(@circuit.value, @board.value)
+  claim identical(@report.value, report_on(@circuit.value, @layout.board, @hand))
+  claim @hand is not none or @report.is_finished == verdict.matches(@circuit.value, @layout.board)
   claim @suggestions.is_empty()
-    or (@hand is none and @suggestions == suggest.cuts(@circuit.value, @board.value))
+    or (@hand is none and @suggestions == suggest.cuts(@circuit.value, @layout.board))
   claim if @plan is some(shown) {
     @hand is none
       and @suggestions.is_empty()
-      and shown.wired != @board.value
-      and plan.is_sound(@circuit.value, @board.value, shown.value)
+      and shown.wired != @layout.board
+      and plan.is_sound(@circuit.value, @layout.board, shown.value)
   }
 
-pub fn Editor.new(
-  take circuit: Circuit,
-  take board: Board,
-  zoom: Zoom,
-  take comments: List<Comment> = [],
-) -> Editor {
-  claim identical(result.circuit.value, circuit) and identical(result.board.value, board)
+pub fn Editor.new(take circuit: Circuit, take layout: Frozen<Layout>, zoom: Zoom) -> Editor {
+  claim identical(result.circuit.value, circuit) and identical(result.layout, layout)
 
-  checked = Frozen.of(report_on(circuit, board, none))
-  Editor {
-    circuit: Frozen.of(circuit),
-    board: Frozen.of(board),
-    comments: Frozen.of(comments),
-    report: checked,
-    zoom,
-  }
+  checked = Frozen.of(report_on(circuit, layout.board, none))
+  Editor { circuit: Frozen.of(circuit), layout, report: checked, zoom }
 }
 
 spec fn has_more_cuts(after: Board, before: Board, holes: [Hole]) -> Bool {
@@ -128,55 +113,47 @@ spec fn has_more_cuts(after: Board, before: Board, holes: [Hole]) -> Bool {
     and every at: Hole { after.cuts.has(at) == (before.cuts.has(at) or holes.has(at)) }
 }
 
-// Either the board and its comments are as they were, or the old ones have been added to what can
-// be undone.
+// Either the layout is as it was, or the old one has been added to what can be undone.
 spec fn can_undo_to(after: Editor, before: Editor) -> Bool {
   if after.earlier.size == before.earlier.size {
-    identical(after.version(), before.version()) and identical(after.earlier, before.earlier)
+    identical(after.layout, before.layout) and identical(after.earlier, before.earlier)
   } else {
     after.earlier.size == before.earlier.size + 1
-      and identical(after.earlier[before.earlier.size], before.version())
+      and identical(after.earlier[before.earlier.size], before.layout)
       and every i, kept in before.earlier { identical(after.earlier[i], kept) }
   }
 }
 
 spec fn can_push(editor: Editor, way: Way) -> Bool {
   editor.hand is none
-    and push.can_be_made(editor.circuit.value, editor.board.value, editor.push_at_cursor(way))
+    and push.can_be_made(editor.circuit.value, editor.layout.board, editor.push_at_cursor(way))
 }
 
 spec fn has_pushed(after: Editor, before: Editor, way: Way) -> Bool {
   after.hand is none
-    and push.is_pushed(after.board.value, before.board.value, before.push_at_cursor(way))
-    and are_kept(
-      after.comments.value,
-      before.comments.value,
-      before.push_at_cursor(way),
-      before.board.value,
-      after.board.value,
-    )
+    and is_after_push(after.layout.value, before.layout.value, before.push_at_cursor(way))
 }
 
 pub fn Editor.run(edit self, command: Command) {
   claim identical(@circuit, old @circuit)
 
   // A refused command leaves the board and the hand as they were.
-  claim if not Editor.apply returned _ { identical(@board, old @board) and @hand == old @hand }
+  claim if not Editor.apply returned _ { identical(@layout, old @layout) and @hand == old @hand }
 
   // All the cuts that were on show are made, and no others.
   claim if command is :accept and (old @plan) is none {
-    has_more_cuts(@board.value, (old @board).value, old @suggestions)
+    has_more_cuts(@layout.board, (old @layout).board, old @suggestions)
   }
 
   // So is all of a plan, which harms nothing, and finishes the board exactly when it said it would.
   claim if command is :accept and (old @plan) is some(shown) {
-    plan.carries_out(@board.value, (old @board).value, shown.value)
-      and plan.joins_no_nets(@circuit.value, (old @board).value, @board.value)
-      and (shown.outcome is :finished) == verdict.matches(@circuit.value, @board.value)
+    plan.carries_out(@layout.board, (old @layout).board, shown.value)
+      and plan.joins_no_nets(@circuit.value, (old @layout).board, @layout.board)
+      and (shown.outcome is :finished) == verdict.matches(@circuit.value, @layout.board)
   }
 
   // Making a plan leaves the board alone.
-  claim if command is :plan_wiring { identical(@board, old @board) }
+  claim if command is :plan_wiring { identical(@layout, old @layout) }
 
   // A push moves all that it should, with the comments, or it can't be made and not even the cursor
   // moves.
@@ -184,16 +161,16 @@ pub fn Editor.run(edit self, command: Command) {
     if can_push(old self, way) {
       has_pushed(self, old self, way)
     } else {
-      identical(@board, old @board) and @cursor == old @cursor
+      identical(@layout, old @layout) and @cursor == old @cursor
     }
   }
 
   // It never changes which legs are connected.
   claim if command is :push(way) and can_push(old self, way) {
-    push.connects_the_same((old @board).value, @board.value)
+    push.connects_the_same((old @layout).board, @layout.board)
   } by {
     if command is :push(way) and can_push(old self, way) {
-      push.connections_are_kept((old @board).value, @board.value, (old self).push_at_cursor(way))
+      push.connections_are_kept((old @layout).board, @layout.board, (old self).push_at_cursor(way))
     }
   }
 
@@ -201,7 +178,7 @@ pub fn Editor.run(edit self, command: Command) {
   claim command is :undo or can_undo_to(self, old self)
 
   claim if command is :undo and (old @hand) is none and (old @earlier).last() is some(previous) {
-    identical(@version(), previous)
+    identical(@layout, previous)
   }
 
   // The suggestions stay while they're being cut one at a time.
@@ -220,12 +197,12 @@ pub fn Editor.run(edit self, command: Command) {
   @plan = none
   if command is :suggest_cuts { return }
   @problem = none
-  @suggestions = if is_choosing { suggest.cuts(@circuit.value, @board.value) } else { [] }
+  @suggestions = if is_choosing { suggest.cuts(@circuit.value, @layout.board) } else { [] }
 }
 
 // A board is never finished on the strength of a piece that's still in hand.
 pub fn Editor.is_finished(self) -> Bool {
-  claim result == (@hand is none and verdict.matches(@circuit.value, @board.value))
+  claim result == (@hand is none and verdict.matches(@circuit.value, @layout.board))
 
   @hand is none and @report.is_finished
 }
@@ -245,23 +222,23 @@ fn report_on(circuit: Circuit, board: Board, hand: Hand?) -> Report {
   }
 }
 
-// The board and the hand change only here, together with all that was worked out from them.
-fn Editor.update(edit self, take board: Frozen<Board>, take hand: Hand?) {
-  @report = Frozen.of(report_on(@circuit.value, board.value, hand))
-  @board = board
+// The layout and the hand change only here, together with all that was worked out from them.
+fn Editor.update(edit self, take layout: Frozen<Layout>, take hand: Hand?) {
+  @report = Frozen.of(report_on(@circuit.value, layout.board, hand))
+  @layout = layout
   @hand = hand
   @problem = none
   @suggestions = []
   @plan = none
 }
 
-fn Editor.hold(edit self, take hand: Hand?) { @update(@board, hand) }
+fn Editor.hold(edit self, take hand: Hand?) { @update(@layout, hand) }
 
 fn Editor.apply(edit self, command: Command) {
   claim if fails { identical(self, old self) }
   claim if command is :cut and (old @hand) is none { @hand is none }
   claim if command is :accept and (old @plan) is some(shown) {
-    identical(@board.value, shown.wired)
+    identical(@layout.board, shown.wired)
   }
 
   claim if command is :push(way) {
@@ -284,7 +261,11 @@ fn Editor.apply(edit self, command: Command) {
     :push(way) => @push_sideways(way)
     :suggest_cuts => @suggest_cuts()
     :plan_wiring => @plan_wiring()
-    :accept => if @plan is some(shown) { @commit(shown.wired) } else { @accept_cuts() }
+    :accept => if @plan is some(shown) {
+      @commit(@layout.with_board(shown.wired))
+    } else {
+      @accept_cuts()
+    }
     :next_problem => @visit_next_problem()
     :undo => @undo()
     :redo => @redo()
@@ -301,31 +282,25 @@ fn Editor.column_step(self, direction: Direction) -> Step {
 // The cursor stops at the board's edge.
 fn Editor.move(edit self, direction: Direction, distance: Int) {
   target = Hole {
-    column: (@cursor.column + @column_step(direction) * distance).clamp(0, @board.columns - 1),
-    row: (@cursor.row + direction.down_by * distance).clamp(0, @board.rows - 1),
+    column: (@cursor.column + @column_step(direction) * distance).clamp(
+      0,
+      @layout.board.columns - 1,
+    ),
+    row: (@cursor.row + direction.down_by * distance).clamp(0, @layout.board.rows - 1),
   }
 
   if @hand is some(hand) { @hold(hand.shifted(target.minus(@cursor))) }
   @cursor = target
 }
 
-fn Editor.version(self) -> Version { Version { board: @board, comments: @comments } }
-
-fn Editor.change_to(edit self, version: Version) {
-  @comments = version.comments
-  @update(version.board, none)
-}
-
-// Makes this the board, as one step that can be undone, and empties the hand.
-fn Editor.commit(edit self, take next: Board) { @commit_with(next, @comments) }
-
-fn Editor.commit_with(edit self, take next: Board, take comments: Frozen<List<Comment>>) {
+// Makes this the layout, as one step that can be undone, and empties the hand.
+fn Editor.commit(edit self, take next: Layout) {
   claim can_undo_to(self, old self)
 
-  if next == @board.value and comments.value == @comments.value { return @hold(none) }
-  @earlier.push(@version())
+  if next == @layout.value { return @hold(none) }
+  @earlier.push(@layout)
   @undone.clear()
-  @change_to(Version { comments: released(comments, next), board: Frozen.of(next) })
+  @update(Frozen.of(next), none)
 }
 
 fn Editor.check_hand_is_empty(self) {
@@ -335,29 +310,29 @@ fn Editor.check_hand_is_empty(self) {
 fn Editor.undo(edit self) {
   @check_hand_is_empty()
   previous = @earlier.pop() else fail Objection.nothing_to_undo
-  @undone.push(@version())
-  @change_to(previous)
+  @undone.push(@layout)
+  @update(previous, none)
 }
 
 fn Editor.redo(edit self) {
   @check_hand_is_empty()
   next = @undone.pop() else fail Objection.nothing_to_redo
-  @earlier.push(@version())
-  @change_to(next)
+  @earlier.push(@layout)
+  @update(next, none)
 }
 
 fn Editor.toggle_cut(edit self) {
   @check_hand_is_empty()
-  var next = copy @board.value
+  var next = copy @layout.board
   if next.cuts.has(@cursor) { next.mend(@cursor) } else { next.cut(@cursor) }
-  @commit(next)
+  @commit(@layout.with_board(next))
 }
 
 // Either way, a push takes the columns from the cursor to the right edge of the screen's board.
 fn Editor.push_at_cursor(self, way: Way) -> Push {
   step = @column_step(way.direction)
   match @side {
-    :top => Push { first: @cursor.column, last: @board.columns - 1, step }
+    :top => Push { first: @cursor.column, last: @layout.board.columns - 1, step }
     :solder => Push { first: 0, last: @cursor.column, step }
   }
 }
@@ -368,17 +343,14 @@ fn Editor.push_sideways(edit self, way: Way) {
   claim can_undo_to(self, old self)
 
   @check_hand_is_empty()
-  asked = @push_at_cursor(way)
-  next = asked.apply(@circuit.value, @board.value)
-  moved = Frozen.of(pushed(@comments.value, asked, @board.value, next))
-  @commit_with(next, moved)
+  @commit(@layout.after_push(@circuit.value, @push_at_cursor(way)))
   @move(way.direction, 1)
 }
 
 fn Editor.suggest_cuts(edit self) {
   @check_hand_is_empty()
   if @report.joins.is_empty() { fail Objection.no_joins }
-  found = suggest.cuts(@circuit.value, @board.value)
+  found = suggest.cuts(@circuit.value, @layout.board)
   @cursor = found.first() else fail Objection.no_room_to_cut
   (@suggestions, @plan) = (found, none)
 }
@@ -386,26 +358,26 @@ fn Editor.suggest_cuts(edit self) {
 fn Editor.plan_wiring(edit self) {
   @check_hand_is_empty()
   if @report.joins.is_empty() and @report.gaps.is_empty() { fail Objection.nothing_to_wire }
-  found = plan.make(@circuit.value, @board.value)
+  found = plan.make(@circuit.value, @layout.board)
   @cursor = found.first_hole() else fail Objection.no_room_to_wire
   (@suggestions, @plan) = ([], Frozen.of(found))
 }
 
 fn Editor.accept_cuts(edit self) {
   claim succeeds == not (old @suggestions).is_empty()
-  claim has_more_cuts(@board.value, (old @board).value, old @suggestions)
+  claim has_more_cuts(@layout.board, (old @layout).board, old @suggestions)
 
   if @suggestions.is_empty() { fail Objection.no_suggestions }
-  var next = copy @board.value
+  var next = copy @layout.board
   for i, at in @suggestions {
     invariant every other: Hole {
-      next.cuts.has(other) == (@board.cuts.has(other) or @suggestions[..i].has(other))
+      next.cuts.has(other) == (@layout.board.cuts.has(other) or @suggestions[..i].has(other))
     }
 
     next.cut(at)
   }
 
-  @commit(next)
+  @commit(@layout.with_board(next))
 }
 
 fn Editor.visit_next_problem(edit self) {

@@ -16,7 +16,7 @@ fn editor_with(pieces: Str) -> Editor { example_editor(parts, pieces) }
 fn turns(before: Str, typed: Str, after: Str) -> Bool {
   var editor = editor_with(before)
   press(edit editor, typed)
-  editor.hand is none and contents(editor.board.value) == contents(editor_with(after).board.value)
+  editor.hand is none and contents(editor.layout.board) == contents(editor_with(after).layout.board)
 }
 
 test "a new part goes where the cursor is" {
@@ -76,7 +76,7 @@ test "suggested cuts are made all at once, one at a time or not at all" {
 test "a makes all the cuts under a 40-pin chip" {
   var editor = example_editor("board 7 20 / part U1 widedip40", "")
   press(edit editor, "n sa")
-  expect editor.board.sorted_cuts() == List.filled_by(20, row => Hole { column: 3, row })
+  expect editor.layout.board.sorted_cuts() == List.filled_by(20, row => Hole { column: 3, row })
   expect editor.is_finished()
 }
 
@@ -247,22 +247,22 @@ test "whatever is typed, a refused command changes nothing and undo leads back" 
   for command in commands {
     before = copy editor
     editor.run(command)
-    if not editor.notice.is_empty() { expect editor.board.value == before.board.value }
+    if not editor.notice.is_empty() { expect editor.layout.board == before.layout.board }
     if editor.hand is none {
-      expect editor.report.value == report.check(editor.circuit.value, editor.board.value)
+      expect editor.report.value == report.check(editor.circuit.value, editor.layout.board)
     }
 
-    expect editor.board.contains(editor.cursor)
+    expect editor.layout.board.contains(editor.cursor)
     if editor.hand is some(hand) { expect hand.held.holes[hand.index] == editor.cursor }
   }
 
   // Whatever can be made can be saved and loaded.
   saved = saved_text(editor)
-  expect contents(layout.parse(editor.circuit.value, saved).board) == contents(editor.board.value)
+  expect contents(layout.parse(editor.circuit.value, saved).board) == contents(editor.layout.board)
 
   editor.run(:cancel)
   for _ in commands { editor.run(:undo) }
-  expect editor.board.value == start.board.value
+  expect editor.layout.board == start.layout.board
 }
 
 // A seed gives longer runs than a generated list does, in which parts get carried and put down.
@@ -279,13 +279,13 @@ test "the problems are those of the board with the piece in hand, and undo retra
       position = max(position - 1, 0)
     } else if key == 'U' and editor.hand is none {
       position = min(position + 1, history.size - 1)
-    } else if editor.board.value != history[position] {
+    } else if editor.layout.board != history[position] {
       position += 1
-      history = history[..position] + [editor.board.value]
+      history = history[..position] + [editor.layout.board]
     }
 
-    expect editor.board.value == history[position]
-    var expected = copy editor.board.value
+    expect editor.layout.board == history[position]
+    var expected = copy editor.layout.board
     if editor.hand is some(hand) {
       expected.remove(hand.held.piece)
       expected.place(hand.held.piece, hand.held.holes) catch _ {}
@@ -298,5 +298,5 @@ test "the problems are those of the board with the piece in hand, and undo retra
   }
 
   expect contents(layout.parse(project.circuit, saved_text(editor)).board)
-    == contents(editor.board.value)
+    == contents(editor.layout.board)
 }

@@ -22,7 +22,7 @@ pub fn Editor.waiting_parts(self) -> List<Size> {
   count = @circuit.parts.size
   start = if @hand?.held.piece is some(:part(number)) { number } else { 0 }
   all: List<Size> = List.filled_by(count, i => (start + i) % count)
-  all.filter(number => not @board.pieces.has(:part(number)))
+  all.filter(number => not @layout.board.pieces.has(:part(number)))
 }
 
 fn Editor.take_next_part(edit self) {
@@ -36,7 +36,9 @@ fn Editor.take_next_part(edit self) {
   @hold(Hand { held: Held { piece: :part(number), holes }, index: 0 })
 }
 
-fn Editor.leg_at_cursor(self) -> Leg { @board.occupants.get(@cursor) else fail Objection.no_leg }
+fn Editor.leg_at_cursor(self) -> Leg {
+  @layout.board.occupants.get(@cursor) else fail Objection.no_leg
+}
 
 fn Editor.piece_at_cursor(self) -> Piece {
   if @hand is some(hand) { hand.held.piece } else { @leg_at_cursor().piece }
@@ -44,14 +46,14 @@ fn Editor.piece_at_cursor(self) -> Piece {
 
 fn Editor.hand_at_cursor(self) -> Hand {
   leg = @leg_at_cursor()
-  Hand { held: Held { piece: leg.piece, holes: @board.pieces[leg.piece] }, index: leg.index }
+  Hand { held: Held { piece: leg.piece, holes: @layout.board.pieces[leg.piece] }, index: leg.index }
 }
 
 fn Editor.put_down(edit self) {
   hand = @hand else fail Objection.hand_is_empty
-  var next = copy @board.value
+  var next = copy @layout.board
   next.place(hand.held.piece, hand.held.holes)
-  @commit(next)
+  @commit(@layout.with_board(next))
 }
 
 // Turns the piece in hand around the cursor.
@@ -74,14 +76,14 @@ fn Editor.toggle_stretch(edit self) {
 // One end stays in the cursor's hole, and the other follows the cursor.
 fn Editor.start_jumper(edit self) {
   @check_hand_is_empty()
-  piece = @board.new_jumper()
-  if @board.obstacle(piece, @cursor) is some(reason) { fail reason }
+  piece = @layout.board.new_jumper()
+  if @layout.board.obstacle(piece, @cursor) is some(reason) { fail reason }
   @hold(Hand { held: Held { piece, holes: [@cursor, @cursor] }, index: 1, is_stretching: true })
 }
 
 // A part that's taken off the board goes back to the list.
 fn Editor.delete(edit self) {
-  var next = copy @board.value
+  var next = copy @layout.board
   next.remove(@piece_at_cursor())
-  @commit(next)
+  @commit(@layout.with_board(next))
 }

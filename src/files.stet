@@ -2,10 +2,8 @@
 import error
 import io
 import system
-import ./board { Board }
 import ./circuit { Circuit }
-import ./comments { Comment }
-import ./layout
+import ./layout { Layout }
 import ./lines { Mistake }
 
 fn blame(path: Path, mistake: Mistake) -> error.Error {
@@ -17,14 +15,9 @@ pub fn load_circuit(path: Path) -> Circuit {
   circuit.parse(text) catch e { fail blame(path, e) }
 }
 
-// `saved` and `comments` are what was last read or saved. `ours` has the texts that may be
-// overwritten: that file's, and then those of any failed saves since, which may have got through.
-pub type LayoutFile {
-  pub readonly saved: Frozen<Board>,
-  pub readonly comments: Frozen<List<Comment>>,
-  stage: Stage = :loaded,
-  ours: List<Text>,
-}
+// `saved` is what was last read or saved. `ours` has the texts that may be overwritten: that
+// file's, and then those of any failed saves since, which may have got through.
+pub type LayoutFile { pub readonly saved: Frozen<Layout>, stage: Stage = :loaded, ours: List<Text> }
 
 type Stage = loaded | written | in_doubt
 
@@ -36,28 +29,22 @@ pub fn load_layout(path: Path, circuit: Circuit, must_exist: Bool = false) -> La
   }
 
   loaded = layout.parse(circuit, text) catch e { fail blame(path, e) }
-  LayoutFile { saved: Frozen.of(loaded.board), comments: Frozen.of(loaded.comments), ours: [text] }
+  LayoutFile { saved: Frozen.of(loaded), ours: [text] }
 }
 
 // Until this run has written the file, there's no work in it to lose. From then on, it's read back,
 // since something else may have replaced it.
-fn LayoutFile.is_up_to_date(self, path: Path, board: Board, comments: [Comment]) -> Bool {
-  board == @saved.value and comments == @comments.value and match @stage {
+fn LayoutFile.is_up_to_date(self, path: Path, current: Layout) -> Bool {
+  current == @saved.value and match @stage {
     :loaded => true
     :written => (io.read_text(path) catch _ { return false }) == @ours[0]
     :in_doubt => false
   }
 }
 
-pub fn LayoutFile.save(
-  edit self,
-  path: Path,
-  circuit: Circuit,
-  board: Frozen<Board>,
-  comments: Frozen<List<Comment>>,
-) {
-  if @is_up_to_date(path, board.value, comments.value) { return }
-  text = layout.to_text(circuit, board.value, comments.value)
+pub fn LayoutFile.save(edit self, path: Path, circuit: Circuit, current: Frozen<Layout>) {
+  if @is_up_to_date(path, current.value) { return }
+  text = layout.to_text(circuit, current.value)
   @ours.push_unique(text)
   @stage = :in_doubt
   io.update(path, wait: 2s, contents => {
@@ -68,5 +55,5 @@ pub fn LayoutFile.save(
     copy text.bytes
   })
 
-  self = LayoutFile { saved: board, comments, stage: :written, ours: [text] }
+  self = LayoutFile { saved: current, stage: :written, ours: [text] }
 }

@@ -6,7 +6,7 @@ with Fs, Disk, FileInfo, FileControl = FakeDisk.new()
 fn lamp() -> Circuit { circuit.parse("board 6 4\npart D1 led") }
 
 fn LayoutFile.save_pieces(edit self, pieces: Str) {
-  @save("plan", lamp(), Frozen.of(build(lamp(), pieces)), @comments)
+  @save("plan", lamp(), Frozen.of(@saved.with_board(build(lamp(), pieces))))
 }
 
 test "a layout that can't be read isn't taken for an empty one" {

@@ -2,6 +2,7 @@
 import ./board { Board, Piece }
 import ./circuit { Circuit }
 import ./hole { Hole }
+import ./layout { Layout }
 import ./report { Report }
 
 pub fn at(name: Str) -> Hole { hole.parse(name) else panic("not a hole") }
@@ -48,6 +49,11 @@ pub fn circuit_text(short: Str) -> Text {
   }
 
   text
+}
+
+// Returns the layout file of a board that has no comments.
+pub fn plain_text(circuit: Circuit, board: Board) -> Text {
+  layout.to_text(circuit, Layout { board })
 }
 
 // Leaves out the jumpers' numbers, which mean nothing.

@@ -1,21 +1,43 @@
-// A board as text, with a line for each part, jumper and cut. Parts go by name, so a layout still
-// loads after the circuit has gained parts or connections.
+// A board with its comments, and their text, which has a line for each part, jumper and cut. Parts
+// go by name, so a layout still loads after the circuit has gained parts or connections.
 import ./board { Board, Piece }
 import ./circuit { Circuit }
-import ./comments { Comment, Subject, jumper_between }
+import ./comments { Comment, Subject, are_kept, jumper_between, pushed, released }
 import ./hole { Hole }
 import ./lines { Line }
+import ./push { Push, can_be_made, is_pushed }
 
-pub data Layout { board: Board, comments: List<Comment> }
+// The comments are in the order loaded. Few changes touch them, so undo's layouts share them.
+pub data Layout { board: Board, comments: Frozen<List<Comment>> = Frozen.of([]) }
+
+// Returns the layout after a change by hand, which leaves each comment with its part or its holes.
+pub fn Layout.with_board(self, take board: Board) -> Layout {
+  Layout { comments: released(@comments, board), board }
+}
+
+// Returns the layout after a push, which takes the comments along.
+pub fn Layout.after_push(self, circuit: Circuit, push: Push) -> Layout {
+  claim succeeds == can_be_made(circuit, @board, push)
+  claim if succeeds { is_after_push(result, self, push) }
+
+  board = push.apply(circuit, @board)
+  moved = Frozen.of(pushed(@comments.value, push, @board, board))
+  Layout { comments: released(moved, board), board }
+}
+
+pub spec fn is_after_push(after: Layout, before: Layout, push: Push) -> Bool {
+  is_pushed(after.board, before.board, push)
+    and are_kept(after.comments.value, before.comments.value, push, before.board, after.board)
+}
 
 pub fn names(holes: [Hole]) -> Text { holes.map(at => at.text()).join(" ") }
 
 // A comment ends its subject's line, or waits at the top.
-pub fn to_text(circuit: Circuit, board: Board, comments: [Comment]) -> Text {
-  plain = plain_lines(circuit, board)
+pub fn to_text(circuit: Circuit, layout: Layout) -> Text {
+  plain = plain_lines(circuit, layout.board)
   var text = "", endings = Map<Subject, List<Text>>()
-  for comment in comments {
-    if comment.subject_on(board) is some(subject) {
+  for comment in layout.comments.value {
+    if comment.subject_on(layout.board) is some(subject) {
       endings.get_or_insert(subject, []).push(comment.text)
     } else {
       text.add("{comment.text}\n")
@@ -60,7 +82,7 @@ pub fn parse(circuit: Circuit, text: Str) -> Layout {
     if line.comment is some(comment) { comments.push(Comment.new(comment, subject)) }
   }
 
-  Layout { board: built, comments }
+  Layout { board: built, comments: Frozen.of(comments) }
 }
 
 // Returns what the line put on the board.

@@ -1,5 +1,5 @@
 import ./circuit
-import ./helpers { build, contents }
+import ./helpers { build, contents, plain_text }
 import ./lines { Mistake }
 import ./projects { random_project }
 
@@ -9,28 +9,29 @@ const saved = "place R1 A1 E2\nplace U1 A6 A5 D5 D6\njumper B2 A3\njumper C1 C3\
 test "a layout is written in order, and reads back" {
   parsed = circuit.parse(parts)
   board = build(parsed, "cut C2 B5\njumper C1 C3\nU1 A6 A5 D5 D6\njumper B2 A3\nR1 A1 E2")
-  expect to_text(parsed, board, []) == saved
-  expect to_text(parsed, parse(parsed, saved).board, []) == saved
+  expect plain_text(parsed, board) == saved
+  expect plain_text(parsed, parse(parsed, saved).board) == saved
 }
 
 test "any board reads back as it was written" (seed: u64) {
   project = random_project(seed, 12, 30)
-  loaded = parse(project.circuit, to_text(project.circuit, project.board, []))
+  loaded = parse(project.circuit, plain_text(project.circuit, project.board))
   expect contents(loaded.board) == contents(project.board)
 }
 
 test "a cut that's listed twice keeps both of its comments" {
   parsed = circuit.parse(parts)
   loaded = parse(parsed, "cut A1 # screw\ncut A1\ncut A1 # 3 mm")
-  expect to_text(parsed, loaded.board, loaded.comments) == "cut A1 # screw\ncut A1 # 3 mm\n"
+  expect to_text(parsed, loaded) == "cut A1 # screw\ncut A1 # 3 mm\n"
 }
 
 test "a jumper's comment stays with its two holes, whichever end comes first" {
   parsed = circuit.parse(parts)
-  comments = parse(parsed, "jumper A1 B1 # blue").comments
-  expect to_text(parsed, build(parsed, "jumper C1 D1\njumper B1 A1"), comments)
+  loaded = parse(parsed, "jumper A1 B1 # blue")
+  expect to_text(parsed, loaded.with_board(build(parsed, "jumper C1 D1\njumper B1 A1")))
     == "jumper B1 A1 # blue\njumper C1 D1\n"
-  expect to_text(parsed, build(parsed, "jumper A1 C1"), comments) == "# blue\njumper A1 C1\n"
+  expect to_text(parsed, loaded.with_board(build(parsed, "jumper A1 C1")))
+    == "# blue\njumper A1 C1\n"
 }
 
 test "a layout still loads after the circuit has grown" {

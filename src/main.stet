@@ -18,7 +18,7 @@ import ./view
 
 // A file is only ever written by saving a layout that was loaded, or by printing the sheet.
 claim never uses files except [files.read, LayoutFile.save, print_sheet]
-claim before LayoutFile.save(_, _, _, _, _) { files.load_layout returned _ }
+claim before LayoutFile.save(_, _, _, _) { files.load_layout returned _ }
 
 // Fits a circuit's parts, jumpers and cuts onto a stripboard.
 data Options {
@@ -37,9 +37,7 @@ const time_to_stop = 5s
 type Paths { circuit: Path, layout: Path, sheet: Path }
 type State { editor: Editor, file: LayoutFile }
 
-fn State.save(edit self, path: Path) {
-  @file.save(path, @editor.circuit.value, @editor.board, @editor.comments)
-}
+fn State.save(edit self, path: Path) { @file.save(path, @editor.circuit.value, @editor.layout) }
 
 // Returns the file that a save to this path would write, which needn't exist. A link that no save
 // may follow, such as one to the circuit, is left as it is.
@@ -60,7 +58,7 @@ fn would_replace(saved: Path, other: Path) -> Bool {
 
 fn print_sheet(editor: Editor, paths: Paths) {
   claim before io.save(_, text, _) {
-    text == sheet.to_text(editor.circuit.value, editor.board.value, editor.zoom).bytes
+    text == sheet.to_text(editor.circuit.value, editor.layout.board, editor.zoom).bytes
   }
 
   claim before io.save(path, _, _) {
@@ -74,7 +72,7 @@ fn print_sheet(editor: Editor, paths: Paths) {
     fail error.other("the sheet would overwrite the circuit or the layout")
   }
 
-  io.save(paths.sheet, sheet.to_text(editor.circuit.value, editor.board.value, editor.zoom))
+  io.save(paths.sheet, sheet.to_text(editor.circuit.value, editor.layout.board, editor.zoom))
 }
 
 // A save that fails is tried again at the next command.
@@ -130,18 +128,15 @@ fn run(options: Options) -> u8 {
   file = files.load_layout(paths.layout, circuit, must_exist: options.print)
   zoom: Zoom = if options.compact { :compact } else { :large }
   if options.print {
-    io.write_stdout(sheet.to_text(circuit, file.saved.value, zoom))
+    io.write_stdout(sheet.to_text(circuit, file.saved.board, zoom))
     return 0
   }
 
-  var state = State {
-    editor: Editor.new(circuit, file.saved.value, zoom, file.comments.value),
-    file,
-  }
+  var state = State { editor: Editor.new(circuit, file.saved, zoom), file }
 
   ending = run_on_screen(edit state, paths)
   state.save(paths.layout) catch e {
-    print_layout(layout.to_text(circuit, state.editor.board.value, state.editor.comments.value))
+    print_layout(layout.to_text(circuit, state.editor.layout.value))
     fail error.other("can't save the layout, so it's printed above: {e}")
   }
 

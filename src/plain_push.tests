@@ -83,7 +83,7 @@ fn with_margins(board: Board) -> Board {
 }
 
 fn expect_plain_push(start: Editor, way: Way) {
-  (circuit, board, is_flipped) = (start.circuit.value, start.board.value, start.side is :solder)
+  (circuit, board, is_flipped) = (start.circuit.value, start.layout.board, start.side is :solder)
   last = board.columns - 1
   x = if is_flipped { last - start.cursor.column } else { start.cursor.column }
   var editor = copy start
@@ -95,7 +95,7 @@ fn expect_plain_push(start: Editor, way: Way) {
     return
   }
 
-  pushed = copy editor.board.value
+  pushed = copy editor.layout.board
   expect as_seen(pushed, is_flipped) == expected and editor.notice.is_empty()
   next_x = if way is :right { min(x + 1, last) } else { max(x - 1, 0) }
   expect editor.cursor
@@ -106,7 +106,7 @@ fn expect_plain_push(start: Editor, way: Way) {
   saved = saved_text(editor)
   expect contents(layout.parse(circuit, saved).board) == contents(pushed)
   editor.run(:undo)
-  expect editor.board.value == board
+  expect editor.layout.board == board
 }
 
 type Columns = Length where it <= 12

@@ -19,7 +19,7 @@ pub type Request = save | print
 // This runs again after every key, so it changes the state only inside a handler.
 pub fn show(edit editor: Editor) -> Request? {
   // The title says how far the board goes, since only a part of it may be in view.
-  far_corner = Hole { column: editor.board.columns - 1, row: editor.board.rows - 1 }
+  far_corner = Hole { column: editor.layout.board.columns - 1, row: editor.layout.board.rows - 1 }
   ui.row(height: :fill, () => {
     ui.panel(
       "{editor.side.title}, A1 to {far_corner}",
@@ -71,10 +71,11 @@ fn help_dialog(edit editor: Editor) {
 }
 
 fn draw_board(editor: Editor, edit frame: Frame) {
-  window = drawing.around(editor.board.value, editor.cursor, editor.zoom, frame.columns, frame.rows)
+  window =
+    drawing.around(editor.layout.board, editor.cursor, editor.zoom, frame.columns, frame.rows)
   scene = Scene {
     circuit: editor.circuit.value,
-    board: editor.board.value,
+    board: editor.layout.board,
     report: editor.report.value,
     held: editor.hand?.held,
     probe: editor.cursor,
@@ -92,16 +93,16 @@ fn draw_board(editor: Editor, edit frame: Frame) {
 fn status(editor: Editor) -> Text {
   here = editor.cursor
   if editor.hand is some(hand) {
-    refusal = editor.board.refusal(hand.held.piece, hand.held.holes)
+    refusal = editor.layout.board.refusal(hand.held.piece, hand.held.holes)
     warning = if refusal is some(reason) { "  It doesn't fit: {reason}" } else { "" }
     verb = if hand.is_stretching { "Stretching" } else { "Holding" }
     return "{here}  {verb} {describe_leg(editor.circuit.value, hand.leg())}{warning}"
   }
 
-  if editor.board.occupants.get(here) is some(leg) {
+  if editor.layout.board.occupants.get(here) is some(leg) {
     "{here}  {describe_leg(editor.circuit.value, leg)}"
   } else {
-    "{here}  {if editor.board.cuts.has(here) { "cut" } else { "empty" }}"
+    "{here}  {if editor.layout.board.cuts.has(here) { "cut" } else { "empty" }}"
   }
 }
 
@@ -136,13 +137,13 @@ fn parts_panel(editor: Editor) {
   waiting = editor.waiting_parts()
   placed: List<Size> = List
     .filled_by(parts.size, number => Size(number))
-    .filter(number => editor.board.pieces.has(:part(number)))
+    .filter(number => editor.layout.board.pieces.has(:part(number)))
   order = waiting + placed
   ui.panel("Parts {placed.size}/{parts.size}", height: :fill, () => ui.with_size((_, rows) => {
     for number in order.first_items(rows) {
       part = parts[number]
       is_held = editor.hand?.held.piece == :part(number)
-      is_placed = editor.board.pieces.has(:part(number))
+      is_placed = editor.layout.board.pieces.has(:part(number))
       value: Text = if part.value.is_empty() { part.shape.name() } else { part.value }
       ui.label("{if is_placed { "✓" } else { " " }} {part.name} {value}", style: Style {
         dim: is_placed and not is_held,
@@ -153,7 +154,7 @@ fn parts_panel(editor: Editor) {
 }
 
 fn check_panel(editor: Editor) {
-  spec is_done = editor.hand is none and matches(editor.circuit.value, editor.board.value)
+  spec is_done = editor.hand is none and matches(editor.circuit.value, editor.layout.board)
   claim before ui.label(text, _, _, _, _) { (text == "Finished!") == is_done }
 
   circuit = editor.circuit.value

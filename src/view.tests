@@ -165,8 +165,13 @@ fn expect_true_rulers(edit editor: Editor, size: (Int, Int)) {
   shown = pane.holes(editor.zoom, is_flipped: editor.side is :solder)
   expect shown.get(editor.cursor) == pane.cursor
   for at, (x, y) in shown {
-    expect editor.board.contains(at)
-    helpers.expect_true_symbol(pane.lines[y][x].symbol, at, editor.board.value, editor.report.value)
+    expect editor.layout.board.contains(at)
+    helpers.expect_true_symbol(
+      pane.lines[y][x].symbol,
+      at,
+      editor.layout.board,
+      editor.report.value,
+    )
   }
 }
 
@@ -326,10 +331,10 @@ test "a makes every cut that s marks, and nothing else, in one step" (seed: u64)
   expect marked == suggest.cuts(project.circuit, project.board)
 
   _ = frame_of(edit editor, "a")
-  expect editor.board.cuts == project.board.cuts.union(Set.of(marked))
-  expect editor.board.pieces == project.board.pieces
+  expect editor.layout.board.cuts == project.board.cuts.union(Set.of(marked))
+  expect editor.layout.board.pieces == project.board.pieces
   _ = frame_of(edit editor, "u")
-  expect editor.board.value == project.board
+  expect editor.layout.board == project.board
 }
 
 fn example_screen(circuit_lines: Str, pieces: Str, typed: Str) -> Text {
@@ -428,12 +433,12 @@ test "a makes just the cuts and jumpers that c marks, in one step, and the plan 
   }
 
   _ = frame_of(edit editor, "a")
-  expect editor.board.cuts == board.cuts.union(Set.of(cuts))
-  expect board.pieces.all((piece, legs) => editor.board.pieces.get(piece) == legs)
-  added = editor.board.jumpers().filter(jumper => not board.occupants.has(jumper[0]))
+  expect editor.layout.board.cuts == board.cuts.union(Set.of(cuts))
+  expect board.pieces.all((piece, legs) => editor.layout.board.pieces.get(piece) == legs)
+  added = editor.layout.board.jumpers().filter(jumper => not board.occupants.has(jumper[0]))
   expect added.flat_map(jumper => jumper).sorted_by(at => at.reading_order()) == ends
   _ = frame_of(edit editor, "u")
-  expect editor.board.value == board
+  expect editor.layout.board == board
 }
 
 test "the screen counts the problems, and names the leg under the cursor" (seed: u64) {
