@@ -12,7 +12,7 @@ import ./suggest
 import ./verdict
 import ./wording
 
-part editor_hand
+part editor_hand, editor_history, editor_problems, editor_push
 
 // As seen on the screen.
 pub table Direction | right_by: Step | down_by: Int {
@@ -111,27 +111,6 @@ pub fn Editor.new(take circuit: Circuit, take layout: Frozen<Layout>, zoom: Zoom
 spec fn has_more_cuts(after: Board, before: Board, holes: [Hole]) -> Bool {
   after.pieces == before.pieces
     and every at: Hole { after.cuts.has(at) == (before.cuts.has(at) or holes.has(at)) }
-}
-
-// Either the layout is as it was, or the old one has been added to what can be undone.
-spec fn can_undo_to(after: Editor, before: Editor) -> Bool {
-  if after.earlier.size == before.earlier.size {
-    identical(after.layout, before.layout) and identical(after.earlier, before.earlier)
-  } else {
-    after.earlier.size == before.earlier.size + 1
-      and identical(after.earlier[before.earlier.size], before.layout)
-      and every i, kept in before.earlier { identical(after.earlier[i], kept) }
-  }
-}
-
-spec fn can_push(editor: Editor, way: Way) -> Bool {
-  editor.hand is none
-    and push.can_be_made(editor.circuit.value, editor.layout.board, editor.push_at_cursor(way))
-}
-
-spec fn has_pushed(after: Editor, before: Editor, way: Way) -> Bool {
-  after.hand is none
-    and is_after_push(after.layout.value, before.layout.value, before.push_at_cursor(way))
 }
 
 pub fn Editor.run(edit self, command: Command) {
@@ -281,44 +260,18 @@ fn Editor.column_step(self, direction: Direction) -> Step {
 
 // The cursor stops at the board's edge.
 fn Editor.move(edit self, direction: Direction, distance: Int) {
+  board = @layout.board
   target = Hole {
-    column: (@cursor.column + @column_step(direction) * distance).clamp(
-      0,
-      @layout.board.columns - 1,
-    ),
-    row: (@cursor.row + direction.down_by * distance).clamp(0, @layout.board.rows - 1),
+    column: (@cursor.column + @column_step(direction) * distance).clamp(0, board.columns - 1),
+    row: (@cursor.row + direction.down_by * distance).clamp(0, board.rows - 1),
   }
 
   if @hand is some(hand) { @hold(hand.shifted(target.minus(@cursor))) }
   @cursor = target
 }
 
-// Makes this the layout, as one step that can be undone, and empties the hand.
-fn Editor.commit(edit self, take next: Layout) {
-  claim can_undo_to(self, old self)
-
-  if next == @layout.value { return @hold(none) }
-  @earlier.push(@layout)
-  @undone.clear()
-  @update(Frozen.of(next), none)
-}
-
 fn Editor.check_hand_is_empty(self) {
   if @hand is not none { fail Objection.hand_is_full }
-}
-
-fn Editor.undo(edit self) {
-  @check_hand_is_empty()
-  previous = @earlier.pop() else fail Objection.nothing_to_undo
-  @undone.push(@layout)
-  @update(previous, none)
-}
-
-fn Editor.redo(edit self) {
-  @check_hand_is_empty()
-  next = @undone.pop() else fail Objection.nothing_to_redo
-  @earlier.push(@layout)
-  @update(next, none)
 }
 
 fn Editor.toggle_cut(edit self) {
@@ -326,25 +279,6 @@ fn Editor.toggle_cut(edit self) {
   var next = copy @layout.board
   if next.cuts.has(@cursor) { next.mend(@cursor) } else { next.cut(@cursor) }
   @commit(@layout.with_board(next))
-}
-
-// Either way, a push takes the columns from the cursor to the right edge of the screen's board.
-fn Editor.push_at_cursor(self, way: Way) -> Push {
-  step = @column_step(way.direction)
-  match @side {
-    :top => Push { first: @cursor.column, last: @layout.board.columns - 1, step }
-    :solder => Push { first: 0, last: @cursor.column, step }
-  }
-}
-
-fn Editor.push_sideways(edit self, way: Way) {
-  claim succeeds == can_push(old self, way)
-  claim if succeeds { has_pushed(self, old self, way) } else { identical(self, old self) }
-  claim can_undo_to(self, old self)
-
-  @check_hand_is_empty()
-  @commit(@layout.after_push(@circuit.value, @push_at_cursor(way)))
-  @move(way.direction, 1)
 }
 
 fn Editor.suggest_cuts(edit self) {
@@ -378,30 +312,4 @@ fn Editor.accept_cuts(edit self) {
   }
 
   @commit(@layout.with_board(next))
-}
-
-fn Editor.visit_next_problem(edit self) {
-  // The join that's picked out is the one that the words describe, and the cursor is on it.
-  claim if succeeds and @traced_join() is some(number) {
-    @notice == wording.join(@circuit.value, @report.joins[number])
-      and @report.joins[number].path.has(@cursor)
-  }
-
-  @check_hand_is_empty()
-  (joins, gaps) = (@report.joins, @report.gaps)
-  count = joins.size + gaps.size
-  if count == 0 { fail Objection.no_problems }
-  number = if @problem is some(last) { (last + 1) % count } else { 0 }
-  (@cursor, @notice) = if joins.get(number) is some(join) {
-    (join.path[join.path.size / 2], wording.join(@circuit.value, join))
-  } else {
-    gap = gaps[number - joins.size]
-    (gap.from.at, wording.gap(@circuit.value, gap))
-  }
-
-  @problem = number
-}
-
-pub fn Editor.traced_join(self) -> Size? {
-  if @problem is some(number) and number < @report.joins.size { number } else { none }
 }
