@@ -158,8 +158,9 @@ pub fn Board.cut(edit self, at: Hole) {
   @cuts.add(at)
 }
 
-// Returns a copy with these holes cut too. They have to be empty holes of the board.
+// Returns a copy with these holes cut too.
 pub fn Board.with_cuts(self, holes: [Hole]) -> Board {
+  proved require every at in holes { @contains(at) and not @occupants.has(at) }
   claim identical(result.pieces, @pieces)
   claim every at: Hole { result.cuts.has(at) == (@cuts.has(at) or holes.has(at)) }
 

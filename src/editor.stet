@@ -5,14 +5,14 @@ import ./circuit { Circuit }
 import ./drawing { Held, Side, Zoom }
 import ./hole { Hole }
 import ./layout { Layout, is_after_push }
-import ./plan { Plan }
+import ./plan
+import ./proposal { Proposal, is_for }
 import ./push { Push, Step }
 import ./report { Report }
-import ./suggest
 import ./verdict
 import ./wording
 
-part editor_hand, editor_history, editor_problems, editor_push
+part editor_hand, editor_history, editor_problems, editor_proposal, editor_push
 
 // As seen on the screen.
 pub table Direction | right_by: Step | down_by: Int {
@@ -48,6 +48,19 @@ pub type Command =
   | flip
   | zoom
 
+// What a command leaves on show, even if it's then refused.
+table Role  | keeps_proposal: Bool | keeps_problem: Bool {
+  looking   | true                 | true
+  proposing | false                | true
+  editing   | false                | false
+}
+
+table role(command: Command) -> Role {
+  :step(_) or :leap(_) or :flip or :zoom or :next_problem => :looking
+  :suggest_cuts or :plan_wiring => :proposing
+  else                          => :editing
+}
+
 // Why a command does nothing just now.
 table Objection   | message: Str {
   hand_is_full    | "Put this down first, with Enter or Esc"
@@ -77,10 +90,8 @@ pub type Editor {
   pub readonly side: Side = :top,
   pub readonly zoom: Zoom,
   pub readonly hand: Hand? = none,
-  // The suggested cuts that are on show.
-  pub readonly suggestions: List<Hole> = [],
-  // The plan of cuts and jumpers that's on show, in place of those.
-  pub readonly plan: Frozen<Plan>? = none,
+  // The suggested cuts or the plan that's on show.
+  pub readonly proposal: Proposal? = none,
   // The problem that was last visited, counting the joins and then the gaps.
   problem: Size? = none,
   // What the last command had to say.
@@ -92,13 +103,8 @@ pub type Editor {
   // Nothing that's shown is out of date.
   claim identical(@report.value, report_on(@circuit.value, @layout.board, @hand))
   claim @hand is not none or @report.is_finished == verdict.matches(@circuit.value, @layout.board)
-  claim @suggestions.is_empty()
-    or (@hand is none and @suggestions == suggest.cuts(@circuit.value, @layout.board))
-  claim if @plan is some(shown) {
-    @hand is none
-      and @suggestions.is_empty()
-      and shown.wired != @layout.board
-      and plan.is_sound(@circuit.value, @layout.board, shown.value)
+  claim if @proposal is some(shown) {
+    @hand is none and is_for(shown, @circuit.value, @layout.board)
   }
 
 pub fn Editor.new(take circuit: Circuit, take layout: Frozen<Layout>, zoom: Zoom) -> Editor {
@@ -108,11 +114,6 @@ pub fn Editor.new(take circuit: Circuit, take layout: Frozen<Layout>, zoom: Zoom
   Editor { circuit: Frozen.of(circuit), layout, report: checked, zoom }
 }
 
-spec fn has_more_cuts(after: Board, before: Board, holes: [Hole]) -> Bool {
-  after.pieces == before.pieces
-    and every at: Hole { after.cuts.has(at) == (before.cuts.has(at) or holes.has(at)) }
-}
-
 pub fn Editor.run(edit self, command: Command) {
   claim identical(@circuit, old @circuit)
 
@@ -120,12 +121,12 @@ pub fn Editor.run(edit self, command: Command) {
   claim if not Editor.apply returned _ { identical(@layout, old @layout) and @hand == old @hand }
 
   // All the cuts that were on show are made, and no others.
-  claim if command is :accept and (old @plan) is none {
-    has_more_cuts(@layout.board, (old @layout).board, old @suggestions)
+  claim if command is :accept and (old @proposal) is not some(:plan(_)) {
+    has_more_cuts(@layout.board, (old @layout).board, (old @proposal)?.cuts() else [])
   }
 
   // So is all of a plan, which harms nothing, and finishes the board exactly when it said it would.
-  claim if command is :accept and (old @plan) is some(shown) {
+  claim if command is :accept and (old @proposal) is some(:plan(shown)) {
     plan.carries_out(@layout.board, (old @layout).board, shown.value)
       and plan.joins_no_nets(@circuit.value, (old @layout).board, @layout.board)
       and (shown.outcome is :finished) == verdict.matches(@circuit.value, @layout.board)
@@ -160,10 +161,11 @@ pub fn Editor.run(edit self, command: Command) {
     identical(@layout, previous)
   }
 
-  // The suggestions stay while they're being cut one at a time.
-  is_choosing = command is :cut and not @suggestions.is_empty()
+  shown = @proposal
+  if not role(command).keeps_proposal { @proposal = none }
+  if not role(command).keeps_problem { @problem = none }
   @notice = ""
-  @apply(command) catch e {
+  @apply(command, shown) catch e {
     @notice = match e {
       board.Refusal(refusal) => refusal.text()
       push.Refusal(refusal) => refusal.text()
@@ -171,12 +173,10 @@ pub fn Editor.run(edit self, command: Command) {
     }
   }
 
-  only_looks = command is :step(_) | :leap(_) | :flip | :zoom | :next_problem
-  if only_looks or command is :plan_wiring { return }
-  @plan = none
-  if command is :suggest_cuts { return }
-  @problem = none
-  @suggestions = if is_choosing { suggest.cuts(@circuit.value, @layout.board) } else { [] }
+  // Suggested cuts can be made one at a time, so those that are still needed come back.
+  if command is :cut and shown is some(:suggestion(_)) {
+    @proposal = proposal.suggestion(@circuit.value, @layout.board)
+  }
 }
 
 // A board is never finished on the strength of a piece that's still in hand.
@@ -207,18 +207,17 @@ fn Editor.update(edit self, take layout: Frozen<Layout>, take hand: Hand?) {
   @layout = layout
   @hand = hand
   @problem = none
-  @suggestions = []
-  @plan = none
+  @proposal = none
 }
 
 fn Editor.hold(edit self, take hand: Hand?) { @update(@layout, hand) }
 
-fn Editor.apply(edit self, command: Command) {
+// `shown` is the proposal that was on show when the command was given.
+fn Editor.apply(edit self, command: Command, shown: Proposal?) {
+  proved require if shown is some(found) { is_for(found, @circuit.value, @layout.board) }
   claim if fails { identical(self, old self) }
   claim if command is :cut and (old @hand) is none { @hand is none }
-  claim if command is :accept and (old @plan) is some(shown) {
-    identical(@layout.board, shown.wired)
-  }
+  claim if command is :accept { has_accepted(@layout.board, (old @layout).board, shown) }
 
   claim if command is :push(way) {
     succeeds == can_push(old self, way) and (fails or has_pushed(self, old self, way))
@@ -240,11 +239,7 @@ fn Editor.apply(edit self, command: Command) {
     :push(way) => @push_sideways(way)
     :suggest_cuts => @suggest_cuts()
     :plan_wiring => @plan_wiring()
-    :accept => if @plan is some(shown) {
-      @commit(@layout.with_board(shown.wired))
-    } else {
-      @accept_cuts()
-    }
+    :accept => @accept(shown)
     :next_problem => @visit_next_problem()
     :undo => @undo()
     :redo => @redo()
@@ -278,38 +273,5 @@ fn Editor.toggle_cut(edit self) {
   @check_hand_is_empty()
   var next = copy @layout.board
   if next.cuts.has(@cursor) { next.mend(@cursor) } else { next.cut(@cursor) }
-  @commit(@layout.with_board(next))
-}
-
-fn Editor.suggest_cuts(edit self) {
-  @check_hand_is_empty()
-  if @report.joins.is_empty() { fail Objection.no_joins }
-  found = suggest.cuts(@circuit.value, @layout.board)
-  @cursor = found.first() else fail Objection.no_room_to_cut
-  (@suggestions, @plan) = (found, none)
-}
-
-fn Editor.plan_wiring(edit self) {
-  @check_hand_is_empty()
-  if @report.joins.is_empty() and @report.gaps.is_empty() { fail Objection.nothing_to_wire }
-  found = plan.make(@circuit.value, @layout.board)
-  @cursor = found.first_hole() else fail Objection.no_room_to_wire
-  (@suggestions, @plan) = ([], Frozen.of(found))
-}
-
-fn Editor.accept_cuts(edit self) {
-  claim succeeds == not (old @suggestions).is_empty()
-  claim has_more_cuts(@layout.board, (old @layout).board, old @suggestions)
-
-  if @suggestions.is_empty() { fail Objection.no_suggestions }
-  var next = copy @layout.board
-  for i, at in @suggestions {
-    invariant every other: Hole {
-      next.cuts.has(other) == (@layout.board.cuts.has(other) or @suggestions[..i].has(other))
-    }
-
-    next.cut(at)
-  }
-
   @commit(@layout.with_board(next))
 }

@@ -2,6 +2,7 @@ import random
 import ./editing { editor_of, press, saved_lines, saved_text }
 import ./helpers { at, contents }
 import ./layout
+import ./suggest
 import ./projects { example, random_project }
 
 const parts = "board 6 5\npart R1 resistor\npart U1 dip4\npart Q1 transistor\nnet A R1.1 U1.1 Q1.3\nnet B R1.2 U1.3"
@@ -90,20 +91,33 @@ test "c changes nothing until a accepts its plan, and then there's nothing to wi
   press(edit editor, "jlc")
   expect editor.cursor == at("A1") and editor.wiring() == "" and not editor.is_finished()
   press(edit editor, "a")
-  expect editor.wiring() == "jumper A1 C1" and editor.is_finished() and editor.plan is none
+  expect editor.wiring() == "jumper A1 C1" and editor.is_finished() and editor.proposal is none
   press(edit editor, "c")
   expect editor.notice == "There's nothing to wire"
+}
+
+fn Editor.without_plan(self) -> Editor {
+  Editor { ..self, proposal: if @proposal is some(:plan(_)) { none } else { @proposal } }
 }
 
 test "looking around keeps the plan, and any other command drops it and acts as usual" {
   var editor = example_editor("board 4 3 / header1 P Q R / net N P.1 R.1", "P A1 / Q A4 / R C1")
   press(edit editor, "c{each("", "h", "l")}")
-  var without = Editor { ..editor, plan: none }
+  var without = editor.without_plan()
   key = each("hjklHJKLtfzc nrew!dxsuU<>".char_list())
   press(edit editor, "{key}")
   press(edit without, "{key}")
-  expect (editor.plan is not none) == "hjklHJKLtfzc".char_list().has(key)
-  expect Editor { ..editor, plan: none } == Editor { ..without, plan: none }
+  expect (editor.proposal is some(:plan(_))) == "hjklHJKLtfzc".char_list().has(key)
+  expect editor.without_plan() == without.without_plan()
+}
+
+test "suggested cuts stay through a look or an x, and t's place through a look, s or c" {
+  var editor = editor_with("U1 A1 B1 B4 A4")
+  press(edit editor, "ts{each("", "h")}")
+  key = each("hjklHJKLtfzsc nrew!dxauU<>".char_list())
+  press(edit editor, "{key}")
+  expect (editor.proposal is some(:suggestion(_))) == "hjklHJKLtfzsx".char_list().has(key)
+  expect (editor.problem is not none) == "hjklHJKLtfzsc".char_list().has(key)
 }
 
 test "a plan that's been dropped can't be accepted" {
@@ -126,7 +140,7 @@ test "c says when there's no room to help, or a part to put down first" {
   var editor =
     example_editor("board 4 4 / header1 P Q R S T / net N P.1 R.1 S.1", "P A1 / Q A2 / R B1 / S C1")
   press(edit editor, "cac")
-  expect editor.wiring() == "jumper B2 C2" and editor.plan is none
+  expect editor.wiring() == "jumper B2 C2" and editor.proposal is none
   expect editor.notice == "There's no room for a cut or a jumper that would help"
   press(edit editor, "nc")
   expect editor.notice == "Put this down first, with Enter or Esc"
@@ -147,7 +161,7 @@ test "> makes the room that c needs" {
   expect saved_lines(editor) == "place P A1 / place Q A4 / place R C1 / cut A3"
   expect editor.cursor == at("A3")
   press(edit editor, "c")
-  expect editor.plan?.outcome == some(:finished)
+  expect editor.proposal is some(:plan(shown)) and shown.outcome is :finished
   press(edit editor, "a")
   expect editor.wiring() == "jumper A2 C2 / cut A3"
 }
@@ -221,7 +235,7 @@ test "a push needs something to push and an empty hand, and it drops a plan" {
   press(edit editor, "h ")
   editor.expect_refusal(">", "Put this down first, with Enter or Esc")
   press(edit editor, "!c>")
-  expect saved_lines(editor) == "place P A3 / place Q C3" and editor.plan is none
+  expect saved_lines(editor) == "place P A3 / place Q C3" and editor.proposal is none
   press(edit editor, "a")
   expect saved_lines(editor) == "place P A3 / place Q C3"
 }
@@ -229,7 +243,7 @@ test "a push needs something to push and an empty hand, and it drops a plan" {
 test "a push drops the suggested cuts" {
   var editor = example_editor("board 6 1 / header1 P Q", "P A1 / Q A5")
   press(edit editor, "s{each(">", "<")}")
-  expect editor.notice.is_empty() and editor.suggestions.is_empty()
+  expect editor.notice.is_empty() and editor.proposal is none
 }
 
 test "cutting, pushing, proposing, undoing and taking another piece need an empty hand" {
@@ -292,9 +306,11 @@ test "the problems are those of the board with the piece in hand, and undo retra
     }
 
     expect editor.report.value == report.check(project.circuit, expected)
-    expect editor.suggestions.is_empty()
-      or editor.suggestions == suggest.cuts(project.circuit, expected)
-    if editor.plan is some(shown) { expect shown.value == plan.make(project.circuit, expected) }
+    match editor.proposal {
+      some(:suggestion(cuts)) => expect cuts == suggest.cuts(project.circuit, expected)
+      some(:plan(shown)) => expect shown.value == plan.make(project.circuit, expected)
+      none => {}
+    }
   }
 
   expect contents(layout.parse(project.circuit, saved_text(editor)).board)

@@ -7,6 +7,7 @@ import ./drawing { Scene }
 import ./editor { Editor }
 import ./hole { Hole }
 import ./keys
+import ./proposal { Proposal }
 import ./render
 import ./verdict { matches }
 import ./wording
@@ -80,8 +81,8 @@ fn draw_board(editor: Editor, edit frame: Frame) {
     held: editor.hand?.held,
     probe: editor.cursor,
     traced: editor.traced_join(),
-    suggestions: if editor.plan is some(shown) { shown.cuts } else { editor.suggestions },
-    planned: if editor.plan is some(shown) { shown.jumpers } else { [] },
+    suggestions: editor.proposal?.cuts() else [],
+    planned: editor.proposal?.jumpers() else [],
   }
 
   picture = drawing.draw(scene, window, editor.side)
@@ -112,22 +113,24 @@ fn describe_leg(circuit: Circuit, leg: Leg) -> Text {
 }
 
 fn hints(editor: Editor) -> Text {
-  if editor.plan is some(shown) {
-    cuts = shown.cuts.size.with_noun("cut", "cuts")
-    jumpers = shown.jumpers.size.with_noun("jumper", "jumpers")
-    return "{cuts} and {jumpers} would {wording.outcome(shown.outcome)}  a accept all  Esc dismiss"
-  }
-
-  if not editor.suggestions.is_empty() {
-    return "{editor.suggestions.size.with_noun("cut", "cuts")} suggested at ?  a accept all  x cut here  Esc dismiss"
-  }
-
+  if editor.proposal is some(shown) { return proposal_hint(shown) }
   hand = editor.hand
     else return "n next part  Enter pick up  w jumper  x cut  s suggest  f flip  ? help  q quit"
   if hand.is_stretching {
     "arrows move this leg  Enter put down  e move all legs  Esc cancel"
   } else {
     "arrows move  Enter put down  r rotate  e stretch  n other part  Esc cancel"
+  }
+}
+
+fn proposal_hint(shown: Proposal) -> Text {
+  cuts = shown.cuts().size.with_noun("cut", "cuts")
+  match shown {
+    :suggestion(_) => "{cuts} suggested at ?  a accept all  x cut here  Esc dismiss"
+    :plan(found) => {
+      jumpers = found.jumpers.size.with_noun("jumper", "jumpers")
+      "{cuts} and {jumpers} would {wording.outcome(found.outcome)}  a accept all  Esc dismiss"
+    }
   }
 }
 
