@@ -1,5 +1,5 @@
 import random { Rng }
-import ./helpers { blinker, plain_text }
+import ./helpers { blinker, plain_text, unfold_lines }
 import ./layout
 import ./projects { random_circuit }
 
@@ -152,6 +152,25 @@ test "a mistake is reported with its line" {
     line: 4,
     message: found,
   } and found.contains(message)
+}
+
+test "a stray character is reported before any other mistake, even one on an earlier line" {
+  (not_ascii, control) = ("this one has U+", "it has a control character")
+  (written, number, message) = each(
+    ("wire A / net µ P.1", 2, not_ascii),
+    ("wire A / part P\x1b led", 2, control),
+    ("net 3.3V P.1 / \x0b", 2, control),
+    ("net µ P.1 / net \x1b P.1", 1, not_ascii),
+    ("net \x1b P.1 / net µ P.1", 1, control),
+    ("net \x1b.µ", 1, not_ascii),
+    ("net \u{85} P.1", 1, not_ascii),
+    // A dot in a net's name, and any mistake in another name, wait for their turn.
+    ("wire A / net 3.3V P.1", 1, "a line begins with"),
+    ("wire A / part Ω led", 1, "a line begins with"),
+  )
+  expect parse(unfold_lines(written)) fails Mistake { line, message: found }
+    and line == number
+    and found.contains(message)
 }
 
 test "a board's size is checked" {

@@ -59,3 +59,10 @@ test "a layout that breaks a rule, or doesn't suit the circuit, is refused" {
     message: found,
   } and found == message
 }
+
+test "a control character in a layout is reported before a mistake on an earlier line" {
+  expect parse(circuit.parse(parts), "oops\n{each("cut \x1b[2J", "\x0b")}") fails Mistake {
+    line: 2,
+    message: "it has a control character",
+  }
+}
