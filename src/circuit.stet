@@ -68,8 +68,12 @@ spec fn legs_before(parts: [Part], number: Int) -> Int {
 }
 
 pub fn parse(text: Str) -> Circuit {
+  // A stray character is reported before any other mistake, even one on an earlier line.
+  all_lines = lines.split(text)
+  for line in all_lines { check_characters(line) }
+
   var draft = Draft {}
-  for line in lines.split(text, check_net_name) {
+  for line in all_lines {
     if line.words.is_empty() { continue }
     match line.words[0] {
       "board" => draft.read_board(line)
@@ -83,13 +87,29 @@ pub fn parse(text: Str) -> Circuit {
   draft.finish()
 }
 
-// Two names that only look the same would be two nets. The character may be invisible, so the
-// message gives its code.
-fn check_net_name(line: Line) {
-  ["net", name, ..] = line.words else return
-  char = name.chars.first_where(each_char => each_char > '\x7f') else return
-  code = Int(char).hex(4).upper_ascii()
-  fail line.mistake("a net's name has to be visible ASCII, but this one has U+{code}")
+type NameFault = not_ascii(Char) | has_dot
+
+// Judges the name of a part, a leg or a net. Names are drawn a byte to a cell, and two that only
+// look the same would be two nets. A dot separates a part's name from its leg's.
+fn fault_in_name(name: Str) -> NameFault? {
+  if name.chars.first_where(char => char > '\x7f') is some(char) { return :not_ascii(char) }
+  if name.has('.') { :has_dot } else { none }
+}
+
+fn check_name(line: Line, name: Str) {
+  if fault_in_name(name) is not none {
+    fail line.mistake("the name {name} has to be ASCII, with no dot")
+  }
+}
+
+// Refuses the characters that may be invisible. One in a net's name is given by its code.
+fn check_characters(line: Line) {
+  if line.words is ["net", name, ..] and fault_in_name(name) is some(:not_ascii(char)) {
+    code = Int(char).hex(4).upper_ascii()
+    fail line.mistake("a net's name has to be visible ASCII, but this one has U+{code}")
+  }
+
+  line.check_printable()
 }
 
 fn Draft.read_board(edit self, line: Line) {
@@ -116,13 +136,6 @@ fn Draft.read_part(edit self, line: Line) {
   value = line.words[3..].join(" ")
   @part_numbers[name] = @parts.size
   @parts.push(Part { name, shape: found, value, leg_names: found.leg_names(), first_pin })
-}
-
-// Names are drawn on the board a byte to a cell, and a dot separates a part's name from its leg's.
-fn check_name(line: Line, name: Str) {
-  if not name.is_ascii() or name.has('.') {
-    fail line.mistake("the name {name} has to be ASCII, with no dot")
-  }
 }
 
 fn Draft.part_number(self, line: Line, name: Str) -> Size {
@@ -166,7 +179,7 @@ fn Draft.read_net(edit self, line: Line) {
   claim every leg, had in old @nets { @nets.get(leg) == had }
   claim every name, had in old @net_numbers { @net_numbers.get(name) == had }
 
-  if line.words.size < 3 or line.words[1].has('.') {
+  if line.words.size < 3 or fault_in_name(line.words[1]) is not none {
     fail line.mistake("write: net NAME PART.LEG..., with no dot in the name")
   }
 

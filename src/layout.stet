@@ -70,11 +70,14 @@ fn plain_lines(circuit: Circuit, board: Board) -> Map<Subject, Text> {
 }
 
 pub fn parse(circuit: Circuit, text: Str) -> Layout {
+  all_lines = lines.split(text)
+  for line in all_lines { line.check_printable() }
+
   var numbers = Map<Text, Size>()
   for number, part in circuit.parts { numbers[part.name] = number }
 
   var built = Board.new(circuit.columns, circuit.rows), comments = List<Comment>()
-  for line in lines.split(text) {
+  for line in all_lines {
     subject = read_line(circuit, numbers, line, edit built) catch board.Refusal(reason) {
       fail line.mistake(reason.text())
     }

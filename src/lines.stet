@@ -24,11 +24,17 @@ fn cut_comment(line: Str) -> (Str, Str?) {
   (line, none)
 }
 
-pub fn accept(_line: Line) fails Mistake {}
+fn Line.has_control_char(self) -> Bool {
+  @words.any(word => word.chars.any(char => char.is_unsafe_to_print()))
+}
 
-// Leaves out blank lines, and refuses one that has a control character. `check` sees each line
-// first, so that it can give a more exact reason.
-pub fn split(text: Str, check: fn(Line) fails Mistake = accept) -> List<Line> {
+// Messages quote a line's words, so each line has to pass this before any is read.
+pub fn Line.check_printable(self) {
+  if @has_control_char() { fail @mistake("it has a control character") }
+}
+
+// Leaves out blank lines.
+pub fn split(text: Str) -> List<Line> {
   var lines = List<Line>()
 
   // `lines` wouldn't end one at a lone carriage return.
@@ -36,12 +42,9 @@ pub fn split(text: Str, check: fn(Line) fails Mistake = accept) -> List<Line> {
   for index, whole in with_feeds.trim_prefix("\u{feff}").lines() {
     (before, comment) = cut_comment(whole)
     line = Line { number: index + 1, words: before.words().map(word => Text(word)), comment }
-    check(line)
-    if line.words.any(word => word.chars.any(char => char.is_unsafe_to_print())) {
-      fail line.mistake("it has a control character")
-    }
 
-    if not whole.is_blank() { lines.push(line) }
+    // `is_blank` takes a few control characters for spaces, such as a vertical tab.
+    if not whole.is_blank() or line.has_control_char() { lines.push(line) }
   }
 
   lines
@@ -55,4 +58,4 @@ test "comments are set apart, and blank lines and a byte-order mark are left out
   ]
 }
 
-expect split("a\nb \x1b[2J") fails Mistake { line: 2, .. }
+expect split("a\nb \x1b[2J")[1].check_printable() fails Mistake { line: 2, .. }
