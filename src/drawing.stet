@@ -1,7 +1,7 @@
 // Draws a board as a picture. Everything is drawn from the top, and the soldering side is that
 // picture's mirror image, so the two can't disagree.
 import ./board { Board, Piece }
-import ./circuit { Circuit }
+import ./circuit { Circuit, Part }
 import ./hole { Hole, Length, row_name }
 import ./picture { Cell, Ink, Label, Mark, Picture, Point, is_mirror, stroke }
 import ./report { Gap, Report }
@@ -75,6 +75,15 @@ fn Window.hole_at(self, point: Point) -> Hole? {
   @first.plus(Hole { column: x / @zoom.across, row: y / @zoom.down })
 }
 
+// Returns a cell of copper near the middle of a join's path.
+fn Window.middle_of(self, path: [Hole]) -> Point {
+  // A hole holds just one jumper's end, so no two steps in a row are jumpers.
+  middle = path.size / 2
+  step = if path[middle - 1].is_beside(path[middle]) { middle } else { middle + 1 }
+  (from, to) = (@point(path[step - 1]), @point(path[step]))
+  Point { ..from, x: (from.x + to.x) / 2 }
+}
+
 pub fn Window.point_from(self, side: Side, at: Hole) -> Point {
   point = @point(at)
   if side is :top { point } else { Point { x: @width() - 1 - point.x, y: point.y } }
@@ -84,7 +93,7 @@ pub fn Window.point_from(self, side: Side, at: Hole) -> Point {
 pub data Held { piece: Piece, holes: List<Hole> }
 
 // The copper that's connected to `probe` is lit up, and `traced` picks out one of the joins.
-// `suggestions` and `planned` are the cuts and the jumpers that aren't on the board yet.
+// The proposed cuts and jumpers, from a suggestion or a plan, aren't on the board yet.
 pub data Scene {
   circuit: read Circuit,
   board: read Board,
@@ -92,8 +101,8 @@ pub data Scene {
   held: Held? = none,
   probe: Hole? = none,
   traced: Size? = none,
-  suggestions: [Hole] = [],
-  planned: [Jumper] = [],
+  proposed_cuts: [Hole] = [],
+  proposed_jumpers: [Jumper] = [],
 }
 
 spec fn is_name(label: Label) -> Bool { label.ink is not :ruler and not label.text.is_empty() }
@@ -125,15 +134,24 @@ spec fn touches(label: Label, at: Point) -> Bool {
   at.y == label.at.y and label.at.x - 1 <= at.x <= label.at.x + label.text.size
 }
 
-// A picture that's being drawn. `reserved` has the cells that no more labels may cover.
-type Sketch { picture: Picture, window: Window, board: read Board, reserved: Set<Point> = Set() }
+// A picture that's being drawn.
+type Sketch {
+  picture: Picture,
+  window: Window,
+  board: read Board,
+  // A name or a planned jumper could cover the whole of a short trace, so neither may cover these.
+  join_middles: Set<Point>,
+  // The cells of the names so far, with one more at either end. No other name may use them.
+  name_cells: Set<Point> = Set(),
+}
   claim are_apart(@picture.labels)
   claim every label in @picture.labels {
     every at: Point {
-      if is_name(label) and touches(label, at) { @reserved.has(at) }
+      if is_name(label) and touches(label, at) { @name_cells.has(at) }
     }
   }
 
+// Each layer is painted over those before it.
 fn top_view(scene: Scene, window: Window) -> Picture {
   claim are_apart(result.labels)
 
@@ -141,6 +159,7 @@ fn top_view(scene: Scene, window: Window) -> Picture {
     picture: Picture.new(window.width(), window.height()),
     window,
     board: scene.board,
+    join_middles: Set.of(scene.report.joins.map(join => window.middle_of(join.path))),
   }
 
   sketch.strips(scene)
@@ -153,15 +172,24 @@ fn top_view(scene: Scene, window: Window) -> Picture {
 
   // Parts may cross, but nothing may hide a cut or a leg.
   for at in scene.board.cuts { sketch.paint_hole(at, Cell { mark: :cut, ink: :cut }) }
-  for at in scene.suggestions {
+  for at in scene.proposed_cuts {
     sketch.paint_hole(at, Cell { mark: :query, ink: :suggested })
   }
 
   loose = Set.of(scene.report.gaps.flat_map(gap => [gap.from.at, gap.to.at]))
   for figure in figures { sketch.legs(figure, loose) }
-  for join in scene.report.joins { sketch.keep_in_sight(join.path) }
-  for jumper in scene.planned { sketch.planned_jumper(jumper) }
-  for figure in reverse figures { sketch.names(scene.circuit, figure) }
+
+  // These go around the marks that `may_cover` finds, so they come last. Names also avoid a ◇.
+  for jumper in scene.proposed_jumpers { sketch.planned_jumper(jumper) }
+
+  // The first name to want a place gets it, so they begin with the piece that's on top.
+  for figure in reverse figures {
+    :part(number) = figure.piece else continue
+    points = figure.holes.map(at => window.point(at))
+    sketch.leg_names(scene.circuit.parts[number], points, figure.ink)
+    sketch.part_name(scene.circuit.parts[number], points)
+  }
+
   sketch.rulers()
   sketch.picture
 }
@@ -209,15 +237,6 @@ fn Sketch.trace(edit self, path: [Hole], ink: Ink) {
 
     @paint_hole(path[i], Cell { mark: :hole, ink })
   }
-}
-
-// A name could cover the whole of a short trace, so a cell of copper near its middle is kept clear.
-fn Sketch.keep_in_sight(edit self, path: [Hole]) {
-  // A hole holds just one jumper's end, so no two steps in a row are jumpers.
-  middle = path.size / 2
-  step = if path[middle - 1].is_beside(path[middle]) { middle } else { middle + 1 }
-  (from, to) = (@window.point(path[step - 1]), @window.point(path[step]))
-  @reserved.add(Point { ..from, x: (from.x + to.x) / 2 })
 }
 
 fn Sketch.breaks(edit self) {

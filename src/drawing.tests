@@ -91,7 +91,7 @@ test "some of each join shows in the finished frame, whatever the names and the 
     []
   }
 
-  scene = Scene { ..project.scene(), planned }
+  scene = Scene { ..project.scene(), proposed_jumpers: planned }
   lines = glyphs(render.to_frame(draw(scene, window, side)))
   for join in checked.joins {
     points = join.path.map(at => window.point_from(side, at))
@@ -110,9 +110,9 @@ test "a planned jumper's line is whole, but for what it mustn't hide, and there'
   project = unwired_project(seed, 14, 8)
   found = plan.make(project.circuit, project.board)
   window = whole(project.board, each(Zoom.all))
-  scene = Scene { ..project.scene(), suggestions: found.cuts }
+  scene = Scene { ..project.scene(), proposed_cuts: found.cuts }
   without = draw(scene, window, :top)
-  top = draw(Scene { ..scene, planned: found.jumpers }, window, :top)
+  top = draw(Scene { ..scene, proposed_jumpers: found.jumpers }, window, :top)
   ends = found.jumpers.map(jumper => (window.point(jumper.from), window.point(jumper.to)))
   cells = Set.of(ends.flat_map(((from, to)) => stroke(from, to).map(cell => cell.0) + [from, to]))
   var breaks = 0

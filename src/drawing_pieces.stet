@@ -55,6 +55,11 @@ fn corners(points: [Point]) -> (Point, Point) {
   (low, high)
 }
 
+fn center(points: [Point]) -> Point {
+  (low, high) = corners(points)
+  Point { x: (low.x + high.x).floor_div(2), y: (low.y + high.y).floor_div(2) }
+}
+
 fn Sketch.block(edit self, points: [Point], ink: Ink) {
   (low, high) = corners(points)
   for y in low.y..=high.y {
@@ -73,7 +78,7 @@ fn Sketch.legs(edit self, figure: Figure, loose: Set<Hole>) {
 // Goes over the traces, since it may run along the very copper that the plan's cuts will part.
 fn Sketch.planned_jumper(edit self, jumper: Jumper) {
   for (at, mark) in stroke(@window.point(jumper.from), @window.point(jumper.to)) {
-    if @is_spare(at) { @picture.paint(at, Cell { mark, ink: :suggested }) }
+    if @may_cover(at) { @picture.paint(at, Cell { mark, ink: :suggested }) }
   }
 
   for at in [jumper.from, jumper.to] {
@@ -81,26 +86,30 @@ fn Sketch.planned_jumper(edit self, jumper: Jumper) {
   }
 }
 
-// Writes each leg's name beside it, toward the part's middle, and the part's name near that middle.
-fn Sketch.names(edit self, circuit: Circuit, figure: Figure) {
-  :part(number) = figure.piece else return
-  component = circuit.parts[number]
-  points = figure.holes.map(at => @window.point(at))
-  (low, high) = corners(points)
-  middle = Point { x: (low.x + high.x).floor_div(2), y: (low.y + high.y).floor_div(2) }
+// Writes each leg's name beside it, toward the part's middle if there's room.
+fn Sketch.leg_names(edit self, component: Part, points: [Point], ink: Ink) {
+  middle = center(points)
   for leg, point in points {
     // There's little room in the compact view, and the first leg shows which way round a part is.
     if leg > 0 and @window.zoom is :compact { break }
     name = component.leg_names[leg]
     (left, right) = (Point { ..point, x: point.x - name.size }, Point { ..point, x: point.x + 1 })
-    @letter(name, figure.ink, if point.x > middle.x { [left, right] } else { [right, left] })
+    @letter(name, ink, if point.x > middle.x { [left, right] } else { [right, left] })
+  }
+}
+
+// Writes a part's name across its middle if that suits the part, or else to one side of it.
+fn Sketch.part_name(edit self, component: Part, points: [Point]) {
+  is_along_strip = points.all(point => point.y == points[0].y)
+  centered_on: List<Int> = if is_along_strip and @window.zoom is :large {
+    [-1, 1, 0]  // The large view has a gap on either side of a strip.
+  } else if is_along_strip or component.shape is :dip(_, _) {
+    [0, -1, 1]
+  } else {
+    []
   }
 
-  // The name of a part that lies along a strip goes in the gap beside that strip, if there is one.
-  var centered_on = List<Int>()
-  if component.shape is :dip(_, _) or low.y == high.y { centered_on = [0, -1, 1] }
-  if low.y == high.y and @window.zoom is :large { centered_on = [-1, 1, 0] }
-  size = component.name.size
+  (middle, size) = (center(points), component.name.size)
   var places = centered_on.map(down => Point { x: middle.x - size / 2, y: middle.y + down })
   for y in [middle.y, middle.y - 1, middle.y + 1] {
     for x in [middle.x + 1, middle.x - size] { places.push(Point { x, y }) }
@@ -109,12 +118,12 @@ fn Sketch.names(edit self, circuit: Circuit, figure: Figure) {
   @letter(component.name, :name, places)
 }
 
-// Writes a word at the first of these places where it hides no leg, cut or reserved cell,
-// touches no other word, and can't be taken for a cut. If there's no such place, it's left out.
+// Writes a word at the first of these places where it hides nothing that matters, touches
+// no other word, and can't be taken for a cut. If there's no such place, it's left out.
 fn Sketch.letter(edit self, text: Str, ink: Ink, places: [Point]) {
   at = places.first_where(
     place => not @passes_for_cut(text, place)
-      and every i in 0..text.size { @is_spare(Point { ..place, x: place.x + i }) }
+      and every i in 0..text.size { @has_room_for_name(Point { ..place, x: place.x + i }) }
   ) else return
 
   prove every other in @picture.labels {
@@ -126,12 +135,12 @@ fn Sketch.letter(edit self, text: Str, ink: Ink, places: [Point]) {
   // The cell at either end is kept clear too, or the next name could run into this one.
   for x in at.x - 1..at.x + text.size + 1 {
     invariant every cell: Point {
-      if (old @reserved).has(cell) or (cell.y == at.y and at.x - 1 <= cell.x < x) {
-        @reserved.has(cell)
+      if (old @name_cells).has(cell) or (cell.y == at.y and at.x - 1 <= cell.x < x) {
+        @name_cells.has(cell)
       }
     }
 
-    @reserved.add(Point { ..at, x })
+    @name_cells.add(Point { ..at, x })
   }
 
   @picture.write(Label { at, text, ink })
@@ -146,7 +155,11 @@ fn Sketch.passes_for_cut(self, text: Str, start: Point) -> Bool {
   }
 }
 
-fn Sketch.is_spare(self, at: Point) -> Bool {
+// The cell is in the picture, and has nothing that has to stay in sight.
+fn Sketch.may_cover(self, at: Point) -> Bool {
   cell = @picture.get(at) else return false
-  cell.mark is not :leg | :loose_leg | :end | :planned_end | :cut | :query and not @reserved.has(at)
+  cell.mark is not :leg | :loose_leg | :end | :planned_end | :cut | :query
+    and not @join_middles.has(at)
 }
+
+fn Sketch.has_room_for_name(self, at: Point) -> Bool { @may_cover(at) and not @name_cells.has(at) }

@@ -81,8 +81,8 @@ fn draw_board(editor: Editor, edit frame: Frame) {
     held: editor.hand?.held,
     probe: editor.cursor,
     traced: editor.traced_join(),
-    suggestions: editor.proposal?.cuts() else [],
-    planned: editor.proposal?.jumpers() else [],
+    proposed_cuts: editor.proposal?.cuts() else [],
+    proposed_jumpers: editor.proposal?.jumpers() else [],
   }
 
   picture = drawing.draw(scene, window, editor.side)
