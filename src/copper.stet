@@ -58,7 +58,7 @@ pub fn other_ends(board: Board, at: Hole) -> List<Hole> {
 }
 
 // Returns every hole that's connected to this one.
-pub fn reach(board: Board, start: Hole) -> Set<Hole> {
+pub fn connected_holes(board: Board, start: Hole) -> Set<Hole> {
   claim every at: Hole { result.has(at) == connected(board, start, at) }
 
   var found = Set<Hole>(), pending: List<Hole> = [start]
@@ -110,7 +110,7 @@ pub fn groups(board: Board, starts: [Hole]) -> Map<Hole, Hole> {
 
     if found.has(start) { continue }
     spec before = found
-    label(edit found, reach(board, start), start)
+    label(edit found, connected_holes(board, start), start)
     proof grouping_grows(board, before, found, start)
   }
 

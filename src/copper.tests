@@ -9,12 +9,12 @@ fn sample() -> Board {
 }
 
 test "a cut ends a strip, and a part doesn't join two" {
-  expect reach(sample(), at("A1")) == Set.of(holes("A1 A2"))
-  expect reach(sample(), at("A3")) == Set.of(holes("A3"))
+  expect connected_holes(sample(), at("A1")) == Set.of(holes("A1 A2"))
+  expect connected_holes(sample(), at("A3")) == Set.of(holes("A3"))
 }
 
 test "a jumper joins the strips at its ends, and not those that it crosses" {
-  expect reach(sample(), at(each("A4", "C1"))) == Set.of(holes("A4 C1 C2 C3 C4"))
+  expect connected_holes(sample(), at(each("A4", "C1"))) == Set.of(holes("A4 C1 C2 C3 C4"))
 }
 
 test "connected holes are in one group" {

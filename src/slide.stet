@@ -19,8 +19,8 @@ pub fn cuts(circuit: Circuit, board: Board) -> List<Hole> {
   if suggested.is_empty() { return [] }
 
   // Sliding a cut changes how much room two islands have, but not which legs are connected.
-  found = Survey.new(circuit, board.with_cuts(suggested))
-  var islands = copy found.islands, slid = List<Hole>()
+  survey = Survey.new(circuit, board.with_cuts(suggested))
+  var islands = copy survey.islands, slid = List<Hole>()
   for start in suggested {
     invariant every at in slid {
       board.has_copper(at)
@@ -28,9 +28,9 @@ pub fn cuts(circuit: Circuit, board: Board) -> List<Hole> {
         and suggest.is_shorted(board, spots(circuit, board), at)
     }
 
-    stop = best_stop(board, found, islands, start)
+    stop = best_stop(board, survey, islands, start)
     proof short_extends(board, spots(circuit, board), start, stop.at)
-    for (island, holes) in stop.changes(found, start) { islands.grow(island, holes) }
+    for (island, holes) in stop.changes(survey, start) { islands.grow(island, holes) }
     slid.push(stop.at)
   }
 
@@ -40,10 +40,10 @@ pub fn cuts(circuit: Circuit, board: Board) -> List<Hole> {
 // A hole that a cut can slide to, and the open holes that this adds on its left and on its right.
 data Stop { at: Hole, left: Int = 0, right: Int = 0 }
 
-fn Stop.changes(self, found: Survey, start: Hole) -> List<(Size, Int)> {
+fn Stop.changes(self, survey: Survey, start: Hole) -> List<(Size, Int)> {
   [(-1, @left), (1, @right)].filter_map(((step, holes)) => {
     :island(island) =
-      found.site(Hole { ..start, column: start.column + step }).owner else return none
+      survey.site(Hole { ..start, column: start.column + step }).owner else return none
     (island, holes)
   })
 }
@@ -59,24 +59,24 @@ proof fn short_extends(board: Board, legs: [Spot], from: Hole, to: Hole) {
   prove every leg in legs {
     connected(board, leg.at, from) == connected(board, leg.at, to)
   } by {
-    copper.reached_together(board, from, to, leg.at)
+    copper.connected_is_transitive(board, from, to, leg.at)
   }
 }
 
-fn best_stop(board: Board, found: Survey, islands: Islands, start: Hole) -> Stop {
+fn best_stop(board: Board, survey: Survey, islands: Islands, start: Hole) -> Stop {
   proved require board.has_copper(start)
   claim result.at == start or is_in_range(board, start, result.at)
 
-  all = [Stop { at: start }] + stops(board, found, start, -1) + stops(board, found, start, 1)
+  all = [Stop { at: start }] + stops(board, survey, start, -1) + stops(board, survey, start, 1)
   all.min_by(stop => {
     // The two sides are never of one net, so their gains add up.
-    gain = stop.changes(found, start).sum(((island, holes)) => islands.gain(island, holes))
+    gain = stop.changes(survey, start).sum(((island, holes)) => islands.gain(island, holes))
     (-gain, (stop.at.column - start.column).abs(), stop.at.column)
   }) else panic("a cut can stay where it is")
 }
 
 // Returns the stops on one side. The copper ahead loses a hole at each, and that behind gains one.
-fn stops(board: Board, found: Survey, start: Hole, step: Int) -> List<Stop> {
+fn stops(board: Board, survey: Survey, start: Hole, step: Int) -> List<Stop> {
   proved require board.has_copper(start), step.abs() == 1
   claim every stop in result { is_in_range(board, start, stop.at) }
 
@@ -88,8 +88,8 @@ fn stops(board: Board, found: Survey, start: Hole, step: Int) -> List<Stop> {
     proof copper.connected_onward(board, start, at)
     next = Hole { ..at, column: at.column + step }
     if not board.has_copper(next) or board.occupants.has(next) { return passed }
-    if found.site(at).is_bare { behind += 1 }
-    if found.site(next).is_bare { ahead -= 1 }
+    if survey.site(at).is_bare { behind += 1 }
+    if survey.site(next).is_bare { ahead -= 1 }
     at = next
     (left, right) = if step < 0 { (ahead, behind) } else { (behind, ahead) }
     passed.push(Stop { at, left, right })

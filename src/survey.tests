@@ -8,9 +8,9 @@ import ./projects { random_project }
 fn holes_under(pieces: Str) -> Text {
   parsed = circuit.parse("board 7 5\npart U dip4\npart R resistor\npart Q transistor")
   board = build(parsed, pieces)
-  found = Survey.new(parsed, board)
+  survey = Survey.new(parsed, board)
   layout.names(
-    all_holes(board).filter(at => not found.site(at).is_clear and not board.occupants.has(at))
+    all_holes(board).filter(at => not survey.site(at).is_clear and not board.occupants.has(at))
   )
 }
 
@@ -25,21 +25,21 @@ test "a hole is under a chip's rectangle, or exactly on the line of any other pi
 test "a survey agrees with the plain model about every hole" (seed: u64) {
   project = random_project(seed, 14, 8)
   (board, facts) = (project.board, facts_of(project.circuit, project.board))
-  found = Survey.new(project.circuit, board)
+  survey = Survey.new(project.circuit, board)
   for at in all_holes(board) {
-    site = found.site(at)
+    site = survey.site(at)
     expect (site.is_bare and not board.cuts.has(at)) == facts.open.has(at)
     expect site.is_clear == facts.clear.has(at)
     beside = facts.open.filter(other => facts.groups[other] == facts.groups[at])
     match site.owner {
       :island(number) => {
-        island = found.islands.all[number]
+        island = survey.islands.all[number]
         expect facts.net_at(at) == island.net and island.open == beside.size
-        expect beside.all(other => found.site(other).owner == site.owner)
-        expect found.open_holes[island.net]
+        expect beside.all(other => survey.site(other).owner == site.owner)
+        expect survey.open_holes[island.net]
           == facts.open.filter(other => facts.net_at(other) == island.net)
       }
-      :spare(number) => expect facts.spare.has(at) and found.spares[number] == beside
+      :spare(number) => expect facts.spare.has(at) and survey.spares[number] == beside
       :nobody => expect facts.net_at(at) is none and not facts.spare.has(at)
     }
   }

@@ -65,36 +65,37 @@ proof fn closed_set_has_all(board: Board, found: Set<Hole>, start: Hole) {
   }
 }
 
-proof fn path_reaches_the_same(board: Board, path: [Hole], from: Hole, to: Hole, other: Hole) {
+proof fn transitive_along_path(board: Board, path: [Hole], from: Hole, to: Hole, other: Hole) {
   require leads(board, path, from, to)
   claim connected(board, other, from) == connected(board, other, to)
 
   if path.size > 1 {
     last = path[path.size - 2]
-    path_reaches_the_same(board, path[..path.size - 1], from, last, other)
+    transitive_along_path(board, path[..path.size - 1], from, last, other)
     if connected(board, other, last) { connected_onward(board, other, last) }
     if connected(board, other, to) { connected_onward(board, other, to) }
   }
 }
 
-pub proof fn reached_together(board: Board, a: Hole, b: Hole, other: Hole) {
+// Whatever leads to one of two connected holes leads to the other.
+pub proof fn connected_is_transitive(board: Board, a: Hole, b: Hole, other: Hole) {
   claim if connected(board, a, b) { connected(board, other, a) == connected(board, other, b) }
 
   prove every path: Path {
     if leads(board, path.holes, a, b) { connected(board, other, a) == connected(board, other, b) }
   } by {
-    path_reaches_the_same(board, path.holes, a, b, other)
+    transitive_along_path(board, path.holes, a, b, other)
   }
 }
 
-// Holes that are connected are connected to the same holes.
-pub proof fn reach_together(board: Board, a: Hole, b: Hole, other: Hole) {
+// A connection runs both ways, so two connected holes lead to the same holes.
+pub proof fn connected_is_symmetric(board: Board, a: Hole, b: Hole, other: Hole) {
   claim if connected(board, a, b) {
     connected(board, b, a) and connected(board, a, other) == connected(board, b, other)
   }
 
   connected_to_itself(board, b)
-  reached_together(board, a, b, b)
+  connected_is_transitive(board, a, b, b)
 }
 
 pub proof fn strip_connects(board: Board, left: Hole, right: Hole) {
@@ -111,7 +112,7 @@ pub proof fn strip_connects(board: Board, left: Hole, right: Hole) {
     before = Hole { ..right, column: right.column - 1 }
     strip_connects(board, left, before)
     connected_onward(board, left, before)
-    reach_together(board, left, right, right)
+    connected_is_symmetric(board, left, right, right)
   }
 }
 
@@ -137,7 +138,7 @@ proof fn grouping_grows(
 
   connected_to_itself(board, start)
   prove every at, group in before { group != start and not connected(board, start, at) } by {
-    reached_together(board, start, at, group)
+    connected_is_transitive(board, start, at, group)
   }
 }
 
@@ -150,6 +151,6 @@ proof fn grouping_is_exact(board: Board, found: Map<Hole, Hole>) {
   prove every a, group in found {
     every b: Hole { (found.get(b) == group) == connected(board, a, b) }
   } by {
-    reach_together(board, group, a, b)
+    connected_is_symmetric(board, group, a, b)
   }
 }

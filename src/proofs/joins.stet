@@ -65,7 +65,7 @@ proof fn path_meets_a_join(
     last = path[path.size - 2]
     path_meets_a_join(board, spots, visits, joins, leg, path[..path.size - 1], last)
     prove touches(board, last, to) and touches(board, to, last) and visits.has(to)
-    copper.reached_together(board, visits[last].source.at, last, leg.at)
+    copper.connected_is_transitive(board, visits[last].source.at, last, leg.at)
   }
 }
 

@@ -85,7 +85,12 @@ proof fn path_still_connects(
 
       // From the jumper's far end, the copper leads on to the leg.
       stretch_still_connects(before, after, end, to)
-      copper.reached_together(after, follow(before, after, end), follow(before, after, to), start)
+      copper.connected_is_transitive(
+        after,
+        follow(before, after, end),
+        follow(before, after, to),
+        start,
+      )
     } else {
       path_still_connects(before, after, path[..path.size - 1], from, last, to)
     }

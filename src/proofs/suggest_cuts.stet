@@ -76,7 +76,13 @@ spec fn is_border(board: Board, nodes: [Node], nets: [Size?], at: Hole) -> Bool 
 }
 
 // What's known once the cuts have been chosen, and some of them made.
-spec fn is_plan(later: Board, board: Board, nodes: [Node], nets: [Size?], cuts: [Hole]) -> Bool {
+spec fn is_cut_at_borders(
+  later: Board,
+  board: Board,
+  nodes: [Node],
+  nets: [Size?],
+  cuts: [Hole],
+) -> Bool {
   is_in_order(board, nodes)
     and has_true_links(board, nodes)
     and (every at in cuts { is_border(board, nodes, nets, at) })
@@ -92,7 +98,7 @@ proof fn link_is_kept(
   i: Size,
   j: Size,
 ) {
-  require is_plan(later, board, nodes, nets, cuts)
+  require is_cut_at_borders(later, board, nodes, nets, cuts)
   require are_linked(nodes, i, j), nets.get(i) == nets.get(j)
   claim connected(later, nodes[i].at, nodes[j].at)
 
@@ -114,7 +120,7 @@ proof fn chain_is_kept(
   steps: [Size],
   to: Size,
 ) {
-  require is_plan(later, board, nodes, nets, cuts), feeds(nodes, nets, steps, to)
+  require is_cut_at_borders(later, board, nodes, nets, cuts), feeds(nodes, nets, steps, to)
   claim to < nodes.size and connected(later, nodes[steps[0]].at, nodes[to].at)
 
   first = nodes[steps[0]].at
@@ -124,7 +130,7 @@ proof fn chain_is_kept(
     link_is_kept(later, board, nodes, nets, cuts, last, to)
 
     // The last step is connected to both the first and this one.
-    copper.reached_together(later, nodes[last].at, nodes[to].at, first)
+    copper.connected_is_transitive(later, nodes[last].at, nodes[to].at, first)
   }
 }
 
@@ -143,7 +149,7 @@ proof fn net_reaches(
   i: Size,
   at: Hole,
 ) {
-  require is_plan(later, board, nodes, nets, cuts), has_true_nets(legs, nodes)
+  require is_cut_at_borders(later, board, nodes, nets, cuts), has_true_nets(legs, nodes)
   require is_rooted(nodes, nets), has_net(nets, i), connected(later, nodes[i].at, at)
   claim is_reached(later, legs, at, nets[i])
 
@@ -151,7 +157,7 @@ proof fn net_reaches(
     if feeds(nodes, nets, chain.steps, i) { is_reached(later, legs, at, nets[i]) }
   } by {
     chain_is_kept(later, board, nodes, nets, cuts, chain.steps, i)
-    copper.reached_together(later, nodes[i].at, at, nodes[chain.steps[0]].at)
+    copper.connected_is_transitive(later, nodes[i].at, at, nodes[chain.steps[0]].at)
   }
 }
 
@@ -165,7 +171,7 @@ proof fn border_is_needed(
   at: Hole,
   i: Size,
 ) {
-  require is_plan(later, board, nodes, nets, cuts), is_network(board, legs, nodes)
+  require is_cut_at_borders(later, board, nodes, nets, cuts), is_network(board, legs, nodes)
   require is_rooted(nodes, nets),
     is_shared_out(nodes, nets),
     is_border_after(board, nodes, nets, at, i)
