@@ -19,10 +19,10 @@ fn Hand.shifted(self, step: Hole) -> Hand {
 // Returns the parts that aren't on the board, in the order that they'll be taken. The one in hand
 // is first.
 pub fn Editor.waiting_parts(self) -> List<Size> {
-  count = @circuit.parts.size
+  unplaced = verdict.unplaced_parts(@circuit.value, @layout.board)
   start = if @hand?.held.piece is some(:part(number)) { number } else { 0 }
-  all: List<Size> = List.filled_by(count, i => (start + i) % count)
-  all.filter(number => not @layout.board.pieces.has(:part(number)))
+  passed = unplaced.partition_point(number => number < start)
+  unplaced[passed..] + unplaced[..passed]
 }
 
 fn Editor.take_next_part(edit self) {
@@ -65,7 +65,7 @@ fn Editor.rotate(edit self) {
 
 // Switches between moving the whole piece and moving only the leg under the cursor.
 fn Editor.toggle_stretch(edit self) {
-  if @piece_at_cursor() is :part(number) and @circuit.parts[number].shape is not :leaded(_) {
+  if @piece_at_cursor() is :part(number) and not @circuit.parts[number].shape.can_stretch() {
     fail Objection.rigid
   }
 

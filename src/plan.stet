@@ -9,7 +9,7 @@ import ./report
 import ./slide
 import ./suggest
 import ./survey { Jumper }
-import ./verdict { matches, spots }
+import ./verdict { matches, spots, unplaced_parts }
 
 // The problems are accidental joins, missing connections and unplaced parts.
 pub type Outcome = finished | problems(Size)
@@ -146,6 +146,5 @@ fn outcome_of(circuit: Circuit, board: Board) -> Outcome {
 
   checked = report.check(circuit, board)
   if checked.is_finished { return :finished }
-  unplaced = circuit.parts.size - board.pieces.count((piece, _) => piece is :part(_))
-  :problems(checked.joins.size + checked.gaps.size + unplaced)
+  :problems(checked.joins.size + checked.gaps.size + unplaced_parts(circuit, board).size)
 }

@@ -190,7 +190,7 @@ fn Push.split_part(self, circuit: Circuit, board: Board) -> Text? {
   for number, part in circuit.parts {
     holes = board.pieces.get(:part(number)) else continue
     is_split = holes.any(at => @takes(at)) and not holes.all(at => @takes(at))
-    if is_split and part.shape is not :leaded(_) { return part.name }
+    if is_split and not part.shape.can_stretch() { return part.name }
   }
 
   none

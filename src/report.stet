@@ -39,9 +39,6 @@ pub spec fn shows_every_gap(board: Board, spots: [Spot], gaps: [Gap]) -> Bool {
 
 pub fn check(circuit: Circuit, board: Board) -> Report {
   claim result.is_finished == verdict.matches(circuit, board)
-
-  // Nobody is told to solder a board that has a short on it.
-  claim if result.is_finished { result.joins.is_empty() }
   claim every join in result.joins { joins.is_real(board, spots(circuit, board), join) }
 
   // Every short is traced.
@@ -57,7 +54,8 @@ pub fn check(circuit: Circuit, board: Board) -> Report {
   claim every gap in result.gaps { is_missing(board, spots(circuit, board), gap) }
   claim shows_every_gap(board, spots(circuit, board), result.gaps)
 
-  // Nobody is left with an unfinished board and no reason for it.
+  // Nobody is told to solder a board that has a problem, or left with an unfinished one and no
+  // reason for it.
   claim result.is_finished
     == (result.joins.is_empty()
       and result.gaps.is_empty()

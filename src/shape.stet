@@ -62,12 +62,15 @@ pub fn Shape.footprint(self) -> List<Hole> {
   }
 }
 
+// A chip or a header can't be stretched.
+pub fn Shape.can_stretch(self) -> Bool { self is :leaded(_) }
+
 // Returns whether a part of this shape can have its legs in these holes. One that's rigid can be
 // turned, but not flipped over.
 pub fn Shape.allows(self, holes: [Hole]) -> Bool {
   var offsets = @footprint()
   if holes.size != offsets.size { return false }
-  if self is :leaded(_) { return true }
+  if @can_stretch() { return true }
   for _ in 0..4 {
     if offsets.map(offset => holes[0].plus(offset)) == holes { return true }
     for edit offset in offsets { offset = offset.turned() }

@@ -5,7 +5,7 @@ import ./drawing { Scene, Side, Zoom }
 import ./layout
 import ./render
 import ./report { Report }
-import ./verdict { matches }
+import ./verdict { matches, unplaced_parts }
 import ./wording
 
 const cuts_per_line = 10
@@ -41,11 +41,8 @@ fn section(title: Str, lines: [Text]) -> Text {
 }
 
 fn problems(circuit: Circuit, board: Board, checked: Report) -> List<Text> {
-  var lines = List<Text>()
-  for number, part in circuit.parts {
-    if not board.pieces.has(:part(number)) { lines.push("  {part.name} isn't placed") }
-  }
-
+  var lines =
+    unplaced_parts(circuit, board).map(number => "  {circuit.parts[number].name} isn't placed")
   for join in checked.joins { lines.push("  {wording.join(circuit, join)}") }
   for gap in checked.gaps { lines.push("  {wording.gap(circuit, gap)}") }
   lines

@@ -58,6 +58,12 @@ pub fn spots(circuit: Circuit, board: Board) -> List<Spot> {
   circuit.pins.filter_map(pin => Spot { pin, at: try hole_of(board, pin) })
 }
 
+// Returns the numbers of the parts that aren't on the board, in the circuit's order.
+pub fn unplaced_parts(circuit: Circuit, board: Board) -> List<Size> {
+  all: List<Size> = List.filled_by(circuit.parts.size, number => number)
+  all.filter(number => not board.pieces.has(:part(number)))
+}
+
 pub fn is_finished(circuit: Circuit, board: Board) -> Bool {
   claim result == matches(circuit, board)
 
