@@ -121,10 +121,8 @@ fn Sketch.part_name(edit self, component: Part, points: [Point]) {
 // Writes a word at the first of these places where it hides nothing that matters, touches
 // no other word, and can't be taken for a cut. If there's no such place, it's left out.
 fn Sketch.letter(edit self, text: Str, ink: Ink, places: [Point]) {
-  at = places.first_where(
-    place => not @passes_for_cut(text, place)
-      and every i in 0..text.size { @has_room_for_name(Point { ..place, x: place.x + i }) }
-  ) else return
+  at = places.first_where(place => @has_room_for(text, place) and not @passes_for_cut(text, place))
+    else return
 
   prove every other in @picture.labels {
     if is_name(other) and not text.is_empty() and other.at.y == at.y {
@@ -162,4 +160,14 @@ fn Sketch.may_cover(self, at: Point) -> Bool {
     and not @join_middles.has(at)
 }
 
-fn Sketch.has_room_for_name(self, at: Point) -> Bool { @may_cover(at) and not @name_cells.has(at) }
+fn Sketch.has_room_for(self, text: Str, start: Point) -> Bool {
+  claim every at: Point {
+    if result and at.y == start.y and start.x <= at.x < start.x + text.size {
+      not @name_cells.has(at)
+    }
+  }
+
+  every x in start.x..start.x + text.size {
+    @may_cover(Point { ..start, x }) and not @name_cells.has(Point { ..start, x })
+  }
+}
