@@ -23,10 +23,8 @@
 ## Other rules
 
 ### The board
-- A board has 1 to 1,000 holes each way. Strips are lettered from the top and columns are numbered
-  from the left of the top view, and a hole has the same name from both sides.
-- The board is turned over from left to right. The soldering side shows the parts too, as if through
-  the board. It can be edited, and there the arrow keys follow the screen.
+- A hole has the same name from both sides. The soldering side shows the parts as if through the board. It
+  can be edited, and there the arrow keys follow the screen.
 - Jumpers are insulated, and may run at any angle. Parts and jumpers may cross, and a leg or a cut may
   lie under a part. A leg can be stretched any distance.
 - Cuts are made only at holes, so two legs side by side on a strip can't be cut apart.
@@ -58,6 +56,7 @@
 ### The files
 - Case matters in names. A part is listed before a net uses it. A leg is in at most one net, and lines
   with the same net's name add to it.
+- A form feed between words is a space, even in a value.
 - A carriage return and then a line feed count once in line numbers. A save ends every line with a line feed.
 - In both files, a comment begins at a word that starts with `#`. So `CS#` is a name, and `#CS` isn't.
 - The circuit is read once, at the start. If the layout no longer suits it, the program names the line

@@ -332,6 +332,26 @@ test "a comment can't wipe the printout off the terminal" with scenarios {
   })
 }
 
+const readme: Str = embed "../README.md"
+const readme_circuit: Str = embed "../circuits/lamp.circuit"
+
+test "the README's first board comes out as it's shown there" with scenarios {
+  with_machine(() => {
+    write_file("circuit", readme_circuit)
+    app = start("circuit plan")
+    press(app, "n\rllnrrr\r", "1 accidental join")
+    press(app, "Ljjnrr\r", "1 missing")
+    expect screen(app).count("◎") == 2 and screen(app).contains("·")
+    press(app, "c", "1 cut and 1 jumper would finish the board")
+    press(app, "a", "Finished!")
+    app.type_text("pq")
+    expect app.wait_for_exit(5s) == 0
+    for name in ["circuit", "plan", "stripboard-sheet.txt"] {
+      expect read_file(name) is some(text) and readme.contains("```\n{text}```")
+    }
+  })
+}
+
 test "p and --print give the same sheet" with scenarios {
   with_machine(() => {
     app = start("lamp plan")
